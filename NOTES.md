@@ -1,0 +1,23 @@
+# Notes
+
+## Open questions
+- **Should an account be enabled again when its owner is back in a group?** SPEC.md only creates and
+  disables, and an administrator may have disabled it on purpose. So it stays disabled, and each run
+  lists it as held back.
+- **How far apart must the two runs be?** SPEC.md asks for "fresh" observations, and two runs a few
+  seconds apart would see the same sync. So the later one has to start at least one lifetime after
+  the first. One that starts sooner holds the account back again, and doesn't restart the count.
+- **What if the directory gives a partial answer in two runs in a row?** It can't be told from a real
+  departure, so those accounts are disabled, however many there are. SPEC.md sets no ceiling.
+- **Which protocols do the two servers speak?** SPEC.md names none, so README.md defines a small JSON
+  API for each.
+
+## Rules that must always hold
+1. Nobody loses their account until two runs in a row have read the whole directory afresh and not
+   found them.
+2. Nobody loses their account while a current expansion of any group includes them.
+3. Nothing that the directory said is used after its lifetime.
+4. Expansion always finishes, with everyone in the group at any depth and nobody else.
+5. Every group that is in a cycle is named in the log.
+6. Only people in the chosen groups get an account.
+7. Every account that is changed or held back is in the log.
