@@ -1,0 +1,59 @@
+// Keeps track of a walk through nested groups. It says which group to read next, and is told what
+// that group holds, so it needs no ports.
+import ./directory { Members }
+
+pub type Walk {
+  pub readonly root: Text,
+  // Each group that has been met, in the order in which they are read.
+  pub readonly groups: List<Text>,
+  // The members of the groups that have been read, which are the first ones in `groups`.
+  pub readonly members: List<Frozen<Members>>,
+  met: Set<Text>,
+}
+  claim @members.size <= @groups.size and @groups.size > 0 and @groups[0] == @root
+  claim every group: Text { @met.has(group) == @groups.has(group) }
+  // No group is read twice, so a cycle can't keep the walk going.
+  claim every i in 0..@groups.size {
+    every j in 0..i { @groups[i] != @groups[j] }
+  }
+  // No subgroup is left out.
+  claim every answer in @members {
+    every subgroup in answer.groups { @met.has(subgroup) }
+  }
+  // No group is read unless an earlier one holds it.
+  claim every i in 1..@groups.size {
+    any parent in 0..min(i, @members.size) { @members[parent].groups.has(@groups[i]) }
+  }
+
+pub fn Walk.new(root: Str) -> Walk {
+  Walk { root, groups: [root], members: [], met: Set.of([Text(root)]) }
+}
+
+// Returns the group to read next, or none if every group that was met has been read.
+pub fn Walk.next_group(self) -> Text? {
+  claim (result is none) == (@members.size == @groups.size)
+
+  @groups.get(@members.size)
+}
+
+// Records the members of the group that `next_group` returned.
+pub fn Walk.record(edit self, take members: Frozen<Members>) {
+  require @members.size < @groups.size
+
+  for subgroup in members.groups {
+    if @met.add(subgroup) { @groups.push(subgroup) }
+  }
+
+  @members.push(members)
+}
+
+// Returns everyone in the groups that have been read.
+pub fn Walk.users(self) -> Set<Text> {
+  claim every user: Text {
+    result.has(user) == @members.any(answer => answer.users.has(user))
+  }
+
+  var users = Set<Text>()
+  for answer in @members { users.extend(answer.users) }
+  users
+}
