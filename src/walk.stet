@@ -1,5 +1,6 @@
 // Keeps track of a walk through nested groups. It says which group to read next, and is told what
 // that group holds, so it needs no ports.
+import graph
 import ./directory { Members }
 
 pub type Walk {
@@ -56,4 +57,20 @@ pub fn Walk.users(self) -> Set<Text> {
   var users = Set<Text>()
   for answer in @members { users.extend(answer.users) }
   users
+}
+
+// Returns each set of groups that hold each other, sorted by name. Cycles that share a group count
+// as one, since there can be exponentially many ways around them.
+pub fn Walk.cycles(self) -> List<List<Text>> {
+  var edges = List<(Text, Text)>(), holds_itself = Set<Text>()
+  for at, answer in @members {
+    group = @groups[at]
+    for subgroup in answer.groups { edges.push((group, subgroup)) }
+    if answer.groups.has(group) { holds_itself.add(group) }
+  }
+
+  graph.strongly_connected_components(@groups, edges)
+    .filter(groups => groups.size > 1 or groups.any(group => holds_itself.has(group)))
+    .map(groups => groups.sorted())
+    .sorted()
 }
