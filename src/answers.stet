@@ -1,0 +1,52 @@
+// Keeps what the directory said about each group for a set lifetime, so that a subgroup that many
+// groups share is fetched once.
+//
+// It keeps a group's direct members and not its whole expansion. So each answer has an age of its
+// own, and no half-expanded group from inside a cycle is ever kept.
+import lru
+import ./directory { Members }
+
+// `members` is none if the directory has no such group.
+pub data Answer { members: Frozen<Members>?, expires: MonotonicTime }
+
+pub type Cache { pub readonly lifetime: Duration, answers: lru.Lru<Text, Answer> }
+  claim lru.is_well_formed(@answers)
+  claim every group: Text, now: MonotonicTime {
+    if lru.live_value_of(@answers, group, now) is some(answer) { now < answer.expires }
+  }
+
+// The cache lasts for one run, and has no size limit: a walk holds the same answers anyway.
+pub fn Cache.new(lifetime: Duration) -> Cache {
+  Cache { lifetime, answers: lru.Lru.new(max_entries: Int.max_value(), max_weight: 0) }
+}
+
+pub fn Cache.get(edit self, group: Str, now: MonotonicTime) -> Answer? {
+  // A kept answer is never given out after its lifetime.
+  claim if result is some(answer) { now < answer.expires }
+
+  @answers.get(group, now)
+}
+
+// The lifetime counts from when the directory was asked, since its answer may be that old.
+pub fn Cache.keep(
+  edit self,
+  group: Str,
+  take members: Members?,
+  asked_at: MonotonicTime,
+) -> Answer {
+  claim result.expires == asked_at + @lifetime
+
+  answer = Answer { members: members.map(found => Frozen.of(found)), expires: asked_at + @lifetime }
+  _ = @answers.put(group, answer, weight: 0, expires: answer.expires)
+  answer
+}
+
+test "an answer is kept until its lifetime ends, however often it's used" {
+  asked_at = Clock.monotonic()
+  var cache = Cache.new(5m)
+  answer = cache.keep("eng", Members { users: ["ann"] }, asked_at)
+  expect cache.get("ops", asked_at) is none
+  expect cache.get("eng", asked_at) == answer
+  expect cache.get("eng", asked_at + 5m - 1us) == answer
+  expect cache.get("eng", asked_at + 5m) is none
+}

@@ -1,0 +1,69 @@
+import sim
+import ./fakes { FakeDirectory }
+
+with Directory = FakeDirectory {
+  groups: Map.of_pairs([
+    ("eng", Members { users: ["ann"], groups: ["oncall"] }),
+    ("ops", Members { users: ["bob"], groups: ["oncall"] }),
+    ("oncall", Members { users: ["cy"] }),
+  ]),
+}
+
+test "a shared subgroup is fetched once, and its age carries over" {
+  sim.set_max_delay(0ms)  // The times below are exact.
+  var cache = Cache.new(5m)
+  eng = expand("eng", edit cache)
+  _ = tasks.sleep(4m)
+  ops = expand("ops", edit cache)
+  expect eng.users.keys() == ["ann", "cy"] and ops.users.keys() == ["bob", "cy"]
+  expect Directory.members.calls.map(call => call.args.group) == ["eng", "oncall", "ops"]
+  expect ops.expires == Clock.monotonic() + 1m
+}
+
+test "a shared subgroup is fetched again after its lifetime" {
+  var cache = Cache.new(5m)
+  _ = expand("eng", edit cache)
+  Directory.groups["oncall"] = Members { users: ["di"] }
+  _ = tasks.sleep(5m)
+  expect expand("ops", edit cache).users.keys() == ["bob", "di"]
+}
+
+test "the time that the directory takes to answer is part of the lifetime" {
+  sim.set_max_delay(0ms)  // The times below are exact.
+  var cache = Cache.new(5m)
+  Directory.delay = 1m
+  expect expand("oncall", edit cache).expires == Clock.monotonic() + 4m
+}
+
+test "a missing subgroup is empty, but a missing group can't be expanded" {
+  var cache = Cache.new(5m)
+  _ = Directory.groups.swap_remove("oncall")
+  eng = expand("eng", edit cache)
+  expect eng.users.keys() == ["ann"] and eng.missing_groups == ["oncall"]
+  expect expand("oncall", edit cache) fails :no_such_group("oncall")
+}
+
+test "a subgroup that can't be read isn't taken as empty, and isn't kept" {
+  var cache = Cache.new(5m)
+  Directory.members.answer_next(:found(Members { groups: ["oncall"] }))
+  Directory.members.answer_next(each(:failed(error.other("down")), :timed_out, :malformed))
+  expect expand("eng", edit cache) fails :unreadable("oncall", _)
+  expect expand("eng", edit cache).users.keys() == ["cy"]
+}
+
+type EndlessDirectory {}
+
+EndlessDirectory is Directory {
+  fn members(self, group: Str) -> Directory.members {
+    _ = tasks.sleep(1s)
+    :found(Members { groups: ["{group}+"] })
+  }
+}
+
+test "expansion finishes even if the directory keeps inventing subgroups" {
+  sim.set_max_delay(0ms)  // The times below are exact.
+  var cache = Cache.new(5m)
+  start = Clock.monotonic()
+  with Directory = EndlessDirectory {} { expect expand("eng", edit cache) fails :too_slow("eng") }
+  expect Clock.monotonic() == start + 5m
+}
