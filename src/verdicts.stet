@@ -1,0 +1,89 @@
+// Decides what happens to an account. It uses no ports.
+import unicode { name_key }
+import ./app { Account }
+import ./observation { Observation }
+
+pub data Policy {
+  // How long an answer from the directory may be used.
+  lifetime: Duration,
+  // The users whose accounts are never disabled, such as the app's own administrator.
+  kept_users: List<Text> = [],
+}
+
+// The accounts that a run found absent, by id, each with the start of the first run in its
+// unbroken series of absences.
+pub type Absences = Map<Text, Moment>
+
+pub type Verdict = leave | disable | hold(Hold)
+
+pub table Hold     | reason: LogLine {
+  first_absence    | "absent for the first time"
+  too_soon         | "absent again, but less than a lifetime after the first time"
+  expired          | "the directory's answers expired first"
+  kept             | "absent, but named by --keep"
+  already_disabled | "entitled, but the account is disabled, so enable it by hand"
+}
+
+// `earlier` has the absences of the run just before this one.
+pub fn judge(
+  account: Account,
+  seen: Observation,
+  earlier: Absences,
+  policy: Policy,
+  now: MonotonicTime,
+) -> Verdict {
+  claim (result is :disable)
+    == (account.is_enabled
+      and not seen.includes(account.user)
+      and now < seen.expires
+      and policy.kept_users.all(user => name_key(user) != name_key(account.user))
+      and earlier.get(account.id) is some(since)
+      and seen.started - since >= policy.lifetime)
+
+  // An account that is out of step with the directory is never passed over in silence.
+  claim (result is :leave) == (account.is_enabled == seen.includes(account.user))
+
+  if seen.includes(account.user) {
+    return if account.is_enabled { :leave } else { :hold(:already_disabled) }
+  }
+
+  if not account.is_enabled { return :leave }
+  key = name_key(account.user)
+  if policy.kept_users.any(user => name_key(user) == key) { return :hold(:kept) }
+  if not seen.is_fresh(now) { return :hold(:expired) }
+  since = earlier.get(account.id) else return :hold(:first_absence)
+  if seen.started - since < policy.lifetime { :hold(:too_soon) } else { :disable }
+}
+
+// Returns the absences for the next run to go by.
+pub fn absences(
+  accounts: [Account],
+  seen: Observation,
+  earlier: Absences,
+  now: MonotonicTime,
+) -> Absences {
+  // Only a fresh observation counts against an account, and only one that doesn't include it.
+  claim every id, _ in result {
+    now < seen.expires
+      and accounts.any(account => account.id == id and not seen.includes(account.user))
+  }
+
+  // Every enabled account that it doesn't include is counted.
+  claim every account in accounts {
+    if now < seen.expires and account.is_enabled and not seen.includes(account.user) {
+      result.has(account.id)
+    }
+  }
+
+  var absent: Absences = Map()
+  if not seen.is_fresh(now) { return absent }
+
+  for account in accounts {
+    if not account.is_enabled or seen.includes(account.user) { continue }
+
+    // If the clock has been set back, a time in the future would put off the disabling until then.
+    absent[account.id] = min(earlier.get(account.id) else seen.started, seen.started)
+  }
+
+  absent
+}
