@@ -1,0 +1,51 @@
+// The folder in which one run leaves its absences for the next.
+import io
+import json { Json }
+import ./verdicts { Absences }
+
+data Saved { absent_since: Absences }
+Saved is Json { is_saved = true }
+
+pub type Failure = in_use | damaged(json.Error) | unusable(io.Error)
+
+pub Failure is Shown {
+  fn text(self) -> LogLine {
+    match self {
+      :in_use => "another run is using the state folder"
+      :damaged(reason) =>
+        "absences.json is damaged, so remove it to start the count again: {reason}"
+      :unusable(reason) => "can't use the state folder: {reason}"
+    }
+  }
+}
+
+// Other runs are kept out for as long as this value lasts.
+pub type State { file: Path, lock: io.Lock }
+
+pub fn open(folder: Path) -> State {
+  {
+    io.make_folders(folder)
+    State { file: "{folder}/absences.json", lock: io.lock("{folder}/", wait: 0s) }
+  } catch e {
+    fail if e.reason is :busy { Failure.in_use } else { Failure.unusable(e) }
+  }
+}
+
+// Returns the last run's absences, and erases them from the disk.
+//
+// A run may see someone in the directory, and then be killed before it can save. If the old
+// absence were still there, the next run would take it for the first of two in a row.
+pub fn State.take_absences(self) -> Absences {
+  contents = io.read(@file) catch e {
+    if e.reason is :missing { return Map() }
+    fail Failure.unusable(e)
+  }
+
+  saved = json.decode_saved<Saved>(contents) catch e { fail Failure.damaged(e) }
+  @save_absences(Map())
+  saved.absent_since
+}
+
+pub fn State.save_absences(self, absences: Absences) {
+  io.save(@file, json.encode(Saved { absent_since: absences })) catch e { fail Failure.unusable(e) }
+}

@@ -1,0 +1,30 @@
+import system { FakeDisk }
+
+with Fs, Disk, FileInfo, FileControl = FakeDisk.new()
+
+fn bob_is_absent() -> Absences { Map.of_pairs([("7", Moment.from_seconds(1_800_000_000))]) }
+
+test "absences are handed to the next run, and to no later one" {
+  expect open("state").take_absences().is_empty()
+  open("state").save_absences(bob_is_absent())
+  expect io.read_text("state/absences.json") == `{"absent_since":{"7":"2027-01-15T08:00:00.000Z"}}`
+
+  expect open("state").take_absences() == bob_is_absent()
+  Disk.restart(each(0..9))  // The power fails.
+  expect open("state").take_absences().is_empty()
+}
+
+test "a damaged file is reported, and left as it is" {
+  contents = each("", "\{\}", `{"absent_since":{"7":"yesterday"}}`)
+  io.make_folders("state")
+  io.save("state/absences.json", contents)
+  expect open("state").take_absences() fails :damaged(_)
+  expect io.read_text("state/absences.json") == contents
+}
+
+test "only one run has the folder at a time" {
+  first = open("state")
+  expect open("state") fails :in_use
+  _ = take first
+  _ = open("state")
+}
