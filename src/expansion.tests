@@ -1,5 +1,5 @@
 import sim
-import ./fakes { FakeDirectory }
+import ./fakes { FakeDirectory, Slow }
 
 with Directory = FakeDirectory {
   groups: Map.of_pairs([
@@ -31,8 +31,9 @@ test "a shared subgroup is fetched again after its lifetime" {
 test "the time that the directory takes to answer is part of the lifetime" {
   sim.set_max_delay(0ms)  // The times below are exact.
   var cache = Cache.new(5m)
-  Directory.delay = 1m
-  expect expand("oncall", edit cache).expires == Clock.monotonic() + 4m
+  with Directory = Slow { delay: 1m } {
+    expect expand("oncall", edit cache).expires == Clock.monotonic() + 4m
+  }
 }
 
 test "a missing subgroup is empty, but a missing group can't be expanded" {

@@ -1,13 +1,53 @@
 // Providers that tests use in place of the real servers.
 import tasks
+import ./app { Account, App }
 import ./directory { Directory, Members }
 
-// `delay` is how long each answer takes.
-pub data FakeDirectory { groups: Map<Text, Members> = Map(), delay: Duration = 0s }
+pub shared data FakeDirectory { groups: Map<Text, Members> = Map() }
 
 pub FakeDirectory is Directory {
   fn members(self, group: Str) -> Directory.members {
-    if tasks.sleep(@delay) is not :woke { return :timed_out }
     :found(@groups.get(group) else return :missing)
+  }
+}
+
+pub shared data FakeApp { rows: List<Account> = [] }
+
+pub FakeApp is App {
+  fn accounts(self) -> App.accounts { :listed(@rows) }
+
+  fn create(edit self, user: Str) -> App.create {
+    @rows.push(Account { id: "id-{user}", user, is_enabled: true })
+    :created
+  }
+
+  fn disable(edit self, account: Account) -> App.disable {
+    edit row = @rows.first_where(each => each.id == account.id) else panic("no such account")
+    row.is_enabled = false
+    :disabled
+  }
+}
+
+// Delays each of the directory's answers, or each of the app's changes.
+pub data Slow { delay: Duration }
+
+pub Slow is Directory {
+  fn members(self, group: Str) -> Directory.members {
+    _ = tasks.sleep(@delay)
+    Directory.members(group)
+  }
+}
+
+pub Slow is App {
+  forward accounts
+
+  fn create(self, user: Str) -> App.create {
+    _ = tasks.sleep(@delay)
+    App.create(user)
+  }
+
+  fn disable(self, account: Account) -> App.disable {
+    _ = tasks.sleep(@delay)
+    App.disable(account)
   }
 }

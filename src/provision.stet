@@ -1,0 +1,116 @@
+// One run: it reads the accounts and the directory, and brings the accounts into line.
+import error
+import unicode { name_key }
+import ./answers { Cache }
+import ./app { Account, App }
+import ./expansion
+import ./observation { Observation, Person }
+import ./run_log { Action, Event, RunLog }
+import ./state
+import ./verdicts { Absences, Policy }
+
+pub data AccountsUnreadable { reason: error.Error }
+
+pub AccountsUnreadable is Shown {
+  fn text(self) -> LogLine { "can't list the app's accounts: {@reason}" }
+}
+
+// With no groups, everyone would be absent.
+pub type Groups = List<Text> where it.size > 0
+
+// If this fails, no account has been changed.
+pub fn run(groups: Groups, policy: Policy, state_folder: Path, edit log: RunLog) {
+  folder = state.open(state_folder)
+  earlier = folder.take_absences()
+
+  // The accounts come first, so that listing them doesn't use up the answers' lifetime.
+  accounts = list_accounts()
+  seen = observe(groups, policy.lifetime, edit log)
+  folder.save_absences(verdicts.absences(accounts, seen, earlier, Clock.monotonic()))
+
+  // If the lifetime is too short for every change, taking access away is the more urgent.
+  disable_absent(accounts, seen, earlier, policy, edit log)
+  create_missing(accounts, seen, edit log)
+}
+
+fn list_accounts() -> List<Account> {
+  match App.accounts() {
+    :listed(accounts) => accounts
+    :failed(reason) => fail AccountsUnreadable { reason }
+    :timed_out | :canceled | :malformed => fail AccountsUnreadable { reason: no_answer() }
+  }
+}
+
+// The cache is new in each run, so that no two observations share an answer.
+fn observe(groups: Groups, lifetime: Duration, edit log: RunLog) -> Observation {
+  var cache = Cache.new(lifetime), seen = Observation.new(Clock.now())
+  var cycles = Set<List<Text>>(), missing_groups = Set<Text>()
+  for group in groups {
+    expanded = expansion.expand(group, edit cache)
+    seen.add(expanded.users, expanded.expires)
+    for cycle in expanded.cycles {
+      if cycles.add(cycle) { log.add(:cycle(cycle)) }
+    }
+
+    for missing in expanded.missing_groups {
+      if missing_groups.add(missing) { log.add(:missing_group(missing)) }
+    }
+  }
+
+  seen
+}
+
+fn disable_absent(
+  accounts: [Account],
+  seen: Observation,
+  earlier: Absences,
+  policy: Policy,
+  edit log: RunLog,
+) {
+  for account in accounts {
+    match verdicts.judge(account, seen, earlier, policy, Clock.monotonic()) {
+      :leave => {}
+      :hold(hold) => log.add(:held(account.user, hold))
+      :disable => log.add(disable(account))
+    }
+  }
+}
+
+fn create_missing(accounts: [Account], seen: Observation, edit log: RunLog) {
+  has_account = Set.of(accounts.map(account => name_key(account.user)))
+  for key, person in seen.people {
+    if has_account.has(key) { continue }
+    if Clock.monotonic() < person.expires {
+      log.add(create(person.user))
+    } else {
+      log.add(:held(person.user, :expired))
+    }
+  }
+}
+
+fn disable(account: Account) -> Event {
+  match App.disable(account) {
+    :disabled => :disabled(account.user)
+    :failed(reason) => failed_change(account.user, :disable, reason)
+    :timed_out | :canceled | :malformed => :unconfirmed(account.user, :disable, no_answer())
+  }
+}
+
+fn create(user: Str) -> Event {
+  match App.create(user) {
+    :created => :created(user)
+    :exists => :exists(user)
+    :failed(reason) => failed_change(user, :create, reason)
+    :timed_out | :canceled | :malformed => :unconfirmed(user, :create, no_answer())
+  }
+}
+
+fn failed_change(user: Str, action: Action, reason: error.Error) -> Event {
+  if reason.had_no_effect() {
+    :refused(user, action, reason)
+  } else {
+    :unconfirmed(user, action, reason)
+  }
+}
+
+fn no_answer() -> error.Error { error.other("there was no answer") }

@@ -1,0 +1,112 @@
+import system { FakeDisk }
+import tasks
+import ./directory { Directory, Members }
+import ./fakes { FakeApp, FakeDirectory, Slow }
+
+with Directory = FakeDirectory {}, App = FakeApp {}
+with Fs, Disk, FileInfo, FileControl = FakeDisk.new()
+
+fn set_group(group: Str, users: List<Text>, groups: List<Text> = []) {
+  Directory.groups[group] = Members { users, groups }
+}
+
+fn set_accounts(users: [Str]) {
+  App.rows = users.map(user => Account { id: "id-{user}", user, is_enabled: true })
+}
+
+fn enabled_users() -> List<Text> { App.rows.filter(row => row.is_enabled).map(row => row.user) }
+
+// Waits, makes one run, and returns its log without the first line.
+fn run_after(wait: Duration, groups: Groups = ["eng"]) -> List<Text> {
+  _ = tasks.sleep(wait)
+  var log = RunLog.start(Clock.now())
+  logged = Console.line.calls.size
+  run(groups, Policy { lifetime: 5m }, "state", edit log)
+  Console.line.calls[logged..].map(call => call.args.l.unquoted())
+}
+
+test "missing accounts are created, and each cycle is logged once" {
+  set_group("eng", ["Ann"], ["ops", "gone"])
+  set_group("ops", ["bob", "ann"], ["eng"])
+  set_accounts(["ANN"])
+  expect run_after(1h, ["eng", "ops"])
+    == ["cycle: eng ops", "missing subgroup gone: taken as empty", "created bob"]
+  expect enabled_users() == ["ANN", "bob"]
+  expect Directory.members.calls.size == 3
+}
+
+test "an account is held back once, then disabled, and not enabled again" {
+  set_group("eng", ["ann"])
+  set_accounts(["ann", "bob"])
+  expect run_after(1h) == ["held back bob: absent for the first time"]
+  expect run_after(1h) == ["disabled bob"]
+  expect run_after(1h) == []
+
+  set_group("eng", ["ann", "bob"])
+  expect run_after(1h)
+    == ["held back bob: entitled, but the account is disabled, so enable it by hand"]
+  expect enabled_users() == ["ann"]
+}
+
+test "runs in quick succession count as one observation, and don't put off the next" {
+  set_group("eng", [])
+  set_accounts(["bob"])
+  _ = run_after(1h)
+  expect run_after(3m)
+    == ["held back bob: absent again, but less than a lifetime after the first time"]
+  expect run_after(3m) == ["disabled bob"]
+}
+
+test "a run that can't read a group changes nothing, and starts the count again" {
+  set_group("eng", ["ann"])
+  set_accounts(["bob"])
+  _ = run_after(1h)
+  set_group("eng", ["ann", "cy"])
+  expect run_after(1h, ["eng", "typo"]) fails expansion.Failure.no_such_group("typo")
+  expect enabled_users() == ["bob", "ann"]
+  expect run_after(1h) == ["held back bob: absent for the first time", "created cy"]
+}
+
+test "changes stop when the answers expire, and the next run makes the rest" {
+  set_group("eng", [])
+  set_accounts(["ann", "bob", "cy"])
+  _ = run_after(1h)
+  set_group("eng", ["di"])
+  log = with App = Slow { delay: 3m } { run_after(1h) }
+  expect log == [
+    "disabled ann",
+    "disabled bob",
+    "held back cy: the directory's answers expired first",
+    "held back di: the directory's answers expired first",
+  ]
+  expect run_after(1h) == ["disabled cy", "created di"]
+}
+
+test "an observation that outlasts the lifetime counts against nobody" {
+  set_group("eng", ["ann"])
+  set_group("ops", ["bob"])
+  set_accounts(["cy"])
+  log = with Directory = Slow { delay: 3m } { run_after(1h, ["eng", "ops"]) }
+  expect log == [
+    "held back cy: the directory's answers expired first",
+    "held back ann: the directory's answers expired first",
+    "created bob",
+  ]
+
+  expect run_after(1h, ["eng", "ops"]) == ["held back cy: absent for the first time", "created ann"]
+}
+
+test "a change that fails doesn't stop the others, and the next run tries it again" {
+  set_group("eng", [])
+  set_accounts(["ann", "bob"])
+  _ = run_after(1h)
+  App.disable.answer_next(:timed_out)
+  expect run_after(1h)
+    == ["tried to disable ann, but the app didn't confirm it: there was no answer", "disabled bob"]
+  expect run_after(1h) == ["disabled ann"]
+}
+
+test "a name can't forge a line of the log" {
+  set_group("eng", ["eve\ndisabled ann"])
+  expect run_after(1h) == [`created "eve\x0adisabled ann"`]
+}

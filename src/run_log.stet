@@ -1,0 +1,51 @@
+// The run log, which goes to standard output with one line for each event.
+import error
+import ./verdicts { Hold }
+
+pub type Action = create | disable
+
+// A case with a Text holds the name of the user or the group that it's about.
+pub type Event =
+  | cycle(List<Text>)
+  | missing_group(Text)
+  | created(Text)
+  | exists(Text)
+  | disabled(Text)
+  | held(Text, Hold)
+  | refused(Text, Action, error.Error)
+  | unconfirmed(Text, Action, error.Error)
+
+// Names come from other servers. A LogLine quotes them, so that none can forge a line.
+Event is Shown {
+  fn text(self) -> LogLine {
+    match self {
+      :cycle(groups) => {
+        var line: LogLine = "cycle:"
+        for group in groups { line.add(" {group}") }
+        line
+      }
+      :missing_group(group) => "missing subgroup {group}: taken as empty"
+      :created(user) => "created {user}"
+      :exists(user) => "exists {user}: the app says that it has this account already"
+      :disabled(user) => "disabled {user}"
+      :held(user, hold) => "held back {user}: {hold.reason}"
+      :refused(user, action, reason) => "failed to {action.name} {user}: {reason}"
+      :unconfirmed(user, action, reason) => {
+        "tried to {action.name} {user}, but the app didn't confirm it: {reason}"
+      }
+    }
+  }
+}
+
+// `unfinished` counts the accounts that need someone to look at why the run couldn't see to them.
+pub type RunLog { pub readonly unfinished: Size }
+
+pub fn RunLog.start(now: Moment) -> RunLog {
+  Console.line("run started at {now}")
+  RunLog { unfinished: 0 }
+}
+
+pub fn RunLog.add(edit self, event: Event) {
+  Console.line(event.text())
+  if event is :held(_, :expired) | :refused(_, _, _) | :unconfirmed(_, _, _) { @unfinished += 1 }
+}
