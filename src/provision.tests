@@ -110,3 +110,76 @@ test "a name can't forge a line of the log" {
   set_group("eng", ["eve\ndisabled ann"])
   expect run_after(1h) == [`created "eve\x0adisabled ann"`]
 }
+
+// ## Generated histories
+
+type Someone = ann | bob | cy
+type Trouble = directory_down | subgroup_down | app_down
+
+// What one run meets. The groups eng and ops hold each other.
+data Visit { is_hasty: Bool, eng: List<Someone>, ops: List<Someone>, trouble: Trouble? }
+
+// Returns whether the run succeeded.
+fn play(visit: Visit) -> Bool {
+  set_group("eng", visit.eng.map(person => person.name), ["ops"])
+  set_group("ops", visit.ops.map(person => person.name), ["eng"])
+  match visit.trouble {
+    none => {}
+    some(:directory_down) => Directory.members.answer_next(:timed_out)
+    some(:subgroup_down) => {
+      Directory.members.answer_next(:found(Directory.groups["eng"]))
+      Directory.members.answer_next(:failed(error.other("down")))
+    }
+    some(:app_down) => App.accounts.answer_next(:malformed)
+  }
+
+  _ = run_after(if visit.is_hasty { 2m } else { 1h }) catch _ { return false }
+  true
+}
+
+// Whether a run itself fetched both groups, and neither had the user. It goes by the recorded calls
+// alone, in which each run begins by listing the accounts. The latest run is 1 run back.
+fn was_freshly_absent(user: Str, runs_back: Int) -> Bool {
+  starts = App.accounts.calls.map(call => call.start_index)
+  at = starts.size - runs_back
+  start = starts.get(at) else return false
+  end = starts.get(at + 1) else Int.max_value()
+  fetched = Directory.members.calls.filter(call => start < call.start_index < end)
+  fetched.map(call => call.args.group) == ["eng", "ops"]
+    and fetched.all(call => call.result is some(:found(members)) and not members.users.has(user))
+}
+
+test "two fresh observations of absence come before every disabling" (history: List<Visit>) {
+  set_accounts(["ann", "bob", "cy"])
+  for visit in history { _ = play(visit) }
+  expect before App.disable(account) {
+    was_freshly_absent(account.user, runs_back: 1)
+      and was_freshly_absent(account.user, runs_back: 2)
+  }
+}
+
+test "the accounts agree with a plain model after every run" (history: List<Visit>) {
+  set_accounts(["ann"])
+  var is_enabled = Map.of_pairs([(Someone.ann, true)])
+  var minutes = 0, absent_at = Map<Someone, List<Int>>()
+  for visit in history {
+    expect play(visit) == (visit.trouble is none)
+    minutes += if visit.is_hasty { 2 } else { 60 }
+    for person in Someone.all {
+      edit times = absent_at.get_or_insert(person, [])
+      if visit.trouble is not none {
+        times.clear()
+      } else if visit.eng.has(person) or visit.ops.has(person) {
+        times.clear()
+        if not is_enabled.has(person) { is_enabled[person] = true }
+      } else if is_enabled.has(person) {
+        times.push(minutes)
+        if minutes - times[0] >= 5 { is_enabled[person] = false }
+      }
+    }
+
+    expect Map.of(App.rows, row => (row.user, row.is_enabled))
+      == Map.of_pairs(is_enabled.map((person, flag) => (Text(person.name), flag)))
+    expect App.rows.size == is_enabled.size
+  }
+}
