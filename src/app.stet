@@ -4,7 +4,7 @@ import error
 pub data Account { id: Text, user: Text, is_enabled: Bool }
 
 pub port App {
-  accounts() readonly within forever -> listed(List<Account>) | failed(error.Error)
+  accounts() within forever -> listed(List<Account>) | failed(error.Error)
 
   // `exists` means that the user has an account already, perhaps from a call whose reply was lost.
   create(user: Str) within forever -> created | exists | failed(error.Error)

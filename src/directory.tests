@@ -1,0 +1,54 @@
+import client
+import fake_net
+import test_peers { Step }
+import ./scripted { Exchange, reply }
+
+with fake_net, Http = client.new_pool(quiet: true)
+
+const first_page = `{"users": ["ann"], "groups": ["ops"], "next": "p 2"}`
+const last_page = `{"users": ["bob"], "groups": [], "next": null, "other": 1}`
+
+fn ask(group: Str, replies: [List<Step>]) -> Exchange<Directory.members> {
+  scripted.exchange(replies, () => {
+    with Directory = HttpDirectory { api: scripted.api() } { Directory.members(group) }
+  })
+}
+
+test "pages are joined, and a busy directory is asked again" {
+  asked = ask("../R&D", [reply(200, first_page), reply(503), reply(200, last_page)])
+  expect asked.result is :found(members)
+    and members == Members { users: ["ann", "bob"], groups: ["ops"] }
+  expect asked.requests == [
+    "GET /members?group=..%2FR%26D",
+    "GET /members?group=..%2FR%26D&cursor=p%202",
+    "GET /members?group=..%2FR%26D&cursor=p%202",
+  ]
+}
+
+test "only a 404 or a 410 means that there's no such group" {
+  expect ask("eng", [reply(each(404, 410))]).result is :missing
+  expect ask("eng", [reply(each(204, 302, 401, 403, 500))]).result is :failed(_)
+}
+
+test "an answer that is plainly partial is a failure" {
+  replies = each<List<List<Step>>>(
+    [reply(206, last_page)],
+    [reply(200, "\{\}")],
+    [reply(200, `{"users": ["ann"]}`)],
+    [reply(200, `{"users": ["ann"], "groups": [`)],
+    [reply(200, first_page), reply(404)],
+    [reply(200, first_page), reply(500)],
+  )
+  expect ask("eng", replies).result is :failed(_)
+}
+
+test "an answer that breaks off is a failure" {
+  start = test_peers.send(10, "HTTP/1.1 200 OK\r\ncontent-length: 999\r\n\r\n{last_page}")
+  cut_off: List<Step> = [start, Step { action: :close }]
+  expect ask("eng", [cut_off, cut_off, cut_off]).result is :failed(_)
+}
+
+test "pages that lead back to themselves are a failure" {
+  expect ask("eng", [reply(200, first_page), reply(200, first_page)]).result is :failed(e)
+    and "{e}".contains("circle")
+}
