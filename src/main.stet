@@ -39,6 +39,10 @@ fn main() -> u8 {
   var log = RunLog.start(Clock.now())
   with Directory = directory_client, App = app_client {
     provision.run(options.groups, policy, options.state.path(), edit log) catch e {
+      if e is run_log.Lost(_) {
+        return io.report(exit_unfinished, "provisioner: stopped, because the log can't be written")
+      }
+
       Console.line("run stopped with no account changed: {e}")
       return io.report(exit_nothing_changed, "provisioner: {e}")
     }

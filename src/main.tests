@@ -1,5 +1,6 @@
 // These tests run the real main against fakes of both servers, on a simulated machine.
 import json
+import tasks
 import server/scenarios {
   Behavior, CommandResult, FakeResponse, PeerRequest, Peers, checkpoint, peer_address, run_command,
   set_peer, set_peer_behavior, wait, write_file,
@@ -90,10 +91,12 @@ test "two hours bring the accounts into line" {
     expect events(first) == [
       "cycle: eng ops",
       "held back cy: absent for the first time",
+      "about to create bob",
       "created bob",
       "run finished",
     ]
-    expect events(next_hour()) == ["cycle: eng ops", "disabled cy", "run finished"]
+    expect events(next_hour())
+      == ["cycle: eng ops", "about to disable cy", "disabled cy", "run finished"]
     expect enabled_users() == ["ann", "bob"]
   })
 }
@@ -145,7 +148,7 @@ test "a change that the app refuses is logged, and the exit code is 1" {
     _ = next_hour()
     set_peer_behavior("app", Behavior { path: "/accounts/id-cy", response: :status(403) })
     run = next_hour()
-    expect run.exit_code == 1 and events(run)[1].starts_with("failed to disable cy: ")
+    expect run.exit_code == 1 and events(run)[2].starts_with("failed to disable cy: ")
   })
 }
 
@@ -167,5 +170,59 @@ test "a wrong command line or setting is refused before any call" {
     expect run_command("APP_TOKEN= --state state eng").exit_code == 2
     expect run_command("DIRECTORY_URL= --state state eng").exit_code == 2
     expect since.outgoing_calls("GET").is_empty()
+  })
+}
+
+// ## Failures of the machine and the network
+
+test "whatever fails, a run that saw someone breaks their series of absences" {
+  with_servers(() => {
+    _ = next_hour()
+    Peers.groups["ops"] = Members { users: ["bob", "cy"] }
+    wait(1h)
+    since = checkpoint()
+    _ = simulate(() => run_command("--state state eng"))
+    asked_directory = not since.outgoing_calls("GET /members").is_empty()
+
+    // If that run failed before it asked, the runs on either side are consecutive observations.
+    Peers.groups["ops"] = Members { users: ["bob"] }
+    expect next_hour().exit_code == 0
+    if asked_directory { expect enabled_users() == ["ann", "cy", "bob"] }
+  })
+}
+
+test "whatever fails in a first run, nobody is disabled, and later runs finish the job" {
+  with_servers(() => {
+    _ = simulate(() => run_command("--state state eng"))
+    wait(1h)
+    expect enabled_users().has("ann") and enabled_users().has("cy")
+    expect next_hour().exit_code == 0 and next_hour().exit_code == 0
+    expect enabled_users() == ["ann", "bob"]
+  })
+}
+
+test "whatever fails in a second run, the log is true to what the app did" {
+  with_servers(() => {
+    _ = next_hour()
+    wait(1h)
+    run = simulate(() => run_command("--state state eng"))
+    wait(1h)
+    is_disabled = not enabled_users().has("cy")
+    if run.stdout.contains("disabled cy") { expect is_disabled }
+    if run.stdout.contains("failed to disable cy") { expect not is_disabled }
+    if is_disabled { expect run.stdout.contains("about to disable cy") }
+
+    expect next_hour().exit_code == 0 and next_hour().exit_code == 0
+    expect enabled_users() == ["ann", "bob"]
+  })
+}
+
+test "runs that overlap count as one" {
+  with_servers(() => {
+    set_peer_behavior("directory", Behavior { delay: 5s })
+    runs = simulate(only: [], () => tasks.map_index(3, _ => run_command("--state state eng")))
+    expect runs.map(run => run.exit_code).sorted() == [0, 3, 3]
+    expect runs.count(run => run.stderr.contains("another run is using the state folder")) == 2
+    expect enabled_users() == ["ann", "cy", "bob"]
   })
 }

@@ -18,7 +18,7 @@ pub AccountsUnreadable is Shown {
 // With no groups, everyone would be absent.
 pub type Groups = List<Text> where it.size > 0
 
-// If this fails, no account has been changed.
+// If this fails with anything but `run_log.Lost`, no account has been changed.
 pub fn run(groups: Groups, policy: Policy, state_folder: Path, edit log: RunLog) {
   folder = state.open(state_folder)
   earlier = folder.take_absences()
@@ -71,7 +71,7 @@ fn disable_absent(
     match verdicts.judge(account, seen, earlier, policy, Clock.monotonic()) {
       :leave => {}
       :hold(hold) => log.add(:held(account.user, hold))
-      :disable => log.add(disable(account))
+      :disable => disable(account, edit log)
     }
   }
 }
@@ -81,28 +81,31 @@ fn create_missing(accounts: [Account], seen: Observation, edit log: RunLog) {
   for key, person in seen.people {
     if has_account.has(key) { continue }
     if Clock.monotonic() < person.expires {
-      log.add(create(person.user))
+      create(person.user, edit log)
     } else {
       log.add(:held(person.user, :expired))
     }
   }
 }
 
-fn disable(account: Account) -> Event {
-  match App.disable(account) {
+// A change is logged before it's sent too, so that a run that is killed leaves a trace of it.
+fn disable(account: Account, edit log: RunLog) {
+  log.add(:about_to(account.user, :disable))
+  log.add(match App.disable(account) {
     :disabled => :disabled(account.user)
     :failed(reason) => failed_change(account.user, :disable, reason)
     :timed_out | :canceled | :malformed => :unconfirmed(account.user, :disable, no_answer())
-  }
+  })
 }
 
-fn create(user: Str) -> Event {
-  match App.create(user) {
+fn create(user: Str, edit log: RunLog) {
+  log.add(:about_to(user, :create))
+  log.add(match App.create(user) {
     :created => :created(user)
     :exists => :exists(user)
     :failed(reason) => failed_change(user, :create, reason)
     :timed_out | :canceled | :malformed => :unconfirmed(user, :create, no_answer())
-  }
+  })
 }
 
 fn failed_change(user: Str, action: Action, reason: error.Error) -> Event {

@@ -1,10 +1,10 @@
-import system { FakeDisk }
+import system { FakeDisk, FakeStdout }
 import tasks
 import ./directory { Directory, Members }
 import ./fakes { FakeApp, FakeDirectory, Slow }
 
 with Directory = FakeDirectory {}, App = FakeApp {}
-with Fs, Disk, FileInfo, FileControl = FakeDisk.new()
+with Fs, Disk, FileInfo, FileControl = FakeDisk.new(), Stdout = FakeStdout.new()
 
 fn set_group(group: Str, users: List<Text>, groups: List<Text> = []) {
   Directory.groups[group] = Members { users, groups }
@@ -29,8 +29,12 @@ test "missing accounts are created, and each cycle is logged once" {
   set_group("eng", ["Ann"], ["ops", "gone"])
   set_group("ops", ["bob", "ann"], ["eng"])
   set_accounts(["ANN"])
-  expect run_after(1h, ["eng", "ops"])
-    == ["cycle: eng ops", "missing subgroup gone: taken as empty", "created bob"]
+  expect run_after(1h, ["eng", "ops"]) == [
+    "cycle: eng ops",
+    "missing subgroup gone: taken as empty",
+    "about to create bob",
+    "created bob",
+  ]
   expect enabled_users() == ["ANN", "bob"]
   expect Directory.members.calls.size == 3
 }
@@ -39,7 +43,7 @@ test "an account is held back once, then disabled, and not enabled again" {
   set_group("eng", ["ann"])
   set_accounts(["ann", "bob"])
   expect run_after(1h) == ["held back bob: absent for the first time"]
-  expect run_after(1h) == ["disabled bob"]
+  expect run_after(1h) == ["about to disable bob", "disabled bob"]
   expect run_after(1h) == []
 
   set_group("eng", ["ann", "bob"])
@@ -54,7 +58,7 @@ test "runs in quick succession count as one observation, and don't put off the n
   _ = run_after(1h)
   expect run_after(3m)
     == ["held back bob: absent again, but less than a lifetime after the first time"]
-  expect run_after(3m) == ["disabled bob"]
+  expect run_after(3m) == ["about to disable bob", "disabled bob"]
 }
 
 test "a run that can't read a group changes nothing, and starts the count again" {
@@ -64,7 +68,8 @@ test "a run that can't read a group changes nothing, and starts the count again"
   set_group("eng", ["ann", "cy"])
   expect run_after(1h, ["eng", "typo"]) fails expansion.Failure.no_such_group("typo")
   expect enabled_users() == ["bob", "ann"]
-  expect run_after(1h) == ["held back bob: absent for the first time", "created cy"]
+  expect run_after(1h)
+    == ["held back bob: absent for the first time", "about to create cy", "created cy"]
 }
 
 test "changes stop when the answers expire, and the next run makes the rest" {
@@ -74,12 +79,14 @@ test "changes stop when the answers expire, and the next run makes the rest" {
   set_group("eng", ["di"])
   log = with App = Slow { delay: 3m } { run_after(1h) }
   expect log == [
+    "about to disable ann",
     "disabled ann",
+    "about to disable bob",
     "disabled bob",
     "held back cy: the directory's answers expired first",
     "held back di: the directory's answers expired first",
   ]
-  expect run_after(1h) == ["disabled cy", "created di"]
+  expect run_after(1h) == ["about to disable cy", "disabled cy", "about to create di", "created di"]
 }
 
 test "an observation that outlasts the lifetime counts against nobody" {
@@ -90,10 +97,12 @@ test "an observation that outlasts the lifetime counts against nobody" {
   expect log == [
     "held back cy: the directory's answers expired first",
     "held back ann: the directory's answers expired first",
+    "about to create bob",
     "created bob",
   ]
 
-  expect run_after(1h, ["eng", "ops"]) == ["held back cy: absent for the first time", "created ann"]
+  expect run_after(1h, ["eng", "ops"])
+    == ["held back cy: absent for the first time", "about to create ann", "created ann"]
 }
 
 test "a change that fails doesn't stop the others, and the next run tries it again" {
@@ -101,14 +110,25 @@ test "a change that fails doesn't stop the others, and the next run tries it aga
   set_accounts(["ann", "bob"])
   _ = run_after(1h)
   App.disable.answer_next(:timed_out)
-  expect run_after(1h)
-    == ["tried to disable ann, but the app didn't confirm it: there was no answer", "disabled bob"]
-  expect run_after(1h) == ["disabled ann"]
+  expect run_after(1h) == [
+    "about to disable ann",
+    "tried to disable ann, but the app didn't confirm it: there was no answer",
+    "about to disable bob",
+    "disabled bob",
+  ]
+  expect run_after(1h) == ["about to disable ann", "disabled ann"]
+}
+
+test "no change is made once the log can't be written" {
+  set_group("eng", ["ann"])
+  Stdout.flush.answer_next(:failed(:full))
+  expect run_after(1h) fails run_log.Lost {}
+  expect App.create never called
 }
 
 test "a name can't forge a line of the log" {
   set_group("eng", ["eve\ndisabled ann"])
-  expect run_after(1h) == [`created "eve\x0adisabled ann"`]
+  expect run_after(1h) == [`about to create "eve\x0adisabled ann"`, `created "eve\x0adisabled ann"`]
 }
 
 // ## Generated histories

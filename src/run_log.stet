@@ -8,6 +8,7 @@ pub type Action = create | disable
 pub type Event =
   | cycle(List<Text>)
   | missing_group(Text)
+  | about_to(Text, Action)
   | created(Text)
   | exists(Text)
   | disabled(Text)
@@ -25,6 +26,7 @@ Event is Shown {
         line
       }
       :missing_group(group) => "missing subgroup {group}: taken as empty"
+      :about_to(user, action) => "about to {action.name} {user}"
       :created(user) => "created {user}"
       :exists(user) => "exists {user}: the app says that it has this account already"
       :disabled(user) => "disabled {user}"
@@ -37,7 +39,7 @@ Event is Shown {
   }
 }
 
-// `unfinished` counts the accounts that need someone to look at why the run couldn't see to them.
+// `unfinished` counts the changes that failed, weren't confirmed or ran out of time.
 pub type RunLog { pub readonly unfinished: Size }
 
 pub fn RunLog.start(now: Moment) -> RunLog {
@@ -45,7 +47,12 @@ pub fn RunLog.start(now: Moment) -> RunLog {
   RunLog { unfinished: 0 }
 }
 
+// The log couldn't be written.
+pub data Lost {}
+
+// Fails if the line can't be written, so that a run makes no changes that it can't log.
 pub fn RunLog.add(edit self, event: Event) {
   Console.line(event.text())
+  if Stdout.flush() is not :done { fail Lost {} }
   if event is :held(_, :expired) | :refused(_, _, _) | :unconfirmed(_, _, _) { @unfinished += 1 }
 }
