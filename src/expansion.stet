@@ -37,8 +37,23 @@ pub fn expand(root: Str, edit cache: Cache) -> Expansion {
 }
 
 fn expand_without_limit(root: Str, edit cache: Cache) -> Expansion {
+  // It has everyone from every answer, and expires no later than any of them.
+  claim if succeeds {
+    look_up(root) returned _ and every look_up returned answer {
+      result.expires <= answer.expires
+        and if answer.members is some(members) {
+          every user in members.users { result.users.has(user) }
+        }
+    }
+  }
+
   var walk = Walk.new(root), missing_groups = List<Text>(), expires = MonotonicTime.distant_future()
   while walk.next_group() is some(group) {
+    invariant walk.root == root and (walk.members.is_empty() or look_up(root) returned _)
+    invariant every look_up returned answer {
+      expires <= answer.expires and if answer.members is some(members) { walk.members.has(members) }
+    }
+
     answer = look_up(group, edit cache)
     expires = min(expires, answer.expires)
     if answer.members is none {

@@ -19,7 +19,7 @@ pub fn Observation.new(started: Moment) -> Observation {
 
 // Adds the people of one expansion.
 pub fn Observation.add(edit self, users: Set<Text>, expires: MonotonicTime) {
-  claim every user in users { @includes(user) }
+  claim every user in users { @people.has(name_key(user)) }
   claim every key, _ in old @people { @people.has(key) }
   claim every key, person in @people {
     (old @people).get(key) == person or users.has(person.user) and person.expires == expires

@@ -3,6 +3,7 @@ import error
 import unicode { name_key }
 import ./answers { Cache }
 import ./app { Account, App }
+import ./directory { Directory }
 import ./expansion
 import ./observation { Observation, Person }
 import ./run_log { Action, Event, RunLog }
@@ -20,13 +21,44 @@ pub type Groups = List<Text> where it.size > 0
 
 // If this fails with anything but `run_log.Lost`, no account has been changed.
 pub fn run(groups: Groups, policy: Policy, state_folder: Path, edit log: RunLog) {
+  // An account is only disabled once every group has been expanded, and none included its user.
+  claim before App.disable(account) {
+    (every group in groups { expansion.expand(group) returned _ })
+      and every expansion.expand returned expanded {
+        every user in expanded.users { name_key(user) != name_key(account.user) }
+      }
+  }
+
+  // None of those expansions has expired.
+  claim before App.disable(_) {
+    last read_clock returned now
+      and every expansion.expand returned expanded { now < expanded.expires }
+  }
+
+  // The run before found the account absent too.
+  claim before App.disable(account) {
+    any state.State.take_absences returned earlier { earlier.has(account.id) }
+  }
+
+  // An account is only created for someone in an expansion that hasn't expired.
+  claim before App.create(user) {
+    last read_clock returned now and any expansion.expand returned expanded {
+      expanded.users.has(user) and now < expanded.expires
+    }
+  }
+
+  claim before expansion.expand(group, _) { groups.has(group) }
+
+  // The last run's absences are off the disk before this one can learn that they have ended.
+  claim before Directory.members(_) { state.State.take_absences returned _ }
+
   folder = state.open(state_folder)
   earlier = folder.take_absences()
 
   // The accounts come first, so that listing them doesn't use up the answers' lifetime.
   accounts = list_accounts()
   seen = observe(groups, policy.lifetime, edit log)
-  folder.save_absences(verdicts.absences(accounts, seen, earlier, Clock.monotonic()))
+  folder.save_absences(verdicts.absences(accounts, seen, earlier, read_clock()))
 
   // If the lifetime is too short for every change, taking access away is the more urgent.
   disable_absent(accounts, seen, earlier, policy, edit log)
@@ -45,7 +77,19 @@ fn list_accounts() -> List<Account> {
 fn observe(groups: Groups, lifetime: Duration, edit log: RunLog) -> Observation {
   var cache = Cache.new(lifetime), seen = Observation.new(Clock.now())
   var cycles = Set<List<Text>>(), missing_groups = Set<Text>()
-  for group in groups {
+  for at, group in groups {
+    invariant every done in groups[..at] { expansion.expand(done) returned _ }
+    invariant every expansion.expand returned expanded {
+      seen.expires <= expanded.expires
+        and every user in expanded.users { seen.people.has(name_key(user)) }
+    }
+
+    invariant every _, person in seen.people {
+      any expansion.expand returned expanded {
+        expanded.users.has(person.user) and expanded.expires == person.expires
+      }
+    }
+
     expanded = expansion.expand(group, edit cache)
     seen.add(expanded.users, expanded.expires)
     for cycle in expanded.cycles {
@@ -68,7 +112,7 @@ fn disable_absent(
   edit log: RunLog,
 ) {
   for account in accounts {
-    match verdicts.judge(account, seen, earlier, policy, Clock.monotonic()) {
+    match verdicts.judge(account, seen, earlier, policy, read_clock()) {
       :leave => {}
       :hold(hold) => log.add(:held(account.user, hold))
       :disable => disable(account, edit log)
@@ -80,7 +124,7 @@ fn create_missing(accounts: [Account], seen: Observation, edit log: RunLog) {
   has_account = Set.of(accounts.map(account => name_key(account.user)))
   for key, person in seen.people {
     if has_account.has(key) { continue }
-    if Clock.monotonic() < person.expires {
+    if read_clock() < person.expires {
       create(person.user, edit log)
     } else {
       log.add(:held(person.user, :expired))
@@ -117,3 +161,6 @@ fn failed_change(user: Str, action: Action, reason: error.Error) -> Event {
 }
 
 fn no_answer() -> error.Error { error.other("there was no answer") }
+
+// The claims of `run` name this, to tell its readings from those that the HTTP client takes.
+fn read_clock() -> MonotonicTime { Clock.monotonic() }

@@ -1,6 +1,6 @@
 import system { FakeDisk, FakeStdout }
 import tasks
-import ./directory { Directory, Members }
+import ./directory { Members }
 import ./fakes { FakeApp, FakeDirectory, Slow }
 
 with Directory = FakeDirectory {}, App = FakeApp {}
