@@ -29,6 +29,17 @@ pub Failure is Shown {
 // Fails unless the directory answers for every subgroup. It gives up after one lifetime, when the
 // result would have expired anyway, so it finishes even if the directory's answers never end.
 pub fn expand(root: Str, edit cache: Cache) -> Expansion {
+  // It has the people of the group and of every subgroup, and expires with the oldest answer.
+  claim if succeeds {
+    look_up(root) returned _ and every look_up returned answer {
+      result.expires <= answer.expires
+        and if answer.members is some(members) {
+          (every user in members.users { result.users.has(user) })
+            and every subgroup in members.groups { look_up(subgroup) returned _ }
+        }
+    }
+  }
+
   tasks.limit_waits(cache.lifetime, () => {
     expand_without_limit(root, edit cache) catch e {
       fail if tasks.is_canceled() { Failure.too_slow(root) } else { e }
@@ -37,19 +48,10 @@ pub fn expand(root: Str, edit cache: Cache) -> Expansion {
 }
 
 fn expand_without_limit(root: Str, edit cache: Cache) -> Expansion {
-  // It has everyone from every answer, and expires no later than any of them.
-  claim if succeeds {
-    look_up(root) returned _ and every look_up returned answer {
-      result.expires <= answer.expires
-        and if answer.members is some(members) {
-          every user in members.users { result.users.has(user) }
-        }
-    }
-  }
-
   var walk = Walk.new(root), missing_groups = List<Text>(), expires = MonotonicTime.distant_future()
   while walk.next_group() is some(group) {
-    invariant walk.root == root and (walk.members.is_empty() or look_up(root) returned _)
+    invariant walk.root == root
+    invariant every at in 0..walk.members.size { look_up(walk.groups[at]) returned _ }
     invariant every look_up returned answer {
       expires <= answer.expires and if answer.members is some(members) { walk.members.has(members) }
     }

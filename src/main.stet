@@ -25,6 +25,9 @@ Options is cli.Cli {
 
 type Lifetime = Duration where it > 0s, "must be more than 0s"
 
+// So the claims of `provision.run` cover every change that the program makes.
+claim never uses App except [provision.run]
+
 const exit_unfinished: u8 = 1
 const exit_bad_setting: u8 = 2
 const exit_nothing_changed: u8 = 3

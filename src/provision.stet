@@ -40,6 +40,22 @@ pub fn run(groups: Groups, policy: Policy, state_folder: Path, edit log: RunLog)
     any state.State.take_absences returned earlier { earlier.has(account.id) }
   }
 
+  // It only leaves an absence for the next run on the same grounds.
+  claim before state.State.save_absences(_, absences) {
+    every id, _ in absences {
+      (every group in groups { expansion.expand(group) returned _ })
+        and last read_clock returned now
+        and any list_accounts returned accounts {
+          any account in accounts {
+            account.id == id and every expansion.expand returned expanded {
+              now < expanded.expires
+                and every user in expanded.users { name_key(user) != name_key(account.user) }
+            }
+          }
+        }
+    }
+  }
+
   // An account is only created for someone in an expansion that hasn't expired.
   claim before App.create(user) {
     last read_clock returned now and any expansion.expand returned expanded {
@@ -47,6 +63,7 @@ pub fn run(groups: Groups, policy: Policy, state_folder: Path, edit log: RunLog)
     }
   }
 
+  // Only the chosen groups count.
   claim before expansion.expand(group, _) { groups.has(group) }
 
   // The last run's absences are off the disk before this one can learn that they have ended.

@@ -40,6 +40,9 @@ pub fn Walk.next_group(self) -> Text? {
 // Records the members of the group that `next_group` returned.
 pub fn Walk.record(edit self, take members: Frozen<Members>) {
   require @members.size < @groups.size
+  claim @root == old @root and @members == old @members + [old members]
+  claim @groups.size >= (old @groups).size
+    and every at in 0..(old @groups).size { @groups[at] == (old @groups)[at] }
 
   for subgroup in members.groups {
     if @met.add(subgroup) { @groups.push(subgroup) }
