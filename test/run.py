@@ -1,0 +1,129 @@
+#!/usr/bin/env python3
+# Runs the built program, $PROGRAM, over real sockets against a large directory. One server on
+# $PORT stands in for both the directory and the app.
+import collections
+import http.server
+import json
+import os
+import subprocess
+import threading
+import time
+import urllib.parse
+
+PEOPLE, TEAMS, DEPARTMENTS, PAGE_SIZE = 100_000, 5_000, 20, 1_000
+
+# The teams form one long cycle, which every department shares.
+people = [f"user{i}" for i in range(PEOPLE)]
+teams = [f"team{i}" for i in range(TEAMS)]
+departments = [f"department{i}" for i in range(DEPARTMENTS)]
+groups = {team: (people[i::TEAMS], [teams[(i + 1) % TEAMS]]) for i, team in enumerate(teams)}
+groups |= {department: ([], [teams[i]]) for i, department in enumerate(departments)}
+
+joiners, leavers = people[:2_000], [f"leaver{i}" for i in range(2_000)]
+accounts = [
+    {"id": str(i), "user": user, "enabled": True}
+    for i, user in enumerate(people[len(joiners):] + leavers)
+]
+fetches = collections.Counter()
+
+
+class Servers(http.server.BaseHTTPRequestHandler):
+    protocol_version = "HTTP/1.1"
+    disable_nagle_algorithm = True
+
+    def do_GET(self):
+        url = urllib.parse.urlsplit(self.path)
+        query = dict(urllib.parse.parse_qsl(url.query))
+        if url.path == "/directory/members":
+            fetches[query["group"]] += 1
+            users, subgroups = groups[query["group"]]
+            self.reply(200, {"users": users, "groups": subgroups})
+        else:
+            assert url.path == "/app/accounts", url.path
+            start = int(query.get("cursor", 0))
+            end = start + PAGE_SIZE
+            cursor = str(end) if end < len(accounts) else None
+            self.reply(200, {"accounts": accounts[start:end], "next": cursor})
+
+    def do_POST(self):
+        accounts.append({"id": str(len(accounts)), "enabled": True, **self.body()})
+        self.reply(201, {})
+
+    def do_PATCH(self):
+        accounts[int(self.path.removeprefix("/app/accounts/"))].update(self.body())
+        self.reply(200, {})
+
+    def body(self):
+        return json.loads(self.rfile.read(int(self.headers["Content-Length"])))
+
+    def reply(self, status, value):
+        body = json.dumps(value).encode()
+        self.send_response(status)
+        self.send_header("Content-Length", str(len(body)))
+        self.end_headers()
+        self.wfile.write(body)
+
+    def log_message(self, *_):
+        pass
+
+
+server = http.server.ThreadingHTTPServer(("127.0.0.1", int(os.environ["PORT"])), Servers)
+threading.Thread(target=server.serve_forever, daemon=True).start()
+
+url = f"http://127.0.0.1:{server.server_port}"
+settings = {
+    "DIRECTORY_URL": f"{url}/directory",
+    "DIRECTORY_TOKEN": "placeholder",
+    "APP_URL": f"{url}/app",
+    "APP_TOKEN": "placeholder",
+}
+
+
+def run(*arguments, stdout=subprocess.PIPE):
+    fetches.clear()
+    started = time.monotonic()
+    result = subprocess.run(
+        [os.environ["PROGRAM"], "--state", "state", *arguments],
+        env={**os.environ, **settings},
+        stdout=stdout,
+        text=True,
+    )
+    print(f"exit code {result.returncode} after {time.monotonic() - started:.1f} s")
+    return result
+
+
+def enabled_users():
+    return sorted(account["user"] for account in accounts if account["enabled"])
+
+
+def users_in(log, prefix):
+    return sorted(line.removeprefix(prefix).split(":")[0] for line in log if line.startswith(prefix))
+
+
+# Nothing is changed if the log can't be written.
+if os.path.exists("/dev/full"):
+    before = enabled_users()
+    with open("/dev/full", "w") as full:
+        result = run("department0", stdout=full)
+    assert result.returncode == 1 and enabled_users() == before
+
+first = run(*departments)
+log = first.stdout.splitlines()
+assert first.returncode == 0
+assert fetches == {group: 1 for group in groups}
+assert [line.split()[1:] for line in log if line.startswith("cycle:")] == [sorted(teams)]
+assert users_in(log, "created ") == sorted(joiners)
+assert users_in(log, "held back ") == sorted(leavers)
+assert enabled_users() == sorted(people + leavers)
+
+# Backdating the absences stands in for an hour's wait.
+with open("state/absences.json") as file:
+    absent = json.load(file)["absent_since"]
+an_hour_ago = time.strftime("%Y-%m-%dT%H:%M:%SZ", time.gmtime(time.time() - 3600))
+with open("state/absences.json", "w") as file:
+    json.dump({"absent_since": dict.fromkeys(absent, an_hour_ago)}, file)
+
+second = run(*departments)
+assert second.returncode == 0
+assert users_in(second.stdout.splitlines(), "disabled ") == sorted(leavers)
+assert enabled_users() == sorted(people)
