@@ -161,6 +161,32 @@ test "a directory that is slower than the lifetime stops the run" {
   })
 }
 
+test "a change isn't sent again after the lifetime" {
+  with_servers(() => {
+    _ = next_hour()
+    set_peer_behavior("app", Behavior {
+      path: "/accounts/id-cy",
+      response: :status(503),
+      delay: 6s,
+    })
+
+    since = checkpoint()
+    expect next_hour("--lifetime 10s eng").exit_code == 1
+    expect since.outgoing_calls("PATCH").size == 2
+  })
+}
+
+test "a misspelled group costs nobody their account" {
+  with_servers(() => {
+    for _ in 0..3 {
+      expect events(next_hour("egn"))
+        == ["run stopped with no account changed: the directory has no group egn"]
+    }
+
+    expect enabled_users() == ["ann", "cy"]
+  })
+}
+
 test "a wrong command line or setting is refused before any call" {
   with_servers(() => {
     since = checkpoint()

@@ -1,5 +1,6 @@
 // One run: it reads the accounts and the directory, and brings the accounts into line.
 import error
+import tasks
 import unicode { name_key }
 import ./answers { Cache }
 import ./app { Account, App }
@@ -132,7 +133,7 @@ fn disable_absent(
     match verdicts.judge(account, seen, earlier, policy, read_clock()) {
       :leave => {}
       :hold(hold) => log.add(:held(account.user, hold))
-      :disable => disable(account, edit log)
+      :disable => disable(account, seen.expires, edit log)
     }
   }
 }
@@ -142,31 +143,41 @@ fn create_missing(accounts: [Account], seen: Observation, edit log: RunLog) {
   for key, person in seen.people {
     if has_account.has(key) { continue }
     if read_clock() < person.expires {
-      create(person.user, edit log)
+      create(person, edit log)
     } else {
       log.add(:held(person.user, :expired))
     }
   }
 }
 
-// A change is logged before it's sent too, so that a run that is killed leaves a trace of it.
-fn disable(account: Account, edit log: RunLog) {
-  log.add(:about_to(account.user, :disable))
-  log.add(match App.disable(account) {
+fn disable(account: Account, expires: MonotonicTime, edit log: RunLog) {
+  time_left = announce(account.user, :disable, expires, edit log) else return
+  log.add(match tasks.limit_waits(time_left, () => App.disable(account)) {
     :disabled => :disabled(account.user)
     :failed(reason) => failed_change(account.user, :disable, reason)
     :timed_out | :canceled | :malformed => :unconfirmed(account.user, :disable, no_answer())
   })
 }
 
-fn create(user: Str, edit log: RunLog) {
-  log.add(:about_to(user, :create))
-  log.add(match App.create(user) {
-    :created => :created(user)
-    :exists => :exists(user)
-    :failed(reason) => failed_change(user, :create, reason)
-    :timed_out | :canceled | :malformed => :unconfirmed(user, :create, no_answer())
+fn create(person: Person, edit log: RunLog) {
+  time_left = announce(person.user, :create, person.expires, edit log) else return
+  log.add(match tasks.limit_waits(time_left, () => App.create(person.user)) {
+    :created => :created(person.user)
+    :exists => :exists(person.user)
+    :failed(reason) => failed_change(person.user, :create, reason)
+    :timed_out | :canceled | :malformed => :unconfirmed(person.user, :create, no_answer())
   })
+}
+
+// Logs a change before it's sent, so that a run that is killed leaves a trace of it. Returns the
+// time that is left for the change and its retries, or none if a slow log has used that up.
+fn announce(user: Str, action: Action, expires: MonotonicTime, edit log: RunLog) -> Duration? {
+  log.add(:about_to(user, action))
+  now = read_clock()
+  if now < expires { return expires - now }
+
+  log.add(:held(user, :expired))
+  none
 }
 
 fn failed_change(user: Str, action: Action, reason: error.Error) -> Event {

@@ -1,5 +1,4 @@
 import system { FakeDisk, FakeStdout }
-import tasks
 import ./directory { Members }
 import ./fakes { FakeApp, FakeDirectory, Slow }
 
@@ -82,11 +81,18 @@ test "changes stop when the answers expire, and the next run makes the rest" {
     "about to disable ann",
     "disabled ann",
     "about to disable bob",
-    "disabled bob",
+    "tried to disable bob, but the app didn't confirm it: there was no answer",
     "held back cy: the directory's answers expired first",
     "held back di: the directory's answers expired first",
   ]
-  expect run_after(1h) == ["about to disable cy", "disabled cy", "about to create di", "created di"]
+  expect run_after(1h) == [
+    "about to disable bob",
+    "disabled bob",
+    "about to disable cy",
+    "disabled cy",
+    "about to create di",
+    "created di",
+  ]
 }
 
 test "an observation that outlasts the lifetime counts against nobody" {
@@ -124,6 +130,14 @@ test "no change is made once the log can't be written" {
   Stdout.flush.answer_next(:failed(:full))
   expect run_after(1h) fails run_log.Lost {}
   expect App.create never called
+}
+
+test "a change whose answers expire while it's being logged isn't sent" {
+  set_accounts(["ann"])
+  var log = RunLog.start(Clock.now())
+  disable(copy App.rows[0], expires: Clock.monotonic(), edit log)
+  create(Person { user: "bob", expires: Clock.monotonic() }, edit log)
+  expect App.disable never called and App.create never called and log.unfinished == 2
 }
 
 test "a name can't forge a line of the log" {
