@@ -21,3 +21,20 @@
 5. Every group that is in a cycle is named in the log.
 6. Only people in the chosen groups get an account.
 7. Every account that is changed or held back is in the log.
+
+## Other rules
+- A run that is killed, or stops with exit code 3, starts every account's count again. The exception
+  is one that couldn't lock, read or clear the state, since that never asks the directory.
+- If any group or subgroup can't be read, the run changes nothing. A chosen group that doesn't exist
+  counts as unreadable, but a subgroup that doesn't exist is logged and taken as empty.
+- A group that takes longer than the lifetime to expand counts as unreadable.
+- If any of a run's expansions has expired by the time that the last is done, nobody counts as absent.
+- There's no limit on the time between two runs in a row.
+- A damaged absences.json stops every run until it's removed.
+- User names match whatever their case, Unicode composition or surrounding spaces. Group names are
+  passed on as they are.
+- Cycles that share a group are logged as one, with the names sorted.
+- Accounts are disabled before any are created. One change that fails doesn't stop the others.
+- A change is logged before it's sent, and again with its outcome. If the log can't be written, the
+  run stops.
+- A request is tried up to three times, for up to 30 s each. One page of a list may be up to 1 GiB.
