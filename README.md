@@ -20,7 +20,7 @@ or a timer:
 
 A URL has to be https, unless it's on the same machine. The run log goes to standard output:
 
-    run started at 2027-03-01T10:00:00.000Z
+    run started at 2027-03-01T10:00:00.017007Z
     cycle: engineering oncall
     held back admin: absent, but named by --keep
     held back cy: absent for the first time
@@ -66,6 +66,7 @@ Proved:
 Only tested:
 - That the saved absences are those of the run just before, through kills, power cuts, disk
   failures and overlapping runs.
+- That a lookup gives the directory's answer for that group, and asks the cache with the right time.
 - That the clock is read again for each change, and that no retry is sent after the lifetime.
 - That an expansion has nobody else, and that its cycles name exactly the right groups. Both are
   compared with a plain model on every directory of four groups, and on generated larger ones.
