@@ -12,11 +12,17 @@ with scenarios
 
 // ## The fake servers
 
-shared type Servers { groups: Map<Text, Members>, accounts: List<Account> }
+shared type Servers {
+  groups: Map<Text, Members>,
+  accounts: List<Account>,
+  // If this is set, it's the app's response to every change, and no change is made.
+  refusal: FakeResponse? = none,
+}
 
 Servers is Peers {
   fn respond(edit self, request: PeerRequest) -> FakeResponse {
     expect request.header("authorization") == "Bearer {request.peer}-token"
+    if request.route is ["POST" | "PATCH", ..] and @refusal is some(refusal) { return refusal }
     match request.route {
       ["GET", "members"] => {
         members = @groups.get(request.query["group"]) else return FakeResponse { status: 404 }
@@ -126,6 +132,16 @@ test "--keep spares an account, and --lifetime sets how far apart two runs must 
   })
 }
 
+test "two runs have to be ten minutes apart by default" {
+  with_servers(() => {
+    (pause, is_disabled) = each((9m + 58s, false), (10m, true))
+    _ = next_hour()
+    wait(pause)
+    expect run_command("--state state eng").exit_code == 0
+    expect enabled_users().has("cy") == not is_disabled
+  })
+}
+
 test "nothing changes while a server is down or the state is damaged" {
   with_servers(() => {
     match each("directory", "app", "state") {
@@ -152,6 +168,47 @@ test "a change that the app refuses is logged, and the exit code is 1" {
   })
 }
 
+test "a change that the app doesn't confirm is never logged as made" {
+  with_servers(() => {
+    _ = next_hour()
+    Peers.groups["eng"].users.push("di")
+    (status, outcomes) = each<(Int, List<Text>)>(
+      (403, ["failed to disable cy", "failed to create di"]),
+      (
+        500,
+        [
+          "tried to disable cy, but the app didn't confirm it",
+          "tried to create di, but the app didn't confirm it",
+        ],
+      ),
+    )
+    Peers.refusal = FakeResponse { status }
+    run = next_hour()
+    expect events(run).map(line => Text(line.cut(':').0)) == [
+      "cycle",
+      "about to disable cy",
+      outcomes[0],
+      "about to create di",
+      outcomes[1],
+      "run finished",
+    ]
+    expect run.exit_code == 1 and run.stderr.contains("has 2 failed or expired changes")
+  })
+}
+
+test "an account that turns out to exist isn't logged as created, and isn't a failure" {
+  with_servers(() => {
+    Peers.refusal = FakeResponse { status: 409 }
+    run = next_hour()
+    expect run.exit_code == 0
+      and events(run)[2..] == [
+        "about to create bob",
+        "exists bob: the app says that it has this account already",
+        "run finished",
+      ]
+  })
+}
+
 test "a directory that is slower than the lifetime stops the run" {
   with_servers(() => {
     set_peer_behavior("directory", Behavior { delay: 8s })
@@ -173,6 +230,15 @@ test "a change isn't sent again after the lifetime" {
     since = checkpoint()
     expect next_hour("--lifetime 10s eng").exit_code == 1
     expect since.outgoing_calls("PATCH").size == 2
+  })
+}
+
+test "a creation isn't sent again after the lifetime" {
+  with_servers(() => {
+    Peers.refusal = FakeResponse { status: 503, delay_ms: 6000 }
+    since = checkpoint()
+    expect next_hour("--lifetime 10s eng").exit_code == 1
+    expect since.outgoing_calls("POST").size == 2
   })
 }
 

@@ -1,3 +1,4 @@
+import sim
 import system { FakeDisk, FakeStdout }
 import ./directory { Members }
 import ./fakes { FakeApp, FakeDirectory, Slow }
@@ -36,6 +37,23 @@ test "missing accounts are created, and each cycle is logged once" {
   ]
   expect enabled_users() == ["ANN", "bob"]
   expect Directory.members.calls.size == 3
+}
+
+test "separate cycles and missing subgroups are all logged, whichever group leads to them" {
+  set_group("eng", [], ["a", "c", "gone", "lost"])
+  set_group("a", [], ["b"])
+  set_group("b", [], ["a"])
+  set_group("c", [], ["c"])
+  set_group("ops", [], ["b", "d", "lost", "retired"])
+  set_group("d", [], ["ops"])
+  expect run_after(1h, ["eng", "ops"]) == [
+    "cycle: a b",
+    "cycle: c",
+    "missing subgroup gone: taken as empty",
+    "missing subgroup lost: taken as empty",
+    "cycle: d ops",
+    "missing subgroup retired: taken as empty",
+  ]
 }
 
 test "an account is held back once, then disabled, and not enabled again" {
@@ -93,6 +111,21 @@ test "changes stop when the answers expire, and the next run makes the rest" {
     "about to create di",
     "created di",
   ]
+}
+
+test "a creation only gets the time that its expansion has left" {
+  sim.set_max_delay(0ms)  // The times below are exact.
+  set_group("eng", ["ann", "bob", "cy"])
+  start = Clock.monotonic()
+  log = with App = Slow { delay: 3m } { run_after(0s) }
+  expect log == [
+    "about to create ann",
+    "created ann",
+    "about to create bob",
+    "tried to create bob, but the app didn't confirm it: there was no answer",
+    "held back cy: the directory's answers expired first",
+  ]
+  expect Clock.monotonic() == start + 5m
 }
 
 test "an observation that outlasts the lifetime counts against nobody" {
