@@ -9,6 +9,10 @@
   the first. One that starts sooner holds the account back again, and doesn't restart the count.
 - **What if the directory gives a partial answer in two runs in a row?** It can't be told from a real
   departure, so those accounts are disabled, however many there are. SPEC.md sets no ceiling.
+- **What if an account is renamed while a run is going?** A run goes by the users that the accounts
+  had when it listed them, and disables by id. So an account that is due to be disabled still is,
+  even if it's given to someone entitled in those minutes. To prevent that, the app would have to
+  refuse a change to an account whose user isn't the one expected.
 - **Which protocols do the two servers speak?** SPEC.md names none, so README.md defines a small JSON
   API for each.
 
@@ -25,6 +29,8 @@
 ## Other rules
 - A run that is killed, or stops with exit code 3, starts every account's count again. The exception
   is one that couldn't lock, read or clear the state, since that never asks the directory.
+- An account's count starts again if the app gives it another user. It also does if absences.json is
+  from a version that didn't record users.
 - If any group or subgroup can't be read, the run changes nothing. A chosen group that doesn't exist
   counts as unreadable, but a subgroup that doesn't exist is logged and taken as empty.
 - A group that takes longer than the lifetime to expand counts as unreadable.

@@ -36,22 +36,26 @@ pub fn run(groups: Groups, policy: Policy, state_folder: Path, edit log: RunLog)
       and every expansion.expand returned expanded { now < expanded.expires }
   }
 
-  // The run before found the account absent too.
+  // The run before found the account absent too, and it had the same user then.
   claim before App.disable(account) {
-    any state.State.take_absences returned earlier { earlier.has(account.id) }
+    any state.State.take_absences returned earlier {
+      earlier.get(account.id) is some(absence) and name_key(absence.user) == name_key(account.user)
+    }
   }
 
   // It only leaves an absence for the next run on the same grounds.
   claim before state.State.save_absences(_, absences) {
-    every id, _ in absences {
+    every id, absence in absences {
       (every group in groups { expansion.expand(group) returned _ })
         and last read_clock returned now
         and any list_accounts returned accounts {
           any account in accounts {
-            account.id == id and every expansion.expand returned expanded {
-              now < expanded.expires
-                and every user in expanded.users { name_key(user) != name_key(account.user) }
-            }
+            account.id == id
+              and account.user == absence.user
+              and every expansion.expand returned expanded {
+                now < expanded.expires
+                  and every user in expanded.users { name_key(user) != name_key(account.user) }
+              }
           }
         }
     }

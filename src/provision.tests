@@ -69,6 +69,18 @@ test "an account is held back once, then disabled, and not enabled again" {
   expect enabled_users() == ["ann"]
 }
 
+test "one partial answer doesn't disable an account that was just renamed" {
+  set_group("eng", ["ann.new"])
+  set_accounts(["ann.old"])
+  App.create.answer_next(:failed(error.new(403)))
+  expect run_after(1h)[0] == "held back ann.old: absent for the first time"
+
+  App.rows[0].user = "ann.new"
+  set_group("eng", [])
+  expect run_after(1h) == ["held back ann.new: absent for the first time"]
+  expect run_after(1h) == ["about to disable ann.new", "disabled ann.new"]
+}
+
 test "runs in quick succession count as one observation, and don't put off the next" {
   set_group("eng", [])
   set_accounts(["bob"])
@@ -219,6 +231,23 @@ fn was_freshly_absent(user: Str, runs_back: Int) -> Bool {
 test "two fresh observations of absence come before every disabling" (history: List<Visit>) {
   set_accounts(["ann", "bob", "cy"])
   for visit in history { _ = play(visit) }
+  expect before App.disable(account) {
+    was_freshly_absent(account.user, runs_back: 1)
+      and was_freshly_absent(account.user, runs_back: 2)
+  }
+}
+
+// Before a run, the app may give its one account to another user.
+test "only the user who was absent twice loses a renamed account" (
+  history: List<(Someone?, Visit)>,
+) {
+  App.rows = [Account { id: "7", user: "ann", is_enabled: true }]
+  for (new_user, visit) in history {
+    if new_user is some(user) { App.rows[0].user = user.name }
+    _ = play(visit)
+    App.rows.truncate(1)  // A new account would have the user that this one is given next.
+  }
+
   expect before App.disable(account) {
     was_freshly_absent(account.user, runs_back: 1)
       and was_freshly_absent(account.user, runs_back: 2)

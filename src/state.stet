@@ -3,8 +3,18 @@ import io
 import json { Json }
 import ./verdicts { Absences }
 
-data Saved { absent_since: Absences }
-Saved is Json { is_saved = true }
+data Saved { absences: Absences }
+
+Saved is Json {
+  is_saved = true
+  version = 2
+
+  // Version 1 didn't say which user was absent, so its absences can't count against anyone.
+  fn upgrade(take _old: SavedV1) -> Saved { Saved { absences: Map() } }
+}
+
+data SavedV1 { absent_since: Map<Text, Moment> }
+SavedV1 is Json
 
 pub type Failure = in_use | damaged(json.Error) | unusable(io.Error)
 
@@ -43,9 +53,9 @@ pub fn State.take_absences(self) -> Absences {
 
   saved = json.decode_saved<Saved>(contents) catch e { fail Failure.damaged(e) }
   @save_absences(Map())
-  saved.absent_since
+  saved.absences
 }
 
 pub fn State.save_absences(self, absences: Absences) {
-  io.save(@file, json.encode(Saved { absent_since: absences })) catch e { fail Failure.unusable(e) }
+  io.save(@file, json.encode(Saved { absences })) catch e { fail Failure.unusable(e) }
 }

@@ -1,21 +1,36 @@
 import system { FakeDisk }
+import ./verdicts { Absence }
 
 with Fs, Disk, FileInfo, FileControl = FakeDisk.new()
 
-fn bob_is_absent() -> Absences { Map.of_pairs([("7", Moment.from_seconds(1_800_000_000))]) }
+fn bob_is_absent() -> Absences {
+  Map.of_pairs([("7", Absence { user: "bob", since: Moment.from_seconds(1_800_000_000) })])
+}
 
 test "absences are handed to the next run, and to no later one" {
   expect open("state").take_absences().is_empty()
   open("state").save_absences(bob_is_absent())
-  expect io.read_text("state/absences.json") == `{"absent_since":{"7":"2027-01-15T08:00:00.000Z"}}`
+  expect io.read_text("state/absences.json")
+    == `{"stet_version":2,"absences":{"7":{"user":"bob","since":"2027-01-15T08:00:00.000Z"}}}`
 
   expect open("state").take_absences() == bob_is_absent()
   Disk.restart(each(0..9))  // The power fails.
   expect open("state").take_absences().is_empty()
 }
 
+test "absences that were saved without their users count against nobody" {
+  io.make_folders("state")
+  io.save("state/absences.json", `{"absent_since":{"7":"2027-01-15T08:00:00.000Z"}}`)
+  expect open("state").take_absences().is_empty()
+}
+
 test "a damaged file is reported, and left as it is" {
-  contents = each("", "\{\}", `{"absent_since":{"7":"yesterday"}}`)
+  contents = each(
+    "",
+    "\{\}",
+    `{"absent_since":{"7":"yesterday"}}`,
+    `{"stet_version":2,"absences":{"7":{"since":"2027-01-15T08:00:00.000Z"}}}`,
+  )
   io.make_folders("state")
   io.save("state/absences.json", contents)
   expect open("state").take_absences() fails :damaged(_)

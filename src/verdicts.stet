@@ -10,9 +10,12 @@ pub data Policy {
   kept_users: List<Text> = [],
 }
 
-// The accounts that a run found absent, by id, each with the start of the first run in its
-// unbroken series of absences.
-pub type Absences = Map<Text, Moment>
+// `user` is who was looked for, and `since` is the start of the first run in the unbroken series
+// that didn't find them.
+pub data Absence { user: Text, since: Moment }
+
+// The accounts that a run found absent, by id.
+pub type Absences = Map<Text, Absence>
 
 pub type Verdict = leave | disable | hold(Hold)
 
@@ -37,8 +40,9 @@ pub fn judge(
       and not seen.includes(account.user)
       and now < seen.expires
       and policy.kept_users.all(user => name_key(user) != name_key(account.user))
-      and earlier.get(account.id) is some(since)
-      and seen.started - since >= policy.lifetime)
+      and earlier.get(account.id) is some(absence)
+      and name_key(absence.user) == name_key(account.user)
+      and seen.started - absence.since >= policy.lifetime)
 
   // An account that is out of step with the directory is never passed over in silence.
   claim (result is :leave) == (account.is_enabled == seen.includes(account.user))
@@ -51,7 +55,7 @@ pub fn judge(
   key = name_key(account.user)
   if policy.kept_users.any(user => name_key(user) == key) { return :hold(:kept) }
   if not seen.is_fresh(now) { return :hold(:expired) }
-  since = earlier.get(account.id) else return :hold(:first_absence)
+  since = absent_since(account, earlier) else return :hold(:first_absence)
   if seen.started - since < policy.lifetime { :hold(:too_soon) } else { :disable }
 }
 
@@ -63,9 +67,18 @@ pub fn absences(
   now: MonotonicTime,
 ) -> Absences {
   // Only a fresh observation counts against an account, and only one that doesn't include it.
-  claim every id, _ in result {
+  claim every id, absence in result {
     now < seen.expires
-      and accounts.any(account => account.id == id and not seen.includes(account.user))
+      and not seen.includes(absence.user)
+      and accounts.any(account => account.id == id and account.user == absence.user)
+  }
+
+  // A series starts with this run, unless the run before missed the same user.
+  claim every id, absence in result {
+    absence.since == seen.started
+      or earlier.get(id) is some(before)
+        and name_key(before.user) == name_key(absence.user)
+        and absence.since == before.since
   }
 
   // Every enabled account that it doesn't include is counted.
@@ -82,8 +95,15 @@ pub fn absences(
     if not account.is_enabled or seen.includes(account.user) { continue }
 
     // If the clock has been set back, a time in the future would put off the disabling until then.
-    absent[account.id] = min(earlier.get(account.id) else seen.started, seen.started)
+    since = min(absent_since(account, earlier) else seen.started, seen.started)
+    absent[account.id] = Absence { user: account.user, since }
   }
 
   absent
+}
+
+// An absence from before an account was renamed says nothing about the user that it has now.
+fn absent_since(account: Account, earlier: Absences) -> Moment? {
+  absence = try earlier.get(account.id)
+  if name_key(absence.user) == name_key(account.user) { absence.since } else { none }
 }

@@ -12,7 +12,7 @@ fn seeing_ann() -> Observation {
 }
 
 fn absent_for(time: Duration, users: [Str]) -> Absences {
-  Map.of(users, user => (Text("id-{user}"), Clock.now() - time))
+  Map.of(users, user => (Text("id-{user}"), Absence { user, since: Clock.now() - time }))
 }
 
 test "each kind of account gets its verdict" {
@@ -37,8 +37,26 @@ test "the second absence has to be fresh, and a lifetime after the first" {
 test "an absence keeps its first time, and ends when the account is seen, disabled or gone" {
   accounts = [account("ann"), account("bob"), account("cy"), account("di", false)]
   earlier = absent_for(1h, ["ann", "bob", "di", "gone"])
-  expect absences(accounts, seeing_ann(), earlier, Clock.monotonic())
-    == Map.of_pairs([("id-bob", Clock.now() - 1h), ("id-cy", Clock.now())])
+  expect absences(accounts, seeing_ann(), earlier, Clock.monotonic()) == Map.of_pairs([
+    ("id-bob", Absence { user: "bob", since: Clock.now() - 1h }),
+    ("id-cy", Absence { user: "cy", since: Clock.now() }),
+  ])
+}
+
+test "a new user starts an account's count again, but a new spelling doesn't" {
+  (seen, now, earlier) = (seeing_ann(), Clock.monotonic(), absent_for(1h, ["bob"]))
+  (user, verdict, absent_time) =
+    each<(Text, Verdict, Duration)>(("rob", :hold(:first_absence), 0s), (" BOB", :disable, 1h))
+  renamed = Account { ..account("bob"), user }
+  expect judge(renamed, seen, earlier, policy, now) == verdict
+  expect absences([renamed], seen, earlier, now)
+    == Map.of_pairs([("id-bob", Absence { user, since: Clock.now() - absent_time })])
+}
+
+test "a new account doesn't inherit the absence of its user's old one" {
+  again = Account { ..account("bob"), id: "other" }
+  expect judge(again, seeing_ann(), absent_for(1h, ["bob"]), policy, Clock.monotonic())
+    == :hold(:first_absence)
 }
 
 test "an absence that is dated in the future starts again now" {

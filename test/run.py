@@ -118,10 +118,12 @@ assert enabled_users() == sorted(people + leavers)
 
 # Backdating the absences stands in for an hour's wait.
 with open("state/absences.json") as file:
-    absent = json.load(file)["absent_since"]
+    saved = json.load(file)
 an_hour_ago = time.strftime("%Y-%m-%dT%H:%M:%SZ", time.gmtime(time.time() - 3600))
+for absence in saved["absences"].values():
+    absence["since"] = an_hour_ago
 with open("state/absences.json", "w") as file:
-    json.dump({"absent_since": dict.fromkeys(absent, an_hour_ago)}, file)
+    json.dump(saved, file)
 
 second = run(*departments)
 assert second.returncode == 0
