@@ -74,6 +74,50 @@ pub fn run(groups: Groups, policy: Policy, state_folder: Path, edit log: RunLog)
   // The last run's absences are off the disk before this one can learn that they have ended.
   claim before Directory.members(_) { state.State.take_absences returned _ }
 
+  // Each change is logged just before it's sent.
+  claim before App.disable(account) {
+    last RunLog.add(_, event) returned _
+      and event is :about_to(user, :disable)
+      and user == account.user
+  }
+
+  claim before App.create(created) {
+    last RunLog.add(_, event) returned _ and event is :about_to(user, :create) and user == created
+  }
+
+  // The log never says more than the app did.
+  claim before RunLog.add(_, event) {
+    match event {
+      :created(user) => last App.create(user) returned :created
+      :exists(user) => last App.create(user) returned :exists
+      :disabled(user) => last App.disable(account) returned :disabled and account.user == user
+      :refused(user, :create, _) => {
+        last App.create(user) returned :failed(reason) and reason.had_no_effect()
+      }
+      :refused(user, :disable, _) => {
+        last App.disable(account) returned :failed(reason)
+          and reason.had_no_effect()
+          and account.user == user
+      }
+      else => true
+    }
+  }
+
+  // A run that finishes has logged the outcome of each change.
+  claim if succeeds { has_logged_creations() and has_logged_disablings() }
+
+  // It has dealt with each account that is out of step, and with each person who has none.
+  claim if succeeds {
+    any list_accounts returned accounts {
+      any observe returned seen {
+        has_dealt_with_accounts(accounts, seen) and has_dealt_with_people(accounts, seen)
+      }
+    }
+  }
+
+  // It has logged each cycle of each expansion.
+  claim if succeeds { has_logged_cycles() }
+
   folder = state.open(state_folder)
   earlier = folder.take_absences()
 
@@ -97,6 +141,8 @@ fn list_accounts() -> List<Account> {
 
 // The cache is new in each run, so that no two observations share an answer.
 fn observe(groups: Groups, lifetime: Duration, edit log: RunLog) -> Observation {
+  claim if succeeds { has_logged_cycles() }
+
   var cache = Cache.new(lifetime), seen = Observation.new(Clock.now())
   var cycles = Set<List<Text>>(), missing_groups = Set<Text>()
   for at, group in groups {
@@ -112,9 +158,14 @@ fn observe(groups: Groups, lifetime: Duration, edit log: RunLog) -> Observation 
       }
     }
 
+    invariant has_logged_cycles() and every cycle in cycles { has_logged_cycle(cycle) }
+
     expanded = expansion.expand(group, edit cache)
     seen.add(expanded.users, expanded.expires)
-    for cycle in expanded.cycles {
+    for done, cycle in expanded.cycles {
+      invariant every known in cycles { has_logged_cycle(known) }
+      invariant every known in expanded.cycles[..done] { has_logged_cycle(known) }
+
       if cycles.add(cycle) { log.add(:cycle(cycle)) }
     }
 
@@ -133,7 +184,11 @@ fn disable_absent(
   policy: Policy,
   edit log: RunLog,
 ) {
-  for account in accounts {
+  claim if succeeds { has_dealt_with_accounts(accounts, seen) }
+
+  for at, account in accounts {
+    invariant has_dealt_with_accounts(accounts[..at], seen)
+
     match verdicts.judge(account, seen, earlier, policy, read_clock()) {
       :leave => {}
       :hold(hold) => log.add(:held(account.user, hold))
@@ -143,6 +198,8 @@ fn disable_absent(
 }
 
 fn create_missing(accounts: [Account], seen: Observation, edit log: RunLog) {
+  claim if succeeds { has_dealt_with_people(accounts, seen) }
+
   has_account = Set.of(accounts.map(account => name_key(account.user)))
   for key, person in seen.people {
     if has_account.has(key) { continue }
@@ -176,6 +233,10 @@ fn create(person: Person, edit log: RunLog) {
 // Logs a change before it's sent, so that a run that is killed leaves a trace of it. Returns the
 // time that is left for the change and its retries, or none if a slow log has used that up.
 fn announce(user: Str, action: Action, expires: MonotonicTime, edit log: RunLog) -> Duration? {
+  claim if succeeds and result is some(time_left) {
+    last read_clock returned now and time_left == expires - now
+  }
+
   log.add(:about_to(user, action))
   now = read_clock()
   if now < expires { return expires - now }
@@ -196,3 +257,60 @@ fn no_answer() -> error.Error { error.other("there was no answer") }
 
 // The claims of `run` name this, to tell its readings from those that the HTTP client takes.
 fn read_clock() -> MonotonicTime { Clock.monotonic() }
+
+// ## Terms for the claims
+
+spec fn has_logged_creations() -> Bool {
+  after App.create(user) returned outcome {
+    any RunLog.add(_, event) returned _ {
+      match outcome {
+        :created => event is :created(name) and name == user
+        :exists => event is :exists(name) and name == user
+        else =>
+          event is :refused(name, :create, _) | :unconfirmed(name, :create, _) and name == user
+      }
+    }
+  }
+}
+
+spec fn has_logged_disablings() -> Bool {
+  after App.disable(account) returned outcome {
+    any RunLog.add(_, event) returned _ {
+      match outcome {
+        :disabled => event is :disabled(name) and name == account.user
+        else => event is :refused(name, :disable, _) | :unconfirmed(name, :disable, _)
+          and name == account.user
+      }
+    }
+  }
+}
+
+spec fn has_logged_cycle(cycle: [Text]) -> Bool {
+  any RunLog.add(_, event) returned _ { event is :cycle(groups) and groups == cycle }
+}
+
+spec fn has_logged_cycles() -> Bool {
+  not any expansion.expand returned expanded {
+    any cycle in expanded.cycles { not has_logged_cycle(cycle) }
+  }
+}
+
+spec fn was_held_back(user: Str) -> Bool {
+  any RunLog.add(_, event) returned _ { event is :held(name, _) and name == user }
+}
+
+spec fn has_dealt_with_accounts(accounts: [Account], seen: Observation) -> Bool {
+  every account in accounts {
+    account.is_enabled == seen.people.has(name_key(account.user))
+      or App.disable(account) called
+      or was_held_back(account.user)
+  }
+}
+
+spec fn has_dealt_with_people(accounts: [Account], seen: Observation) -> Bool {
+  every key, person in seen.people {
+    accounts.any(account => name_key(account.user) == key)
+      or App.create(person.user) called
+      or was_held_back(person.user)
+  }
+}

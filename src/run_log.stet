@@ -52,6 +52,11 @@ pub data Lost {}
 
 // Fails if the line can't be written, so that a run makes no changes that it can't log.
 pub fn RunLog.add(edit self, event: Event) {
+  claim if succeeds {
+    Console.line(event.text()) called
+      and after Console.line returned _ { Stdout.flush returned :done }
+  }
+
   Console.line(event.text())
   if Stdout.flush() is not :done { fail Lost {} }
   if event is :held(_, :expired) | :refused(_, _, _) | :unconfirmed(_, _, _) { @unfinished += 1 }
