@@ -9,11 +9,24 @@ import ./directory { Members }
 // `members` is none if the directory has no such group.
 pub data Answer { members: Frozen<Members>?, expires: MonotonicTime }
 
+pub spec fn Answer.has_user(self, user: Text) -> Bool {
+  @members is some(members) and members.users.has(user)
+}
+
+pub spec fn Answer.has_subgroup(self, group: Text) -> Bool {
+  @members is some(members) and members.groups.has(group)
+}
+
 pub type Cache { pub readonly lifetime: Duration, answers: lru.Lru<Text, Answer> }
   claim lru.is_well_formed(@answers)
   claim every group: Text, now: MonotonicTime {
     if lru.live_value_of(@answers, group, now) is some(answer) { now < answer.expires }
   }
+
+// Whether this answer is stored for the group, expired or not.
+pub spec fn Cache.holds(self, group: Text, answer: Answer) -> Bool {
+  identical(lru.value_of(@answers, group), some(answer))
+}
 
 // The cache lasts for one run, and has no size limit: a walk holds the same answers anyway.
 pub fn Cache.new(lifetime: Duration) -> Cache {
@@ -22,7 +35,10 @@ pub fn Cache.new(lifetime: Duration) -> Cache {
 
 pub fn Cache.get(edit self, group: Str, now: MonotonicTime) -> Answer? {
   // A kept answer is never given out after its lifetime.
-  claim if result is some(answer) { now < answer.expires }
+  claim if result is some(answer) { now < answer.expires and (old self).holds(group, answer) }
+  claim every other: Text, answer: Answer {
+    if @holds(other, answer) { (old self).holds(other, answer) }
+  }
 
   @answers.get(group, now)
 }
@@ -35,6 +51,11 @@ pub fn Cache.keep(
   asked_at: MonotonicTime,
 ) -> Answer {
   claim result.expires == asked_at + @lifetime
+  claim every other: Text, answer: Answer {
+    if @holds(other, answer) {
+      if other == group { identical(answer, result) } else { (old self).holds(other, answer) }
+    }
+  }
 
   answer = Answer { members: members.map(found => Frozen.of(found)), expires: asked_at + @lifetime }
   _ = @answers.put(group, answer, weight: 0, expires: answer.expires)

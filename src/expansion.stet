@@ -3,6 +3,7 @@ import error
 import tasks
 import ./answers { Answer, Cache }
 import ./directory { Directory, Members }
+import ./timing { read_clock }
 import ./walk { Walk }
 
 pub data Expansion {
@@ -40,6 +41,34 @@ pub fn expand(root: Str, edit cache: Cache) -> Expansion {
     }
   }
 
+  // The group itself exists.
+  claim if succeeds {
+    any look_up(group) returned answer { group == root and answer.members is not none }
+  }
+
+  // It has nobody else.
+  claim if succeeds {
+    every user in result.users {
+      any look_up returned answer { answer.has_user(user) }
+    }
+  }
+
+  // It only looks up, and only fetches, groups that an answer has named.
+  claim before look_up(group, _) {
+    group == root or any look_up returned answer { answer.has_subgroup(group) }
+  }
+
+  claim before fetch(group, _) {
+    group == root
+      or (any fetch returned answer { answer.has_subgroup(group) })
+      or any parent: Text, answer: Answer {
+        (old cache).holds(parent, answer) and answer.has_subgroup(group)
+      }
+  }
+
+  // Each answer came from the directory, or was in the cache for that same group.
+  claim if succeeds { uses_true_answers(old cache, cache) }
+
   tasks.limit_waits(cache.lifetime, () => {
     expand_without_limit(root, edit cache) catch e {
       fail if tasks.is_canceled() { Failure.too_slow(root) } else { e }
@@ -56,6 +85,16 @@ fn expand_without_limit(root: Str, edit cache: Cache) -> Expansion {
       expires <= answer.expires and if answer.members is some(members) { walk.members.has(members) }
     }
 
+    invariant every members in walk.members {
+      any look_up returned answer { members == (answer.members else Members {}) }
+    }
+
+    invariant every look_up(looked_up) returned answer {
+      looked_up != root or answer.members is not none
+    }
+
+    invariant uses_true_answers(old cache, cache)
+
     answer = look_up(group, edit cache)
     expires = min(expires, answer.expires)
     if answer.members is none {
@@ -71,9 +110,44 @@ fn expand_without_limit(root: Str, edit cache: Cache) -> Expansion {
 }
 
 fn look_up(group: Str, edit cache: Cache) -> Answer {
-  now = Clock.monotonic()
-  if cache.get(group, now) is some(kept) { return kept }
+  // A kept answer is only used if it's still fresh, by a new reading of the clock.
+  claim if succeeds and fetch never called { last read_clock returned now and now < result.expires }
 
+  // The answer, and all that the cache holds afterward, was either just fetched or already there.
+  claim if succeeds {
+    (was_fetched(group, result) or (old cache).holds(group, result))
+      and every fetch returned answer { identical(answer, result) }
+  }
+
+  claim if succeeds {
+    cache.lifetime == (old cache).lifetime and every other: Text, answer: Answer {
+      if cache.holds(other, answer) {
+        was_fetched(other, answer) or (old cache).holds(other, answer)
+      }
+    }
+  }
+
+  cache.get(group, read_clock()) else fetch(group, edit cache)
+}
+
+// Asks the directory, and keeps its answer.
+fn fetch(group: Str, edit cache: Cache) -> Answer {
+  // The answer is just what the directory said about this group, and a failure is never one.
+  claim Directory.members.calls.size <= 1
+  claim if succeeds {
+    last Directory.members(group) returned said and match result.members {
+      some(members) => said is :found(found) and found == members
+      none => said is :missing
+    }
+  }
+
+  // It expires one lifetime after a reading of the clock from before the directory was asked.
+  claim before read_clock { Directory.members never called }
+  claim if succeeds {
+    last read_clock returned asked_at and result.expires == asked_at + (old cache).lifetime
+  }
+
+  now = read_clock()
   match Directory.members(group) {
     :found(members) => cache.keep(group, members, asked_at: now)
     :missing => cache.keep(group, none, asked_at: now)
@@ -82,4 +156,24 @@ fn look_up(group: Str, edit cache: Cache) -> Answer {
       fail Failure.unreadable(group, error.other("there was no answer"))
     }
   }
+}
+
+// ## Terms for the claims
+
+pub spec fn was_fetched(group: Text, answer: Answer) -> Bool {
+  any fetch(asked) returned given { asked == group and identical(given, answer) }
+}
+
+// Relates the lookups and fetches so far to what the cache held before them, and holds after them.
+spec fn uses_true_answers(before: Cache, after: Cache) -> Bool {
+  after.lifetime == before.lifetime
+    and (not any look_up(group) returned answer {
+      not was_fetched(group, answer) and not before.holds(group, answer)
+    })
+    and (not any fetch returned answer {
+      not any look_up returned used { identical(used, answer) }
+    })
+    and every group: Text, answer: Answer {
+      if after.holds(group, answer) { was_fetched(group, answer) or before.holds(group, answer) }
+    }
 }

@@ -2,13 +2,14 @@
 import error
 import tasks
 import unicode { name_key }
-import ./answers { Cache }
+import ./answers { Answer, Cache }
 import ./app { Account, App }
 import ./directory { Directory }
 import ./expansion
 import ./observation { Observation, Person }
 import ./run_log { Action, Event, RunLog }
 import ./state
+import ./timing { read_clock }
 import ./verdicts { Absences, Policy }
 
 pub data AccountsUnreadable { reason: error.Error }
@@ -70,6 +71,33 @@ pub fn run(groups: Groups, policy: Policy, state_folder: Path, edit log: RunLog)
 
   // Only the chosen groups count.
   claim before expansion.expand(group, _) { groups.has(group) }
+
+  // The same rules hold of what the directory said in this run, whatever the cache and the walks
+  // made of it. The claims of `fetch` tie each answer to one call of the directory, and its time.
+  claim never uses Directory except [expansion.fetch]
+  claim before App.disable(account) { is_freshly_absent(account.user, groups) }
+  claim before state.State.save_absences(_, absences) {
+    every _, absence in absences { is_freshly_absent(absence.user, groups) }
+  }
+
+  claim before App.create(user) {
+    last read_clock returned now
+      and any expansion.fetch returned answer { answer.has_user(user) and now < answer.expires }
+  }
+
+  claim before expansion.fetch(_, cache) { cache.lifetime == policy.lifetime }
+  claim before expansion.fetch(group, _) {
+    groups.has(group) or any expansion.fetch returned answer { answer.has_subgroup(group) }
+  }
+
+  // The clock is read again for each change, after anything that the log made it wait for.
+  claim before App.disable(_) {
+    after RunLog.add returned _ { read_clock returned _ }
+  }
+
+  claim before App.create(_) {
+    after RunLog.add returned _ { read_clock returned _ }
+  }
 
   // The last run's absences are off the disk before this one can learn that they have ended.
   claim before Directory.members(_) { state.State.take_absences returned _ }
@@ -142,6 +170,7 @@ fn list_accounts() -> List<Account> {
 // The cache is new in each run, so that no two observations share an answer.
 fn observe(groups: Groups, lifetime: Duration, edit log: RunLog) -> Observation {
   claim if succeeds { has_logged_cycles() }
+  claim if succeeds { has_fetched_all(groups) and matches_answers(result) }
 
   var cache = Cache.new(lifetime), seen = Observation.new(Clock.now())
   var cycles = Set<List<Text>>(), missing_groups = Set<Text>()
@@ -156,6 +185,11 @@ fn observe(groups: Groups, lifetime: Duration, edit log: RunLog) -> Observation 
       any expansion.expand returned expanded {
         expanded.users.has(person.user) and expanded.expires == person.expires
       }
+    }
+
+    invariant cache.lifetime == lifetime and has_fetched_all(groups[..at]) and matches_answers(seen)
+    invariant every kept: Text, answer: Answer {
+      if cache.holds(kept, answer) { expansion.was_fetched(kept, answer) }
     }
 
     invariant has_logged_cycles() and every cycle in cycles { has_logged_cycle(cycle) }
@@ -255,10 +289,45 @@ fn failed_change(user: Str, action: Action, reason: error.Error) -> Event {
 
 fn no_answer() -> error.Error { error.other("there was no answer") }
 
-// The claims of `run` name this, to tell its readings from those that the HTTP client takes.
-fn read_clock() -> MonotonicTime { Clock.monotonic() }
-
 // ## Terms for the claims
+
+// The directory has answered for each of these groups, and for every subgroup that it has named.
+spec fn has_fetched_all(groups: [Text]) -> Bool {
+  (every group in groups {
+    any expansion.fetch(asked) returned answer { asked == group and answer.members is not none }
+  })
+    and not any expansion.fetch returned answer {
+      answer.members is some(members)
+        and any subgroup in members.groups { expansion.fetch(subgroup) never returned _ }
+    }
+}
+
+spec fn is_freshly_absent(user: Str, groups: [Text]) -> Bool {
+  has_fetched_all(groups)
+    and last read_clock returned now
+    and every expansion.fetch returned answer {
+      now < answer.expires
+        and if answer.members is some(members) {
+          every member in members.users { name_key(member) != name_key(user) }
+        }
+    }
+}
+
+// The observation has the people of the directory's answers and no others, and doesn't outlast
+// them.
+spec fn matches_answers(seen: Observation) -> Bool {
+  (every expansion.fetch returned answer {
+    seen.expires <= answer.expires
+      and if answer.members is some(members) {
+        every user in members.users { seen.people.has(name_key(user)) }
+      }
+  })
+    and every _, person in seen.people {
+      any expansion.fetch returned answer {
+        answer.has_user(person.user) and person.expires <= answer.expires
+      }
+    }
+}
 
 spec fn has_logged_creations() -> Bool {
   after App.create(user) returned outcome {
