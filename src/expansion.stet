@@ -2,6 +2,7 @@
 import error
 import tasks
 import ./answers { Answer, Cache }
+import ./cycles { is_round_trip, names_all }
 import ./directory { Directory, Members }
 import ./timing { read_clock }
 import ./walk { Walk }
@@ -53,6 +54,13 @@ pub fn expand(root: Str, edit cache: Cache) -> Expansion {
     }
   }
 
+  // However the answers lead from a group back to itself, one cycle names every group on the way.
+  claim if succeeds {
+    every path: List<Text> {
+      if is_round_trip(path) and follows_answers(path) { names_all(result.cycles, path) }
+    }
+  }
+
   // It only looks up, and only fetches, groups that an answer has named.
   claim before look_up(group, _) {
     group == root or any look_up returned answer { answer.has_subgroup(group) }
@@ -91,6 +99,12 @@ fn expand_without_limit(root: Str, edit cache: Cache) -> Expansion {
 
     invariant every look_up(looked_up) returned answer {
       looked_up != root or answer.members is not none
+    }
+
+    invariant every look_up(parent) returned answer {
+      if answer.members is some(members) {
+        any at in 0..walk.members.size { walk.groups[at] == parent and walk.members[at] == members }
+      }
     }
 
     invariant uses_true_answers(old cache, cache)
@@ -159,6 +173,13 @@ fn fetch(group: Str, edit cache: Cache) -> Answer {
 }
 
 // ## Terms for the claims
+
+// Whether each group on the path holds the next, according to an answer that was looked up.
+spec fn follows_answers(path: [Text]) -> Bool {
+  every i in 1..path.size {
+    any look_up(group) returned answer { group == path[i - 1] and answer.has_subgroup(path[i]) }
+  }
+}
 
 pub spec fn was_fetched(group: Text, answer: Answer) -> Bool {
   any fetch(asked) returned given { asked == group and identical(given, answer) }

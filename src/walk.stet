@@ -1,6 +1,6 @@
 // Keeps track of a walk through nested groups. It says which group to read next, and is told what
 // that group holds, so it needs no ports.
-import graph
+import ./cycles { Link, is_round_trip, names_all }
 import ./directory { Members }
 
 pub type Walk {
@@ -62,18 +62,27 @@ pub fn Walk.users(self) -> Set<Text> {
   users
 }
 
-// Returns each set of groups that hold each other, sorted by name. Cycles that share a group count
-// as one, since there can be exponentially many ways around them.
+// Whether the group has been read, and the subgroup is directly in it.
+pub spec fn Walk.has_link(self, group: Text, subgroup: Text) -> Bool {
+  any at in 0..@members.size { @groups[at] == group and @members[at].groups.has(subgroup) }
+}
+
+// Returns each set of groups that hold each other, as `cycles.find` does.
 pub fn Walk.cycles(self) -> List<List<Text>> {
-  var edges = List<(Text, Text)>(), holds_itself = Set<Text>()
-  for at, answer in @members {
-    group = @groups[at]
-    for subgroup in answer.groups { edges.push((group, subgroup)) }
-    if answer.groups.has(group) { holds_itself.add(group) }
+  claim every path: List<Text> {
+    if is_round_trip(path) and (every i in 1..path.size { @has_link(path[i - 1], path[i]) }) {
+      names_all(result, path)
+    }
   }
 
-  graph.strongly_connected_components(@groups, edges)
-    .filter(groups => groups.size > 1 or groups.any(group => holds_itself.has(group)))
-    .map(groups => groups.sorted())
-    .sorted()
+  var links = List<Link>()
+  for at, answer in @members {
+    invariant every done in 0..at {
+      every subgroup in @members[done].groups { cycles.has_link(links, @groups[done], subgroup) }
+    }
+
+    for subgroup in answer.groups { links.push(Link { group: @groups[at], subgroup }) }
+  }
+
+  cycles.find(links)
 }
