@@ -34,6 +34,8 @@ pub fn Cache.new(lifetime: Duration) -> Cache {
 }
 
 pub fn Cache.get(edit self, group: Str, now: MonotonicTime) -> Answer? {
+  claim terminates
+
   // A kept answer is never given out after its lifetime.
   claim if result is some(answer) { now < answer.expires and (old self).holds(group, answer) }
   claim every other: Text, answer: Answer {
@@ -50,6 +52,7 @@ pub fn Cache.keep(
   take members: Members?,
   asked_at: MonotonicTime,
 ) -> Answer {
+  claim terminates
   claim result.expires == asked_at + @lifetime
   claim every other: Text, answer: Answer {
     if @holds(other, answer) {

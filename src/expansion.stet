@@ -74,6 +74,9 @@ pub fn expand(root: Str, edit cache: Cache) -> Expansion {
       }
   }
 
+  // It looks none up twice, so it needs no more lookups than the directory has groups.
+  claim before look_up(group, _) { look_up(group) never called }
+
   // Each answer came from the directory, or was in the cache for that same group.
   claim if succeeds { uses_true_answers(old cache, cache) }
 
@@ -87,6 +90,13 @@ pub fn expand(root: Str, edit cache: Cache) -> Expansion {
 fn expand_without_limit(root: Str, edit cache: Cache) -> Expansion {
   var walk = Walk.new(root), missing_groups = List<Text>(), expires = MonotonicTime.distant_future()
   while walk.next_group() is some(group) {
+    // Every turn records an answer, so the loop can't spin between lookups.
+    decreases (1 << 56) - walk.members.size
+    invariant look_up never failed and look_up.calls.size == walk.members.size
+    invariant every look_up(looked_up) returned _ {
+      any at in 0..walk.members.size { walk.groups[at] == looked_up }
+    }
+
     invariant walk.root == root
     invariant every at in 0..walk.members.size { look_up(walk.groups[at]) returned _ }
     invariant every look_up returned answer {

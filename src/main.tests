@@ -17,6 +17,7 @@ shared type Servers {
   accounts: List<Account>,
   // If this is set, it's the app's response to every change, and no change is made.
   refusal: FakeResponse? = none,
+  has_endless_pages: Bool = false,
 }
 
 Servers is Peers {
@@ -24,6 +25,10 @@ Servers is Peers {
     expect request.header("authorization") == "Bearer {request.peer}-token"
     if request.route is ["POST" | "PATCH", ..] and @refusal is some(refusal) { return refusal }
     match request.route {
+      ["GET", "members"] if @has_endless_pages => FakeResponse {
+        body: "\{\"users\": [], \"groups\": [], \"next\": \"{request.query.get("cursor") else ""}x\"\}",
+        delay_ms: 500,
+      }
       ["GET", "members"] => {
         members = @groups.get(request.query["group"]) else return FakeResponse { status: 404 }
         FakeResponse {
@@ -212,6 +217,15 @@ test "an account that turns out to exist isn't logged as created, and isn't a fa
 test "a directory that is slower than the lifetime stops the run" {
   with_servers(() => {
     set_peer_behavior("directory", Behavior { delay: 8s })
+    run = next_hour("--lifetime 10s eng")
+    expect run.exit_code == 3
+      and run.stderr.contains("the group eng can't be expanded within the lifetime")
+  })
+}
+
+test "expansion finishes even if a group's pages never end" {
+  with_servers(() => {
+    Peers.has_endless_pages = true
     run = next_hour("--lifetime 10s eng")
     expect run.exit_code == 3
       and run.stderr.contains("the group eng can't be expanded within the lifetime")

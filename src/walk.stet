@@ -40,6 +40,7 @@ pub fn Walk.next_group(self) -> Text? {
 // Records the members of the group that `next_group` returned.
 pub fn Walk.record(edit self, take members: Frozen<Members>) {
   require @members.size < @groups.size
+  claim terminates
   claim @root == old @root and @members == old @members + [old members]
   claim @groups.size >= (old @groups).size
     and every at in 0..(old @groups).size { @groups[at] == (old @groups)[at] }
@@ -53,6 +54,7 @@ pub fn Walk.record(edit self, take members: Frozen<Members>) {
 
 // Returns everyone in the groups that have been read.
 pub fn Walk.users(self) -> Set<Text> {
+  claim terminates
   claim every user: Text {
     result.has(user) == @members.any(answer => answer.users.has(user))
   }
@@ -69,6 +71,7 @@ pub spec fn Walk.has_link(self, group: Text, subgroup: Text) -> Bool {
 
 // Returns each set of groups that hold each other, as `cycles.find` does.
 pub fn Walk.cycles(self) -> List<List<Text>> {
+  claim terminates
   claim every path: List<Text> {
     if is_round_trip(path) and (every i in 1..path.size { @has_link(path[i - 1], path[i]) }) {
       names_all(result, path)
