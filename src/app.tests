@@ -23,6 +23,13 @@ test "accounts are listed across pages, each once" {
     and accounts == [Account { id: "1", user: "ann", is_enabled: false }, bob()]
 }
 
+test "two accounts of one user are both listed" {
+  both = [bob(), Account { ..bob(), id: "8" }]
+  answer = reply(200, "\{\"accounts\": {json.encode(both)}\}")
+  asked = exchange([answer], () => with App = scripted_app() { App.accounts() })
+  expect asked.result is :listed(accounts) and accounts == both
+}
+
 test "a list that is missing or incomplete isn't taken as empty" {
   answer =
     each(reply(404), reply(200, "\{\}"), reply(200, `{"accounts": [{"id": "1", "user": "a"}]}`))
@@ -32,6 +39,17 @@ test "a list that is missing or incomplete isn't taken as empty" {
 test "an account is created" {
   asked = exchange([reply(201)], () => with App = scripted_app() { App.create(`o"neil`) })
   expect asked.result is :created and asked.requests == [`POST /accounts {"user":"o\"neil"}`]
+}
+
+test "only a 409 means that the account exists" {
+  answer = reply(each(302, 400, 403, 404, 422, 500))
+  expect exchange([answer], () => with App = scripted_app() { App.create("ann") }).result
+    is :failed(_)
+}
+
+test "an id can't turn a disabling into a change to something else" {
+  account = Account { ..bob(), id: each("", ".", "..", "7/../8") }
+  expect exchange([], () => with App = scripted_app() { App.disable(account) }).result is :failed(_)
 }
 
 test "a creation whose reply was lost is sent again, and finds the account there" {

@@ -25,6 +25,13 @@ test "pages are joined, and a busy directory is asked again" {
   ]
 }
 
+test "every page's users and subgroups count" {
+  middle_page = `{"users": [], "groups": ["web"], "next": "p 3"}`
+  asked = ask("eng", [reply(200, first_page), reply(200, middle_page), reply(200, last_page)])
+  expect asked.result is :found(members)
+    and members == Members { users: ["ann", "bob"], groups: ["ops", "web"] }
+}
+
 test "only a 404 or a 410 means that there's no such group" {
   expect ask("eng", [reply(each(404, 410))]).result is :missing
   expect ask("eng", [reply(each(204, 302, 401, 403, 500))]).result is :failed(_)

@@ -126,6 +126,14 @@ test "partial answers that aren't in a row cost nobody their account" {
   })
 }
 
+test "every group on the command line counts" {
+  with_servers(() => {
+    Peers.groups["support"] = Members { users: ["cy", "di"] }
+    for _ in 0..2 { expect next_hour("eng support").exit_code == 0 }
+    expect enabled_users() == ["ann", "cy", "bob", "di"]
+  })
+}
+
 test "--keep spares an account, and --lifetime sets how far apart two runs must be" {
   with_servers(() => {
     _ = next_hour()
@@ -220,6 +228,16 @@ test "a directory that is slower than the lifetime stops the run" {
     run = next_hour("--lifetime 10s eng")
     expect run.exit_code == 3
       and run.stderr.contains("the group eng can't be expanded within the lifetime")
+  })
+}
+
+test "a request gets 30 s, and is tried three times" {
+  with_servers(() => {
+    (delay, exit_code, requests) = each((29s, 0, 1), (31s, 3, 3))
+    set_peer_behavior("app", Behavior { delay })
+    since = checkpoint()
+    expect next_hour().exit_code == exit_code
+    expect since.outgoing_calls("GET /accounts").size == requests
   })
 }
 

@@ -39,15 +39,22 @@ test "missing accounts are created, and each cycle is logged once" {
   expect Directory.members.calls.size == 3
 }
 
+test "an account is created with the directory's spelling" {
+  set_group("eng", ["Émile"])
+  _ = run_after(1h)
+  expect enabled_users() == ["Émile"]
+}
+
 test "separate cycles and missing subgroups are all logged, whichever group leads to them" {
   set_group("eng", [], ["a", "c", "gone", "lost"])
   set_group("a", [], ["b"])
-  set_group("b", [], ["a"])
+  set_group("b", [], ["e"])
+  set_group("e", [], ["a"])
   set_group("c", [], ["c"])
   set_group("ops", [], ["b", "d", "lost", "retired"])
   set_group("d", [], ["ops"])
   expect run_after(1h, ["eng", "ops"]) == [
-    "cycle: a b",
+    "cycle: a b e",
     "cycle: c",
     "missing subgroup gone: taken as empty",
     "missing subgroup lost: taken as empty",
@@ -88,6 +95,14 @@ test "runs in quick succession count as one observation, and don't put off the n
   expect run_after(3m)
     == ["held back bob: absent again, but less than a lifetime after the first time"]
   expect run_after(3m) == ["about to disable bob", "disabled bob"]
+}
+
+test "the time between two runs is from start to start, however long they take" {
+  set_group("eng", [])
+  set_accounts(["bob"])
+  _ = run_after(1h)
+  log = with Directory = Slow { delay: 3m } { run_after(3m) }
+  expect log == ["held back bob: absent again, but less than a lifetime after the first time"]
 }
 
 test "a run that can't read a group changes nothing, and starts the count again" {

@@ -37,6 +37,11 @@ test "a damaged file is reported, and left as it is" {
   expect io.read_text("state/absences.json") == contents
 }
 
+test "a file that can't be read isn't taken as empty" {
+  io.make_folders("state/absences.json")
+  expect open("state").take_absences() fails :unusable(_)
+}
+
 test "only one run has the folder at a time" {
   first = open("state")
   expect open("state") fails :in_use

@@ -37,7 +37,9 @@ class Servers(http.server.BaseHTTPRequestHandler):
         if url.path == "/directory/members":
             fetches[query["group"]] += 1
             users, subgroups = groups[query["group"]]
-            self.reply(200, {"users": users, "groups": subgroups})
+            # One page is larger than the HTTP library accepts by default.
+            padding = "x" * (32 << 20) if query["group"] == departments[-1] else ""
+            self.reply(200, {"users": users, "groups": subgroups, "padding": padding})
         else:
             assert url.path == "/app/accounts", url.path
             start = int(query.get("cursor", 0))
