@@ -28,6 +28,15 @@ type Lifetime = Duration where it > 0s, "must be more than 0s"
 // So the claims of `provision.run` cover every change that the program makes.
 claim never uses App except [provision.run]
 
+// It makes one run, with the groups and the policy that the command line gives.
+claim before provision.run(groups, policy, _, _) {
+  provision.run never called and any cli.read<Options>(_, _, _, _, _) returned options {
+    groups == options.groups
+      and policy.lifetime == options.lifetime
+      and policy.kept_users == options.keep
+  }
+}
+
 const exit_unfinished: u8 = 1
 const exit_bad_setting: u8 = 2
 const exit_nothing_changed: u8 = 3

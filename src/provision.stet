@@ -37,11 +37,19 @@ pub fn run(groups: Groups, policy: Policy, state_folder: Path, edit log: RunLog)
       and every expansion.expand returned expanded { now < expanded.expires }
   }
 
-  // The run before found the account absent too, and it had the same user then.
+  // The run before found the account absent too, and it had the same user then. That series of
+  // absences began at least a lifetime before this run did.
   claim before App.disable(account) {
     any state.State.take_absences returned earlier {
-      earlier.get(account.id) is some(absence) and name_key(absence.user) == name_key(account.user)
+      earlier.get(account.id) is some(absence)
+        and name_key(absence.user) == name_key(account.user)
+        and any observe returned seen { seen.started - absence.since >= policy.lifetime }
     }
+  }
+
+  // The users that it's told to keep are spared.
+  claim before App.disable(account) {
+    every user in policy.kept_users { name_key(user) != name_key(account.user) }
   }
 
   // It only leaves an absence for the next run on the same grounds.
@@ -86,9 +94,7 @@ pub fn run(groups: Groups, policy: Policy, state_folder: Path, edit log: RunLog)
   }
 
   claim before expansion.fetch(_, cache) { cache.lifetime == policy.lifetime }
-  claim before expansion.fetch(group, _) {
-    groups.has(group) or any expansion.fetch returned answer { answer.has_subgroup(group) }
-  }
+  claim before expansion.fetch(group, _) { is_chosen_or_named(group, groups) }
 
   // The clock is read again for each change, after anything that the log made it wait for.
   claim before App.disable(_) {
@@ -171,6 +177,7 @@ fn list_accounts() -> List<Account> {
 fn observe(groups: Groups, lifetime: Duration, edit log: RunLog) -> Observation {
   claim if succeeds { has_logged_cycles() }
   claim if succeeds { has_fetched_all(groups) and matches_answers(result) }
+  claim before expansion.fetch(group, _) { is_chosen_or_named(group, groups) }
 
   var cache = Cache.new(lifetime), seen = Observation.new(Clock.now())
   var cycles = Set<List<Text>>(), missing_groups = Set<Text>()
@@ -300,6 +307,10 @@ spec fn has_fetched_all(groups: [Text]) -> Bool {
       answer.members is some(members)
         and any subgroup in members.groups { expansion.fetch(subgroup) never returned _ }
     }
+}
+
+spec fn is_chosen_or_named(group: Text, groups: [Text]) -> Bool {
+  groups.has(group) or any expansion.fetch returned answer { answer.has_subgroup(group) }
 }
 
 spec fn is_freshly_absent(user: Str, groups: [Text]) -> Bool {

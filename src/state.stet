@@ -46,6 +46,10 @@ pub fn open(folder: Path) -> State {
 // A run may see someone in the directory, and then be killed before it can save. If the old
 // absence were still there, the next run would take it for the first of two in a row.
 pub fn State.take_absences(self) -> Absences {
+  claim if succeeds and not result.is_empty() {
+    last State.save_absences(_, left) returned _ and left.is_empty()
+  }
+
   contents = io.read(@file) catch e {
     if e.reason is :missing { return Map() }
     fail Failure.unusable(e)
