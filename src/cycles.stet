@@ -44,6 +44,8 @@ pub fn find(links: [Link]) -> List<List<Text>> {
   }
 
   cycles = in_order(by_rank)
+
+  // No link leads to a higher rank, so all the links of a round trip stay within one.
   prove every path: List<Text> {
     if is_round_trip(path) and (every i in 1..path.size { has_link(links, path[i - 1], path[i]) }) {
       names_all(cycles, path)
@@ -124,27 +126,22 @@ fn rank_nodes(size: Size, edges: [(Int, Int)]) -> List<Int> {
 
   var is_ranked = List.filled(size, false), ranks = List.filled(size, order.size)
   for rank, start in order {
-    invariant is_ranked.size == size and ranks.size == size
     invariant every node in 0..size {
       if is_ranked[node] { ranks[node] < rank } else { ranks[node] == order.size }
     }
 
+    // Each search ranks all that is left below its start, so no edge ever leads to a higher rank.
     invariant every edge in edges { ranks[edge.1] <= ranks[edge.0] }
 
     spec was_ranked = is_ranked
     spec before = ranks
     reached = network.mark_reached(edit is_ranked, [Int(start)], (_, _) => true)
     for at, node in reached {
-      invariant ranks.size == size
       invariant every other in 0..size {
         ranks[other] == if reached[..at].has(u32(other)) { rank } else { before[other] }
       }
 
       ranks[node] = rank
-    }
-
-    prove every node in 0..size {
-      ranks[node] == if is_ranked[node] and not was_ranked[node] { rank } else { before[node] }
     }
 
     prove every edge in edges {
