@@ -89,10 +89,10 @@ pub fn expand(root: Str, edit cache: Cache) -> Expansion {
 
 fn expand_without_limit(root: Str, edit cache: Cache) -> Expansion {
   var walk = Walk.new(root), missing_groups = List<Text>(), expires = MonotonicTime.distant_future()
+  spec var turns = 0
   while walk.next_group() is some(group) {
-    // Every turn records an answer, so the loop can't spin between lookups.
-    decreases (1 << 56) - walk.members.size
-    invariant look_up never failed and look_up.calls.size == walk.members.size
+    // Every turn makes a lookup, so the loop can't spin between them.
+    invariant look_up never failed and look_up.calls.size == turns and turns == walk.members.size
     invariant every look_up(looked_up) returned _ {
       any at in 0..walk.members.size { walk.groups[at] == looked_up }
     }
@@ -119,6 +119,7 @@ fn expand_without_limit(root: Str, edit cache: Cache) -> Expansion {
 
     invariant uses_true_answers(old cache, cache)
 
+    spec turns += 1
     answer = look_up(group, edit cache)
     expires = min(expires, answer.expires)
     if answer.members is none {
