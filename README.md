@@ -50,27 +50,42 @@ Each request has its server's token, as `Authorization: Bearer`.
 A list that has more pages includes `"next": "CURSOR"`, which is sent back as `cursor=CURSOR`.
 
 ## What's proved, and what's tested
-Proved:
-- An account is only disabled after every chosen group has been expanded in this run, if none of
-  those expansions includes its user, none had expired when the clock was last read, and the account
-  is among the absences that were read from the state folder.
-- An absence is only saved if every group has been expanded, and none of the expansions includes
-  the user or had expired.
-- An account is only created for someone in an expansion of a chosen group that hadn't expired when
-  the clock was last read.
-- The cache never gives out an answer that has expired by the time that it's asked with, and an
-  expansion expires no later than the oldest answer in it.
-- An expansion looks up every subgroup that it meets, and has everyone from every answer. Its list
-  of groups to read never has one twice, even in a cycle.
+Proved, of any one run:
+- An account is only disabled if the directory has answered, in this run, for every chosen group and
+  every subgroup that it named, none of those answers has the account's user, and none had expired.
+  The clock is read again for each change. The user also mustn't be named by `--keep`.
+- The absences from the state folder must have that same account, with that same user, dated at least
+  a lifetime before this run's start. They are erased before the directory is asked anything.
+- An absence is only saved if the directory has answered for all of those groups, and none of its
+  answers has the user or had expired.
+- An account is only created for someone in an answer that hadn't expired. The directory is only
+  asked about the chosen groups, and the subgroups that it names.
+- An answer expires one `--lifetime` after the clock was read to ask for it. The cache only gives out
+  what the directory said about that group in this run, and only before then.
+- An expansion has everyone in its group at any depth, and nobody else.
+- An expansion looks no group up twice, and its work between lookups always ends. So it finishes if
+  the directory has finitely many groups, and each call to it ends.
+- However an expansion's answers lead from a group back to itself, one of its cycles names every
+  group on the way. A run that finishes has logged each of those cycles.
+- Each change is logged before it's sent. It's only logged as made if the app confirmed it, and only
+  as failed if the error says that it had no effect.
+- A run that finishes has logged the outcome of each change. For each account that is out of step
+  with the directory, and each person who has none, it has sent a change or logged "held back".
+
+The proofs stop at the HTTP clients, at the file that holds the absences, and at the wording of the
+log. They take Stet's word for its libraries, including which user names count as the same. They go
+by the accounts as the app listed them at the start of the run.
 
 Only tested:
-- That the saved absences are those of the run just before, through kills, power cuts, disk
-  failures and overlapping runs.
-- That a lookup gives the directory's answer for that group, and asks the cache with the right time.
-- That the clock is read again for each change, and that no retry is sent after the lifetime.
-- That an expansion has nobody else, and that its cycles name exactly the right groups. Both are
-  compared with a plain model on every directory of four groups, and on generated larger ones.
-- That expansion finishes, even if the directory keeps inventing subgroups.
-- That the changes that are due do get made, and are logged.
+- That the absences are those of the run just before, through kills, power cuts, disk failures,
+  overlapping runs and renamed accounts, and that they're dated by the start of a run.
+- That a change and its retries stop when the lifetime ends.
+- That expansion gives up after one lifetime if the directory is slow, or keeps inventing subgroups
+  or pages.
+- That a cycle names no other groups. That's compared with a plain model on every directory of four
+  groups, and on generated larger ones.
+- That the changes that are due do get made, and aren't just held back. Generated histories are
+  compared with a plain model.
+- The wording of the log, the exit codes and the default lifetime.
 - The HTTP clients, against scripted servers. The built program is run on 100,000 people in 5,000
   groups, which takes about two seconds over loopback.
