@@ -54,17 +54,18 @@ Proved, of any one run:
 - An account is only disabled if the directory has answered, in this run, for every chosen group and
   every subgroup that it named, none of those answers has the account's user, and none had expired.
   The clock is read again for each change. The user also mustn't be named by `--keep`.
-- The absences from the state folder must have that same account, with that same user, dated at least
-  a lifetime before this run's start. They are erased before the directory is asked anything.
+- The absences from the state folder must have that same account, with that same user, dated at
+  least a lifetime before this run's start. They are erased before the directory is asked anything.
 - An absence is only saved if the directory has answered for all of those groups, and none of its
   answers has the user or had expired.
 - An account is only created for someone in an answer that hadn't expired. The directory is only
   asked about the chosen groups, and the subgroups that it names.
-- An answer expires one `--lifetime` after the clock was read to ask for it. The cache only gives out
-  what the directory said about that group in this run, and only before then.
+- An answer expires one `--lifetime` after the clock was read to ask for it. The cache only gives
+  out what the directory said about that group in this run, and only before then.
 - An expansion has everyone in its group at any depth, and nobody else.
-- An expansion looks no group up twice, and its work between lookups always ends. So it finishes if
-  the directory has finitely many groups, and each call to it ends.
+- An expansion looks up one group on each turn, and none twice, so it takes no more turns than the
+  directory has group names. Using the cache, choosing the next group, recording an answer,
+  collecting the people and finding the cycles always end.
 - However an expansion's answers lead from a group back to itself, one of its cycles names every
   group on the way. A run that finishes has logged each of those cycles.
 - Each change is logged before it's sent. It's only logged as made if the app confirmed it, and only
@@ -80,8 +81,8 @@ Only tested:
 - That the absences are those of the run just before, through kills, power cuts, disk failures,
   overlapping runs and renamed accounts, and that they're dated by the start of a run.
 - That a change and its retries stop when the lifetime ends.
-- That expansion gives up after one lifetime if the directory is slow, or keeps inventing subgroups
-  or pages.
+- That asking the directory ends: an expansion gives up after one lifetime if the directory is slow,
+  or keeps inventing subgroups or pages.
 - That a cycle names no other groups. That's compared with a plain model on every directory of four
   groups, and on generated larger ones.
 - That the changes that are due do get made, and aren't just held back. Generated histories are

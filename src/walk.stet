@@ -32,6 +32,7 @@ pub fn Walk.new(root: Str) -> Walk {
 
 // Returns the group to read next, or none if every group that was met has been read.
 pub fn Walk.next_group(self) -> Text? {
+  claim terminates
   claim (result is none) == (@members.size == @groups.size)
 
   @groups.get(@members.size)
