@@ -1,9 +1,10 @@
 import sim
 import system { FakeDisk, FakeStdout }
+import unix { FakeProcess, Process }
 import ./directory { Members }
 import ./fakes { FakeApp, FakeDirectory, Slow }
 
-with Directory = FakeDirectory {}, App = FakeApp {}
+with Directory = FakeDirectory {}, App = FakeApp {}, Process = FakeProcess.new()
 with Fs, Disk, FileInfo, FileControl = FakeDisk.new(), Stdout = FakeStdout.new()
 
 fn set_group(group: Str, users: List<Text>, groups: List<Text> = []) {
@@ -169,6 +170,29 @@ test "an observation that outlasts the lifetime counts against nobody" {
 
   expect run_after(1h, ["eng", "ops"])
     == ["held back cy: absent for the first time", "about to create ann", "created ann"]
+}
+
+// The machine goes to sleep for this long just after each of the directory's answers.
+data Dozing { time: Duration }
+
+Dozing is Directory {
+  fn members(self, group: Str) -> Directory.members {
+    answer = Directory.members(group)
+    Process.time_asleep += @time
+    answer
+  }
+}
+
+test "answers expire while the machine is asleep" {
+  set_group("eng", [])
+  set_accounts(["ann"])
+  _ = run_after(1h)
+  set_group("eng", ["bob"])
+  log = with Directory = Dozing { time: 72h } { run_after(1h) }
+  expect log == [
+    "held back ann: the directory's answers expired first",
+    "held back bob: the directory's answers expired first",
+  ]
 }
 
 test "a change that fails doesn't stop the others, and the next run tries it again" {
