@@ -60,8 +60,9 @@ Proved, of any one run:
   answers has the user or had expired.
 - An account is only created for someone in an answer that hadn't expired. The directory is only
   asked about the chosen groups, and the subgroups that it names.
-- An answer expires one `--lifetime` after the clock was read to ask for it. The cache only gives
-  out what the directory said about that group in this run, and only before then.
+- An answer expires one `--lifetime` after the clock was read to ask for it, counting any time that
+  the machine is asleep. The cache only gives out what the directory said about that group in this
+  run, and only before then.
 - An expansion has everyone in its group at any depth, and nobody else.
 - An expansion looks up one group on each turn, and none twice, so it takes no more turns than the
   directory has group names. Using the cache, choosing the next group, recording an answer,
@@ -80,7 +81,8 @@ by the accounts as the app listed them at the start of the run.
 Only tested:
 - That the absences are those of the run just before, through kills, power cuts, disk failures,
   overlapping runs and renamed accounts, and that they're dated by the start of a run.
-- That a change and its retries stop when the lifetime ends.
+- That a change and its retries stop when the lifetime ends. If the machine falls asleep during a
+  change, that one change may still be tried when it wakes.
 - That asking the directory ends: an expansion gives up after one lifetime if the directory is slow,
   or keeps inventing subgroups or pages.
 - That a cycle names no other groups. That's compared with a plain model on every directory of four

@@ -1,5 +1,8 @@
 import sim
+import unix { FakeProcess, Process }
 import ./fakes { FakeDirectory, Slow }
+
+with Process = FakeProcess.new()
 
 with Directory = FakeDirectory {
   groups: Map.of_pairs([
@@ -17,14 +20,15 @@ test "a shared subgroup is fetched once, and its age carries over" {
   ops = expand("ops", edit cache)
   expect eng.users.keys() == ["ann", "cy"] and ops.users.keys() == ["bob", "cy"]
   expect Directory.members.calls.map(call => call.args.group) == ["eng", "oncall", "ops"]
-  expect ops.expires == Clock.monotonic() + 1m
+  expect ops.expires == read_clock() + 1m
 }
 
-test "a shared subgroup is fetched again after its lifetime" {
+test "a shared subgroup is fetched again after its lifetime, even if the machine slept" {
   var cache = Cache.new(5m)
   _ = expand("eng", edit cache)
   Directory.groups["oncall"] = Members { users: ["di"] }
-  _ = tasks.sleep(5m)
+  Process.time_asleep = each(0s, 3m, 5m)
+  _ = tasks.sleep(5m - Process.time_asleep)
   expect expand("ops", edit cache).users.keys() == ["bob", "di"]
 }
 
@@ -32,7 +36,7 @@ test "the time that the directory takes to answer is part of the lifetime" {
   sim.set_max_delay(0ms)  // The times below are exact.
   var cache = Cache.new(5m)
   with Directory = Slow { delay: 1m } {
-    expect expand("oncall", edit cache).expires == Clock.monotonic() + 4m
+    expect expand("oncall", edit cache).expires == read_clock() + 4m
   }
 }
 

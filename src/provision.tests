@@ -219,8 +219,8 @@ test "no change is made once the log can't be written" {
 test "a change whose answers expire while it's being logged isn't sent" {
   set_accounts(["ann"])
   var log = RunLog.start(Clock.now())
-  disable(copy App.rows[0], expires: Clock.monotonic(), edit log)
-  create(Person { user: "bob", expires: Clock.monotonic() }, edit log)
+  disable(copy App.rows[0], expires: read_clock(), edit log)
+  create(Person { user: "bob", expires: read_clock() }, edit log)
   expect App.disable never called and App.create never called and log.unfinished == 2
 }
 

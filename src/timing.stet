@@ -1,8 +1,13 @@
 // The clock by which lifetimes are measured.
+import unix { Process }
 
-// Claims name this, to tell its readings from those that the HTTP client takes.
+// Unlike `Clock.monotonic`, this counts the time that the machine is asleep. The two have different
+// origins, so never compare a reading of one with a reading of the other.
 pub fn read_clock() -> MonotonicTime {
-  claim last Clock.monotonic returned now and result == now
+  claim last Process.read_clock(:since_boot) returned nanos
+    and result == boot() + nanos / 1000 * 1us
 
-  Clock.monotonic()
+  boot() + Process.read_clock(:since_boot) / 1000 * 1us
 }
+
+fn boot() -> MonotonicTime { MonotonicTime.distant_past() }
