@@ -131,3 +131,9 @@ second = run(*departments)
 assert second.returncode == 0
 assert users_in(second.stdout.splitlines(), "disabled ") == sorted(leavers)
 assert enabled_users() == sorted(people)
+
+# A run that has nothing to change still has a log to write.
+if os.path.exists("/dev/full"):
+    groups["everyone"] = (people, [])
+    with open("/dev/full", "w") as full:
+        assert run("everyone", stdout=full).returncode == 1
