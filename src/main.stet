@@ -28,6 +28,9 @@ type Lifetime = Duration where it > 0s, "must be more than 0s"
 // So the claims of `provision.run` cover every change that the program makes.
 claim never uses App except [provision.run]
 
+// Each line of the log is checked as it's written. The command line library only prints help.
+claim never uses Console except [RunLog.add, cli.read, cli.report]
+
 // It makes one run, with the groups and the policy that the command line gives.
 claim before provision.run(groups, policy, _, _) {
   provision.run never called and any cli.read<Options>(_, _, _, _, _) returned options {
