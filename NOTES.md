@@ -42,5 +42,5 @@
 - Cycles that share a group are logged as one, with the names sorted.
 - Accounts are disabled before any are created. One change that fails doesn't stop the others.
 - A change is logged before it's sent, and again with its outcome. If the log can't be written, the
-  run stops.
+  run stops. One that can't write its first line leaves the state as it was.
 - A request is tried up to three times, for up to 30 s each. One page of a list may be up to 1 GiB.

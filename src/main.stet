@@ -51,19 +51,25 @@ fn main() -> u8 {
   }
 
   policy = Policy { lifetime: options.lifetime, kept_users: options.keep }
-  var log = RunLog.start(Clock.now())
   with Directory = directory_client, App = app_client {
-    provision.run(options.groups, policy, options.state.path(), edit log) catch e {
-      if e is run_log.Lost(_) {
-        return io.report(exit_unfinished, "provisioner: stopped, because the log can't be written")
-      }
-
-      Console.line("run stopped with no account changed: {e}")
-      return io.report(exit_nothing_changed, "provisioner: {e}")
+    logged_run(options.groups, policy, options.state.path()) catch run_log.Lost {} {
+      io.report(exit_unfinished, "provisioner: stopped, because the log can't be written")
     }
   }
+}
 
-  Console.line("run finished")
+// Makes a run between the log's first and last lines, and returns the exit code.
+fn logged_run(groups: provision.Groups, policy: Policy, state_folder: Path) -> u8 {
+  var log = RunLog.start(Clock.now())
+  provision.run(groups, policy, state_folder, edit log) catch e {
+    if e is run_log.Lost(lost) { fail lost }
+
+    // If this line is lost, the exit code still says that nothing was changed.
+    log.add(:stopped("{e}")) catch run_log.Lost {} {}
+    return io.report(exit_nothing_changed, "provisioner: {e}")
+  }
+
+  log.add(:finished)
   if log.unfinished == 0 { return 0 }
   io.report(exit_unfinished, "provisioner: the log has {log.unfinished} failed or expired changes")
 }

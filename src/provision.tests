@@ -211,6 +211,7 @@ test "a change that fails doesn't stop the others, and the next run tries it aga
 
 test "no change is made once the log can't be written" {
   set_group("eng", ["ann"])
+  if each(false, true) { Stdout.flush.answer_next(:done) }  // The first line may still fit.
   Stdout.flush.answer_next(:failed(:full))
   expect run_after(1h) fails run_log.Lost {}
   expect App.create never called

@@ -6,6 +6,7 @@ pub type Action = create | disable
 
 // A case with a Text holds the name of the user or the group that it's about.
 pub type Event =
+  | started(Moment)
   | cycle(List<Text>)
   | missing_group(Text)
   | about_to(Text, Action)
@@ -15,11 +16,14 @@ pub type Event =
   | held(Text, Hold)
   | refused(Text, Action, error.Error)
   | unconfirmed(Text, Action, error.Error)
+  | finished
+  | stopped(LogLine)
 
 // Names come from other servers. A LogLine quotes them, so that none can forge a line.
 Event is Shown {
   fn text(self) -> LogLine {
     match self {
+      :started(now) => "run started at {now}"
       :cycle(groups) => {
         var line: LogLine = "cycle:"
         for group in groups { line.add(" {group}") }
@@ -35,6 +39,8 @@ Event is Shown {
       :unconfirmed(user, action, reason) => {
         "tried to {action.name} {user}, but the app didn't confirm it: {reason}"
       }
+      :finished => "run finished"
+      :stopped(reason) => "run stopped with no account changed: {reason}"
     }
   }
 }
@@ -43,8 +49,9 @@ Event is Shown {
 pub type RunLog { pub readonly unfinished: Size }
 
 pub fn RunLog.start(now: Moment) -> RunLog {
-  Console.line("run started at {now}")
-  RunLog { unfinished: 0 }
+  var log = RunLog { unfinished: 0 }
+  log.add(:started(now))
+  log
 }
 
 // The log couldn't be written.
