@@ -3,7 +3,7 @@ import json
 import tasks
 import server/scenarios {
   Behavior, CommandResult, FakeResponse, PeerRequest, Peers, checkpoint, peer_address, run_command,
-  set_peer, set_peer_behavior, wait, write_file,
+  set_peer, set_peer_behavior, start_command, wait, write_file,
 }
 import ./app { Account }
 import ./directory { Members }
@@ -17,7 +17,8 @@ shared type Servers {
   accounts: List<Account>,
   // If this is set, it's the app's response to every change, and no change is made.
   refusal: FakeResponse? = none,
-  has_endless_pages: Bool = false,
+  // If this names a server, its lists always have another page.
+  endless_server: Text? = none,
 }
 
 Servers is Peers {
@@ -25,9 +26,12 @@ Servers is Peers {
     expect request.header("authorization") == "Bearer {request.peer}-token"
     if request.route is ["POST" | "PATCH", ..] and @refusal is some(refusal) { return refusal }
     match request.route {
-      ["GET", "members"] if @has_endless_pages => FakeResponse {
-        body: "\{\"users\": [], \"groups\": [], \"next\": \"{request.query.get("cursor") else ""}x\"\}",
-        delay_ms: 500,
+      ["GET", _] if @endless_server == request.peer => {
+        next = "{request.query.get("cursor") else ""}x"
+        FakeResponse {
+          body: "\{\"users\": [], \"groups\": [], \"accounts\": [], \"next\": \"{next}\"\}",
+          delay_ms: 500,
+        }
       }
       ["GET", "members"] => {
         members = @groups.get(request.query["group"]) else return FakeResponse { status: 404 }
@@ -243,10 +247,22 @@ test "a request gets 30 s, and is tried three times" {
 
 test "expansion finishes even if a group's pages never end" {
   with_servers(() => {
-    Peers.has_endless_pages = true
+    Peers.endless_server = "directory"
     run = next_hour("--lifetime 10s eng")
     expect run.exit_code == 3
       and run.stderr.contains("the group eng can't be expanded within the lifetime")
+  })
+}
+
+test "a list of accounts that never ends doesn't keep later runs out" {
+  with_servers(() => {
+    Peers.endless_server = "app"
+    run = start_command("--state state --lifetime 10s eng")
+    expect run.wait_for_exit(11s) == 3
+    expect run.stderr().contains("can't list the app's accounts: it took longer than the lifetime")
+
+    Peers.endless_server = none
+    expect next_hour().exit_code == 0
   })
 }
 
