@@ -266,6 +266,29 @@ test "a list of accounts that never ends doesn't keep later runs out" {
   })
 }
 
+// It gets one lifetime for the accounts, and another for its group and the changes that rest on it.
+test "however a server holds it up, a run of one group ends within two lifetimes" {
+  with_servers(() => {
+    _ = next_hour()
+    Peers.groups["eng"].users.push("di")
+    (server, path) = each(("directory", "/"), ("app", "/"), ("app", "/accounts/id-cy"))
+    match each("pages", "silence", "trickle", "busy", "changes") {
+      "pages" => Peers.endless_server = server
+      "silence" => set_peer_behavior(server, Behavior { path, response: :stall })
+      "trickle" => set_peer_behavior(server, Behavior { path, send_duration: 1h })
+      "busy" => set_peer_behavior(server, Behavior {
+        path,
+        response: :status(429),
+        headers: [("retry-after", "25")],
+      })
+      else => Peers.refusal = FakeResponse { status: 503, delay_ms: 25_000 }
+    }
+
+    wait(1h)
+    expect start_command("--state state --lifetime 10s eng").wait_for_exit(20s) is not none
+  })
+}
+
 test "a change isn't sent again after the lifetime" {
   with_servers(() => {
     _ = next_hour()
