@@ -33,7 +33,8 @@
   from a version that didn't record users.
 - If any group or subgroup can't be read, the run changes nothing. A chosen group that doesn't exist
   counts as unreadable, but a subgroup that doesn't exist is logged and taken as empty.
-- A group that takes longer than the lifetime to expand counts as unreadable.
+- A group that takes longer than the lifetime to expand counts as unreadable, and so does a list of
+  accounts that takes that long to read.
 - If any of a run's expansions has expired by the time that the last is done, nobody counts as absent.
 - There's no limit on the time between two runs in a row.
 - A damaged absences.json stops every run until it's removed.

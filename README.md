@@ -83,8 +83,8 @@ Only tested:
   overlapping runs and renamed accounts, and that they're dated by the start of a run.
 - That a change and its retries stop when the lifetime ends. If the machine falls asleep during a
   change, that one change may still be tried when it wakes.
-- That asking the directory ends: an expansion gives up after one lifetime if the directory is slow,
-  or keeps inventing subgroups or pages.
+- That asking the servers ends. Listing the accounts, and each expansion, gives up after one
+  lifetime if a server is slow, or keeps inventing pages or subgroups.
 - That a cycle names no other groups. That's compared with a plain model on every directory of four
   groups, and on generated larger ones.
 - That the changes that are due do get made, and aren't just held back. Generated histories are

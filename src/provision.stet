@@ -156,7 +156,7 @@ pub fn run(groups: Groups, policy: Policy, state_folder: Path, edit log: RunLog)
   earlier = folder.take_absences()
 
   // The accounts come first, so that listing them doesn't use up the answers' lifetime.
-  accounts = list_accounts()
+  accounts = list_accounts(policy.lifetime)
   seen = observe(groups, policy.lifetime, edit log)
   folder.save_absences(verdicts.absences(accounts, seen, earlier, read_clock()))
 
@@ -165,12 +165,16 @@ pub fn run(groups: Groups, policy: Policy, state_folder: Path, edit log: RunLog)
   create_missing(accounts, seen, edit log)
 }
 
-fn list_accounts() -> List<Account> {
-  match App.accounts() {
+// It gives up after one lifetime, since other runs are locked out for as long as it goes on.
+fn list_accounts(lifetime: Duration) -> List<Account> {
+  tasks.limit_waits(lifetime, () => match App.accounts() {
     :listed(accounts) => accounts
+    _ if tasks.is_canceled() => {
+      fail AccountsUnreadable { reason: error.other("it took longer than the lifetime") }
+    }
     :failed(reason) => fail AccountsUnreadable { reason }
     :timed_out | :canceled | :malformed => fail AccountsUnreadable { reason: no_answer() }
-  }
+  })
 }
 
 // The cache is new in each run, so that no two observations share an answer.
