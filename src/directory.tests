@@ -1,6 +1,8 @@
 import client
 import fake_net
+import net { Net, NotConnected }
 import test_peers { Step }
+import web
 import ./scripted { Exchange, reply }
 
 with fake_net, Http = client.new_pool(quiet: true)
@@ -35,6 +37,12 @@ test "every page's users and subgroups count" {
 test "only a 404 or a 410 means that there's no such group" {
   expect ask("eng", [reply(each(404, 410))]).result is :missing
   expect ask("eng", [reply(each(204, 302, 401, 403, 500))]).result is :failed(_)
+}
+
+test "a directory that can't be reached doesn't mean that the group is missing" {
+  Net.connect.answer_next(:refused(each(NotConnected.all)))
+  api = web.Client { site: web.site("http://peer:80") }
+  with Directory = HttpDirectory { api } { expect Directory.members("eng") is :failed(_) }
 }
 
 test "an answer that is plainly partial is a failure" {

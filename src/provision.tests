@@ -106,6 +106,15 @@ test "the time between two runs is from start to start, however long they take" 
   expect log == ["held back bob: absent again, but less than a lifetime after the first time"]
 }
 
+test "an absence is dated by when its run began to ask the directory" {
+  sim.set_max_delay(0ms)  // The times below are exact.
+  set_group("eng", [])
+  set_accounts(["bob"])
+  start = Clock.now()
+  _ = with Directory = Slow { delay: 3m } { run_after(0s) }
+  expect (state.open("state").take_absences()["id-bob"].since - start).abs() < 1ms
+}
+
 test "a run that can't read a group changes nothing, and starts the count again" {
   set_group("eng", ["ann"])
   set_accounts(["bob"])

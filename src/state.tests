@@ -42,6 +42,12 @@ test "a file that can't be read isn't taken as empty" {
   expect open("state").take_absences() fails :unusable(_)
 }
 
+test "a file that is denied isn't taken as empty" {
+  open("state").save_absences(bob_is_absent())
+  Fs.denied.push("state/absences.json")
+  expect open("state").take_absences() fails :unusable(_)
+}
+
 test "only one run has the folder at a time" {
   first = open("state")
   expect open("state") fails :in_use
