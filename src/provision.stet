@@ -47,6 +47,11 @@ pub fn run(groups: Groups, policy: Policy, state_folder: Path, edit log: RunLog)
     }
   }
 
+  // It's an account as the app listed it, so the user in these claims is the one that it had.
+  claim before App.disable(account) {
+    any list_accounts returned accounts { accounts.has(account) }
+  }
+
   // The users that it's told to keep are spared.
   claim before App.disable(account) {
     every user in policy.kept_users { name_key(user) != name_key(account.user) }
@@ -167,6 +172,10 @@ pub fn run(groups: Groups, policy: Policy, state_folder: Path, edit log: RunLog)
 
 // It gives up after one lifetime, since other runs are locked out for as long as it goes on.
 fn list_accounts(lifetime: Duration) -> List<Account> {
+  claim if succeeds {
+    last App.accounts returned :listed(accounts) and result == accounts
+  }
+
   tasks.limit_waits(lifetime, () => match App.accounts() {
     :listed(accounts) => accounts
     _ if tasks.is_canceled() => {
