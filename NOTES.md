@@ -1,20 +1,34 @@
 # Notes
 
 ## Open questions
+- **Should changes that hang be tried last in the next run?** Every run takes them in the same order,
+  and one that the app never answers takes 90 s. So seven such accounts use up the default lifetime
+  in every run, and the leavers and joiners after them wait until someone acts on the exit code of 1.
+  `--keep` gets past an account that can't be disabled. Trying them last would mean saving failed
+  changes in the state, and putting some disablings after the creations.
 - **Should an account be enabled again when its owner is back in a group?** SPEC.md only creates and
   disables, and an administrator may have disabled it on purpose. So it stays disabled, and each run
   lists it as held back.
 - **How far apart must the two runs be?** SPEC.md asks for "fresh" observations, and two runs a few
-  seconds apart would see the same sync. So the later one has to start at least one lifetime after
-  the first. One that starts sooner holds the account back again, and doesn't restart the count.
+  seconds apart would see the same sync. So the later one has to begin asking the directory at least
+  one lifetime after the first did. One that begins sooner holds the account back again, and doesn't
+  restart the count. If the first run takes nearly a lifetime, and another is started just after it,
+  their answers can still be seconds apart. Counting from the first run's last answer would stop
+  that, and could put a disabling off by one run.
 - **What if the directory gives a partial answer in two runs in a row?** It can't be told from a real
-  departure, so those accounts are disabled, however many there are. SPEC.md sets no ceiling.
+  departure, so those accounts are disabled, however many there are. That includes everyone in a
+  subgroup that it twice says doesn't exist. SPEC.md sets no ceiling.
 - **What if an account is renamed while a run is going?** A run goes by the users that the accounts
   had when it listed them, and disables by id. So an account that is due to be disabled still is,
   even if it's given to someone entitled in those minutes. To prevent that, the app would have to
-  refuse a change to an account whose user isn't the one expected.
+  refuse a change to an account whose user isn't the one expected. Listing the accounts again
+  before disabling any would only shorten the time.
+- **Can two people's user names differ only in case?** They're taken as one person, by Unicode's
+  rules, under which `weiß` and `weiss` match too. If they are two, the one who leaves keeps their
+  account, the one who joins gets none, and the log says nothing.
 - **Which protocols do the two servers speak?** SPEC.md names none, so README.md defines a small JSON
-  API for each.
+  API for each. A server that ends a list with `"next": ""`, or gives the same cursor for each page,
+  doesn't fit it, and stops every run.
 
 ## Rules that must always hold
 1. Nobody loses their account until two runs in a row have read the whole directory afresh and not
@@ -41,7 +55,8 @@
 - User names match whatever their case, Unicode composition or surrounding spaces. Group names are
   passed on as they are.
 - Cycles that share a group are logged as one, with the names sorted.
-- Accounts are disabled before any are created. One change that fails doesn't stop the others.
+- Accounts are disabled before any are created. One change that fails doesn't stop the others,
+  unless it uses up the lifetime.
 - A change is logged before it's sent, and again with its outcome. If the log can't be written, the
   run stops. One that can't write its first line leaves the state as it was.
 - A request is tried up to three times, for up to 30 s each. One page of a list may be up to 1 GiB.

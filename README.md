@@ -55,7 +55,8 @@ Proved, of any one run:
   every subgroup that it named, none of those answers has the account's user, and none had expired.
   The clock is read again for each change. The user also mustn't be named by `--keep`.
 - The absences from the state folder must have that same account, with that same user, dated at
-  least a lifetime before this run's start. They are erased before the directory is asked anything.
+  least a lifetime before this run's own date. They are erased before the directory is asked
+  anything.
 - An absence is only saved if the directory has answered for all of those groups, and none of its
   answers has the user or had expired.
 - An account is only created for someone in an answer that hadn't expired. The directory is only
@@ -80,7 +81,8 @@ by the accounts as the app listed them at the start of the run.
 
 Only tested:
 - That the absences are those of the run just before, through kills, power cuts, disk failures,
-  overlapping runs and renamed accounts, and that they're dated by the start of a run.
+  overlapping runs and renamed accounts, and that a run's date is when it began to ask the
+  directory.
 - That a change and its retries stop when the lifetime ends. If the machine falls asleep during a
   change, that one change may still be tried when it wakes.
 - That asking the servers ends. Listing the accounts, and each expansion, gives up after one
