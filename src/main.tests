@@ -19,6 +19,8 @@ shared type Servers {
   refusal: FakeResponse? = none,
   // If this names a server, its lists always have another page.
   endless_server: Text? = none,
+  // Each server's `next`, on every page.
+  cursors: Map<Text, Text> = Map(),
 }
 
 Servers is Peers {
@@ -35,13 +37,9 @@ Servers is Peers {
       }
       ["GET", "members"] => {
         members = @groups.get(request.query["group"]) else return FakeResponse { status: 404 }
-        FakeResponse {
-          body: json.object().put("users", members.users).put("groups", members.groups).finish(),
-        }
+        @page(request, json.object().put("users", members.users).put("groups", members.groups))
       }
-      ["GET", "accounts"] => FakeResponse {
-        body: json.object().put("accounts", @accounts).finish(),
-      }
+      ["GET", "accounts"] => @page(request, json.object().put("accounts", @accounts))
       ["POST", "accounts"] => {
         user = request.text_at("user")
         if @accounts.any(account => account.user == user) { return FakeResponse { status: 409 } }
@@ -56,6 +54,11 @@ Servers is Peers {
       else => FakeResponse { status: 404 }
     }
   }
+}
+
+fn Servers.page(self, request: PeerRequest, take lists: json.Writer) -> FakeResponse {
+  cursor = @cursors.get(request.peer) else return FakeResponse { body: lists.finish() }
+  FakeResponse { body: lists.put("next", cursor).finish() }
 }
 
 fn account_of(user: Str) -> Account { Account { id: "id-{user}", user, is_enabled: true } }
@@ -251,6 +254,29 @@ test "expansion finishes even if a group's pages never end" {
     run = next_hour("--lifetime 10s eng")
     expect run.exit_code == 3
       and run.stderr.contains("the group eng can't be expanded within the lifetime")
+  })
+}
+
+test "an empty cursor ends either server's list" {
+  with_servers(() => {
+    Peers.groups["eng"] = Members { users: ["ann", "bob"] }
+    Peers.accounts = [account_of("ann")]
+    Peers.cursors = Map.of_pairs([("directory", ""), ("app", "")])
+    since = checkpoint()
+    run = next_hour()
+    expect run.exit_code == 0
+    expect events(run) == ["about to create bob", "created bob", "run finished"]
+    expect since.outgoing_calls("GET /members").size == 1
+    expect since.outgoing_calls("GET /accounts").size == 1
+  })
+}
+
+test "any other cursor that comes twice stops the run" {
+  with_servers(() => {
+    Peers.cursors[each("directory", "app")] = each("a", " ")
+    run = next_hour()
+    expect run.exit_code == 3 and run.stderr.contains("its pages go round in a circle")
+    expect enabled_users() == ["ann", "cy"]
   })
 }
 
