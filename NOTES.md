@@ -27,8 +27,7 @@
   rules, under which `weiß` and `weiss` match too. If they are two, the one who leaves keeps their
   account, the one who joins gets none, and the log says nothing.
 - **Which protocols do the two servers speak?** SPEC.md names none, so README.md defines a small JSON
-  API for each. A server that ends a list with `"next": ""`, or gives the same cursor for each page,
-  doesn't fit it, and stops every run.
+  API for each.
 
 ## Rules that must always hold
 1. Nobody loses their account until two runs in a row have read the whole directory afresh and not

@@ -47,7 +47,8 @@ Each request has its server's token, as `Authorization: Bearer`.
 | App | `POST /accounts` with `{"user": "bob"}` | 2xx, or 409 if the user has an account |
 | App | `PATCH /accounts/ID` with `{"enabled": false}` | 2xx |
 
-A list that has more pages includes `"next": "CURSOR"`, which is sent back as `cursor=CURSOR`.
+A list that has more pages includes `"next": "CURSOR"`, which is sent back as `cursor=CURSOR`. On
+the last page, `"next"` is missing, null or empty. A cursor that comes twice stops the run.
 
 ## What's proved, and what's tested
 Proved, of any one run:

@@ -10,11 +10,12 @@ pub fn with_retries(api: web.Client) -> web.Client {
   web.Client { ..api, timeout: 30s, retry: web.Retry { max_attempts: 3 } }
 }
 
-// Reads every page of a list. `add` takes a page's items, and returns the cursor of the next page.
-// Only a 404 or a 410 for the first page fails as `:missing`.
+// Reads every page of a list. `add` takes a page's items, and returns the cursor of the next page,
+// which is none or empty after the last. Only a 404 or a 410 for the first page fails as
+// `:missing`.
 pub fn read_pages<Page: Json + Owned>(api: web.Client, path: Url, add: fn(take Page) -> Text?) {
   var next = add(read_page<Page>(api, path)), used = Set<Text>()
-  while next is some(cursor) {
+  while next is some(cursor) and not cursor.is_empty() {
     if not used.add(cursor) { fail error.other("its pages go round in a circle") }
     page = read_page<Page>(api, path.add_query_param("cursor", cursor)) catch e {
       fail error.other("page {used.size + 1}: {e}")
