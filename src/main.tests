@@ -162,6 +162,21 @@ test "two runs have to be ten minutes apart by default" {
   })
 }
 
+test "a run just after a slow one holds the account back" {
+  with_servers(() => {
+    Peers.groups["eng"] = Members { users: ["ann"] }
+    set_peer_behavior("directory", Behavior { delay: 2.7s })
+    expect next_hour("--lifetime 3s eng").exit_code == 0
+
+    set_peer_behavior("directory", Behavior {})
+    wait(400ms)
+    expect events(run_command("--state state --lifetime 3s eng")) == [
+      "held back cy: absent again, but less than a lifetime after the first time",
+      "run finished",
+    ]
+  })
+}
+
 test "nothing changes while a server is down or the state is damaged" {
   with_servers(() => {
     match each("directory", "app", "state") {

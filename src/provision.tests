@@ -18,11 +18,11 @@ fn set_accounts(users: [Str]) {
 fn enabled_users() -> List<Text> { App.rows.filter(row => row.is_enabled).map(row => row.user) }
 
 // Waits, makes one run, and returns its log without the first line.
-fn run_after(wait: Duration, groups: Groups = ["eng"]) -> List<Text> {
+fn run_after(wait: Duration, groups: Groups = ["eng"], lifetime: Duration = 5m) -> List<Text> {
   _ = tasks.sleep(wait)
   var log = RunLog.start(Clock.now())
   logged = Console.line.calls.size
-  run(groups, Policy { lifetime: 5m }, "state", edit log)
+  run(groups, Policy { lifetime }, "state", edit log)
   Console.line.calls[logged..].map(call => call.args.l.unquoted())
 }
 
@@ -96,6 +96,19 @@ test "runs in quick succession count as one observation, and don't put off the n
   expect run_after(3m)
     == ["held back bob: absent again, but less than a lifetime after the first time"]
   expect run_after(3m) == ["about to disable bob", "disabled bob"]
+}
+
+test "the next absence counts from the first run's last answer, and an early run doesn't move that" {
+  set_group("eng", [], ["ops"])
+  set_group("ops", [], ["oncall"])
+  set_group("oncall", [])
+  set_accounts(["bob"])
+
+  // The runs begin at 10:00:00, 10:10:30 and 10:19:30. The first gets its last answer at 10:09:00.
+  _ = with Directory = Slow { delay: 3m } { run_after(0s, lifetime: 10m) }
+  expect run_after(90s, lifetime: 10m)
+    == ["held back bob: absent again, but less than a lifetime after the first time"]
+  expect run_after(9m, lifetime: 10m) == ["about to disable bob", "disabled bob"]
 }
 
 test "the time between two runs is from start to start, however long they take" {
