@@ -9,7 +9,7 @@ import ./expansion
 import ./observation { Observation, Person }
 import ./run_log { Action, Event, RunLog }
 import ./state
-import ./timing { read_clock }
+import ./timing { read_clock, read_date }
 import ./verdicts { Absences, Policy }
 
 pub data AccountsUnreadable { reason: error.Error }
@@ -44,6 +44,17 @@ pub fn run(groups: Groups, policy: Policy, state_folder: Path, edit log: RunLog)
       earlier.get(account.id) is some(absence)
         and name_key(absence.user) == name_key(account.user)
         and any observe returned seen { seen.started - absence.since >= policy.lifetime }
+    }
+  }
+
+  // An absence keeps the date that it had, or is dated after the directory's last answer.
+  claim before state.State.save_absences(_, absences) {
+    every id, absence in absences {
+      (after expansion.fetch returned _ { read_date returned _ })
+        and last read_date returned now
+        and any state.State.take_absences returned earlier {
+          absence.since == now or earlier.get(id) is some(first) and absence.since == first.since
+        }
     }
   }
 
@@ -192,7 +203,7 @@ fn observe(groups: Groups, lifetime: Duration, edit log: RunLog) -> Observation 
   claim if succeeds { has_fetched_all(groups) and matches_answers(result) }
   claim before expansion.fetch(group, _) { is_chosen_or_named(group, groups) }
 
-  var cache = Cache.new(lifetime), seen = Observation.new(Clock.now())
+  var cache = Cache.new(lifetime), seen = Observation.new(read_date())
   var cycles = Set<List<Text>>(), missing_groups = Set<Text>()
   for at, group in groups {
     invariant every done in groups[..at] { expansion.expand(done) returned _ }

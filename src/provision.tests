@@ -341,3 +341,31 @@ test "the accounts agree with a plain model after every run" (history: List<Visi
     expect App.rows.size == is_enabled.size
   }
 }
+
+// ## Generated timings
+
+type Seconds = Int where 0 <= it <= 140
+
+// Two answers always fit in the lifetime of five minutes.
+data Pace { pause: Seconds, answer_time: Seconds }
+
+test "an account is disabled just when its two absences rest on answers a lifetime apart" (
+  history: List<Pace>,
+) {
+  sim.set_max_delay(0ms)  // The times below are exact.
+  set_group("eng", [], ["ops"])
+  set_group("ops", [])
+  set_accounts(["bob"])
+  var first_answered: Moment? = none, is_due = false
+  for pace in history {
+    (pause, delay) = (Duration.from_seconds(pace.pause), Duration.from_seconds(pace.answer_time))
+    asked = Clock.now() + pause
+    _ = with Directory = Slow { delay } { run_after(pause) }
+    match first_answered {
+      none => first_answered = asked + delay * 2
+      some(answered) => is_due = asked - answered >= 5m
+    }
+
+    expect enabled_users().is_empty() == is_due
+  }
+}

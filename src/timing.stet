@@ -1,4 +1,4 @@
-// The clock by which lifetimes are measured.
+// The clocks by which lifetimes, and the time between runs, are measured.
 import unix { Process }
 
 // Unlike `Clock.monotonic`, this counts the time that the machine is asleep. The two have different
@@ -8,6 +8,14 @@ pub fn read_clock() -> MonotonicTime {
     and result == boot() + nanos / 1000 * 1us
 
   boot() + Process.read_clock(:since_boot) / 1000 * 1us
+}
+
+// The time by the calendar, which still means something after a restart. The HTTP clients call
+// `Clock.now` too, so a run's claims name this function.
+pub fn read_date() -> Moment {
+  claim last Clock.now returned now and result == now
+
+  Clock.now()
 }
 
 fn boot() -> MonotonicTime { MonotonicTime.distant_past() }
