@@ -9,12 +9,6 @@
 - **Should an account be enabled again when its owner is back in a group?** SPEC.md only creates and
   disables, and an administrator may have disabled it on purpose. So it stays disabled, and each run
   lists it as held back.
-- **How far apart must the two runs be?** SPEC.md asks for "fresh" observations, and two runs a few
-  seconds apart would see the same sync. So the later one has to begin asking the directory at least
-  one lifetime after the first did. One that begins sooner holds the account back again, and doesn't
-  restart the count. If the first run takes nearly a lifetime, and another is started just after it,
-  their answers can still be seconds apart. Counting from the first run's last answer would stop
-  that, and could put a disabling off by one run.
 - **What if the directory gives a partial answer in two runs in a row?** It can't be told from a real
   departure, so those accounts are disabled, however many there are. That includes everyone in a
   subgroup that it twice says doesn't exist. SPEC.md sets no ceiling.
@@ -38,12 +32,16 @@
 5. Every group that is in a cycle is named in the log.
 6. Only people in the chosen groups get an account.
 7. Every account that is changed or held back is in the log.
+8. The first and last absences that disable an account rest on answers at least a lifetime apart.
 
 ## Other rules
 - A run that is killed, or stops with exit code 3, starts every account's count again. The exception
   is one that couldn't lock, read or clear the state, since that never asks the directory.
 - An account's count starts again if the app gives it another user. It also does if absences.json is
-  from a version that didn't record users.
+  from a version that didn't record users, or that dated an absence by its run's start.
+- A run that comes too soon holds the account back, and neither restarts its count nor moves its
+  date. But a date in the future, after the clock was set back, is replaced by this run's.
+- The time between runs goes by the machine's date, so setting that forward shortens it.
 - If any group or subgroup can't be read, the run changes nothing. A chosen group that doesn't exist
   counts as unreadable, but a subgroup that doesn't exist is logged and taken as empty.
 - A group that takes longer than the lifetime to expand counts as unreadable, and so does a list of

@@ -16,7 +16,14 @@ or a timer:
   can be repeated.
 - `--lifetime TIME` is how long an answer from the directory may be used, 10m by default. Until
   then, a shared subgroup isn't fetched again. After that, changes that rest on it are left to the
-  next run. Keep it longer than a run, and shorter than the time between runs.
+  next run. It also keeps two runs from seeing the same sync: a run only disables an account if it
+  begins to ask the directory at least one lifetime after the first run that missed the user got its
+  last answer.
+
+Choose a lifetime that is longer than a run. For hourly runs to disable on the second run, the
+lifetime plus the time that a run takes to list the accounts and read the directory has to be under
+an hour. So if that takes 5 minutes, stay below 55m. Anything below 20m will always do, since the
+accounts and the directory get one lifetime each.
 
 A URL has to be https, unless it's on the same machine. The run log goes to standard output:
 
@@ -56,10 +63,11 @@ Proved, of any one run:
   every subgroup that it named, none of those answers has the account's user, and none had expired.
   The clock is read again for each change. The user also mustn't be named by `--keep`.
 - The absences from the state folder must have that same account, with that same user, dated at
-  least a lifetime before this run's own date. They are erased before the directory is asked
+  least a lifetime before this run began to ask the directory. They are erased before it's asked
   anything.
 - An absence is only saved if the directory has answered for all of those groups, and none of its
-  answers has the user or had expired.
+  answers has the user or had expired. It either keeps the date that it had, or is dated by a
+  reading of the clock from after the directory's last answer.
 - An account is only created for someone in an answer that hadn't expired. The directory is only
   asked about the chosen groups, and the subgroups that it names.
 - An answer expires one `--lifetime` after the clock was read to ask for it, counting any time that
@@ -82,8 +90,8 @@ by the accounts as the app listed them at the start of the run.
 
 Only tested:
 - That the absences are those of the run just before, through kills, power cuts, disk failures,
-  overlapping runs and renamed accounts, and that a run's date is when it began to ask the
-  directory.
+  overlapping runs and renamed accounts, and that a run that comes too soon doesn't move their
+  dates.
 - That a change and its retries stop when the lifetime ends. If the machine falls asleep during a
   change, that one change may still be tried when it wakes.
 - That asking the servers ends. Listing the accounts, and each expansion, gives up after one

@@ -7,6 +7,8 @@ pub data Person { user: Text, expires: MonotonicTime }
 pub type Observation {
   // When the run began to ask the directory.
   pub readonly started: Moment,
+  // When it had the directory's last answer.
+  pub readonly ended: Moment,
   // When the first of its expansions expires. From then on, it can't show that anyone is absent.
   pub readonly expires: MonotonicTime,
   // Keyed by `name_key`, since the directory and the app may write a name in different cases.
@@ -14,19 +16,20 @@ pub type Observation {
 }
 
 pub fn Observation.new(started: Moment) -> Observation {
-  Observation { started, expires: MonotonicTime.distant_future(), people: Map() }
+  Observation { started, ended: started, expires: MonotonicTime.distant_future(), people: Map() }
 }
 
-// Adds the people of one expansion.
-pub fn Observation.add(edit self, users: Set<Text>, expires: MonotonicTime) {
+// Adds the people of one expansion, which was complete at `ended`.
+pub fn Observation.add(edit self, users: Set<Text>, expires: MonotonicTime, ended: Moment) {
   claim every user in users { @people.has(name_key(user)) }
   claim every key, _ in old @people { @people.has(key) }
   claim every key, person in @people {
     (old @people).get(key) == person or users.has(person.user) and person.expires == expires
   }
 
-  claim @expires == min(old @expires, expires) and @started == old @started
+  claim @expires == min(old @expires, expires) and @started == old @started and @ended == ended
 
+  @ended = ended
   @expires = min(@expires, expires)
   for user in users {
     key = name_key(user)
@@ -42,9 +45,9 @@ pub fn Observation.is_fresh(self, now: MonotonicTime) -> Bool { now < @expires }
 test "a person lasts as long as their newest expansion, and absence as long as the oldest" {
   now = Clock.monotonic()
   var seen = Observation.new(Clock.now())
-  seen.add(Set.of(["ann", "bob"]), now + 2m)
-  seen.add(Set.of(["ann", "cy"]), now + 1m)
-  seen.add(Set.of(["bob"]), now + 3m)
+  seen.add(Set.of(["ann", "bob"]), now + 2m, Clock.now())
+  seen.add(Set.of(["ann", "cy"]), now + 1m, Clock.now())
+  seen.add(Set.of(["bob"]), now + 3m, Clock.now())
   expect seen.people.map((key, person) => (key, person.expires - now))
     == [("ann", 2m), ("bob", 3m), ("cy", 1m)]
   expect seen.is_fresh(now + 1m - 1us) and not seen.is_fresh(now + 1m)
@@ -52,6 +55,6 @@ test "a person lasts as long as their newest expansion, and absence as long as t
 
 test "names match whatever their case, but accents count" {
   var seen = Observation.new(Clock.now())
-  seen.add(Set.of(["Émile", "ÉMILE"]), Clock.monotonic())
+  seen.add(Set.of(["Émile", "ÉMILE"]), Clock.monotonic(), Clock.now())
   expect seen.people.size == 1 and seen.includes("émile") and not seen.includes("emile")
 }

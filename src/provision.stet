@@ -38,7 +38,7 @@ pub fn run(groups: Groups, policy: Policy, state_folder: Path, edit log: RunLog)
   }
 
   // The run before found the account absent too, and it had the same user then. That series of
-  // absences began at least a lifetime before this run did.
+  // absences is dated at least a lifetime before this run began to ask.
   claim before App.disable(account) {
     any state.State.take_absences returned earlier {
       earlier.get(account.id) is some(absence)
@@ -50,11 +50,10 @@ pub fn run(groups: Groups, policy: Policy, state_folder: Path, edit log: RunLog)
   // An absence keeps the date that it had, or is dated after the directory's last answer.
   claim before state.State.save_absences(_, absences) {
     every id, absence in absences {
-      (after expansion.fetch returned _ { read_date returned _ })
-        and last read_date returned now
-        and any state.State.take_absences returned earlier {
-          absence.since == now or earlier.get(id) is some(first) and absence.since == first.since
-        }
+      any state.State.take_absences returned earlier {
+        has_ended_at(absence.since)
+          or earlier.get(id) is some(first) and absence.since == first.since
+      }
     }
   }
 
@@ -203,6 +202,18 @@ fn observe(groups: Groups, lifetime: Duration, edit log: RunLog) -> Observation 
   claim if succeeds { has_fetched_all(groups) and matches_answers(result) }
   claim before expansion.fetch(group, _) { is_chosen_or_named(group, groups) }
 
+  // Its start is read from the clock before the directory is asked anything.
+  claim before Observation.new(started) {
+    expansion.fetch never called and last read_date returned now and started == now
+  }
+
+  claim if succeeds {
+    any Observation.new(started) returned _ { result.started == started }
+  }
+
+  // Its end is read from the clock after the directory's last answer.
+  claim if succeeds { has_ended_at(result.ended) }
+
   var cache = Cache.new(lifetime), seen = Observation.new(read_date())
   var cycles = Set<List<Text>>(), missing_groups = Set<Text>()
   for at, group in groups {
@@ -224,9 +235,10 @@ fn observe(groups: Groups, lifetime: Duration, edit log: RunLog) -> Observation 
     }
 
     invariant has_logged_cycles() and every cycle in cycles { has_logged_cycle(cycle) }
+    invariant has_ended_at(seen.ended)
 
     expanded = expansion.expand(group, edit cache)
-    seen.add(expanded.users, expanded.expires)
+    seen.add(expanded.users, expanded.expires, ended: read_date())
     for done, cycle in expanded.cycles {
       invariant every known in cycles { has_logged_cycle(known) }
       invariant every known in expanded.cycles[..done] { has_logged_cycle(known) }
@@ -335,6 +347,13 @@ spec fn has_fetched_all(groups: [Text]) -> Bool {
 
 spec fn is_chosen_or_named(group: Text, groups: [Text]) -> Bool {
   groups.has(group) or any expansion.fetch returned answer { answer.has_subgroup(group) }
+}
+
+// This date was read from the clock after every answer that the directory has given.
+spec fn has_ended_at(date: Moment) -> Bool {
+  (after expansion.fetch returned _ { read_date returned _ })
+    and last read_date returned now
+    and date == now
 }
 
 spec fn is_freshly_absent(user: Str, groups: [Text]) -> Bool {

@@ -111,7 +111,7 @@ test "the next absence counts from the first run's last answer, and an early run
   expect run_after(9m, lifetime: 10m) == ["about to disable bob", "disabled bob"]
 }
 
-test "the time between two runs is from start to start, however long they take" {
+test "the later run counts from when it begins to ask, however long it takes" {
   set_group("eng", [])
   set_accounts(["bob"])
   _ = run_after(1h)
@@ -119,13 +119,13 @@ test "the time between two runs is from start to start, however long they take" 
   expect log == ["held back bob: absent again, but less than a lifetime after the first time"]
 }
 
-test "an absence is dated by when its run began to ask the directory" {
+test "an absence is dated by when its run got the directory's last answer" {
   sim.set_max_delay(0ms)  // The times below are exact.
   set_group("eng", [])
   set_accounts(["bob"])
   start = Clock.now()
   _ = with Directory = Slow { delay: 3m } { run_after(0s) }
-  expect (state.open("state").take_absences()["id-bob"].since - start).abs() < 1ms
+  expect (state.open("state").take_absences()["id-bob"].since - (start + 3m)).abs() < 1ms
 }
 
 test "a run that can't read a group changes nothing, and starts the count again" {

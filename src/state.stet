@@ -7,10 +7,22 @@ data Saved { absences: Absences }
 
 Saved is Json {
   is_saved = true
+  version = 3
+
+  // Version 2 dated an absence by its run's start, which doesn't say when the last answer came.
+  fn upgrade(take old: SavedV2) -> Saved {
+    _ = old.absences
+    Saved { absences: Map() }
+  }
+}
+
+data SavedV2 { absences: Absences }
+
+SavedV2 is Json {
   version = 2
 
   // Version 1 didn't say which user was absent, so its absences can't count against anyone.
-  fn upgrade(take _old: SavedV1) -> Saved { Saved { absences: Map() } }
+  fn upgrade(take _old: SavedV1) -> SavedV2 { SavedV2 { absences: Map() } }
 }
 
 data SavedV1 { absent_since: Map<Text, Moment> }

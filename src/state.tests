@@ -11,7 +11,7 @@ test "absences are handed to the next run, and to no later one" {
   expect open("state").take_absences().is_empty()
   open("state").save_absences(bob_is_absent())
   expect io.read_text("state/absences.json")
-    == `{"stet_version":2,"absences":{"7":{"user":"bob","since":"2027-01-15T08:00:00.000Z"}}}`
+    == `{"stet_version":3,"absences":{"7":{"user":"bob","since":"2027-01-15T08:00:00.000Z"}}}`
 
   expect open("state").take_absences() == bob_is_absent()
   Disk.restart(each(0..9))  // The power fails.
@@ -24,12 +24,28 @@ test "absences that were saved without their users count against nobody" {
   expect open("state").take_absences().is_empty()
 }
 
+test "absences that were dated by their run's start count against nobody" {
+  io.make_folders("state")
+  io.save(
+    "state/absences.json",
+    `{"stet_version":2,"absences":{"7":{"user":"bob","since":"2027-01-15T08:00:00.000Z"}}}`,
+  )
+  expect open("state").take_absences().is_empty()
+}
+
+test "an absence's date isn't rounded down as it's saved" {
+  since = Moment.from_seconds(1_800_000_000) + 999us
+  open("state").save_absences(Map.of_pairs([("7", Absence { user: "bob", since })]))
+  expect open("state").take_absences()["7"].since == since
+}
+
 test "a damaged file is reported, and left as it is" {
   contents = each(
     "",
     "\{\}",
     `{"absent_since":{"7":"yesterday"}}`,
     `{"stet_version":2,"absences":{"7":{"since":"2027-01-15T08:00:00.000Z"}}}`,
+    `{"stet_version":3,"absences":{"7":{"since":"2027-01-15T08:00:00.000Z"}}}`,
   )
   io.make_folders("state")
   io.save("state/absences.json", contents)

@@ -10,8 +10,8 @@ pub data Policy {
   kept_users: List<Text> = [],
 }
 
-// `user` is who was looked for, and `since` is the start of the first run in the unbroken series
-// that didn't find them.
+// `user` is who was looked for, and `since` is when the first run in the unbroken series that
+// didn't find them had its last answer from the directory.
 pub data Absence { user: Text, since: Moment }
 
 // The accounts that a run found absent, by id.
@@ -75,7 +75,7 @@ pub fn absences(
 
   // A series starts with this run, unless the run before missed the same user.
   claim every id, absence in result {
-    absence.since == seen.started
+    absence.since == seen.ended
       or earlier.get(id) is some(before)
         and name_key(before.user) == name_key(absence.user)
         and absence.since == before.since
@@ -95,7 +95,7 @@ pub fn absences(
     if not account.is_enabled or seen.includes(account.user) { continue }
 
     // If the clock has been set back, a time in the future would put off the disabling until then.
-    since = min(absent_since(account, earlier) else seen.started, seen.started)
+    since = min(absent_since(account, earlier) else seen.ended, seen.ended)
     absent[account.id] = Absence { user: account.user, since }
   }
 

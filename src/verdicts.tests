@@ -7,7 +7,7 @@ fn account(user: Str, is_enabled: Bool = true) -> Account {
 // An observation that starts now, and includes only Ann.
 fn seeing_ann() -> Observation {
   var seen = Observation.new(Clock.now())
-  seen.add(Set.of(["Ann"]), Clock.monotonic() + 5m)
+  seen.add(Set.of(["Ann"]), Clock.monotonic() + 5m, Clock.now())
   seen
 }
 
