@@ -19,6 +19,8 @@ shared type Servers {
   refusal: FakeResponse? = none,
   // If this names a server, its lists always have another page.
   endless_server: Text? = none,
+  // The app never answers, and never makes, a change to these users.
+  hanging_users: List<Text> = [],
   // Each server's `next`, on every page.
   cursors: Map<Text, Text> = Map(),
 }
@@ -42,12 +44,14 @@ Servers is Peers {
       ["GET", "accounts"] => @page(request, json.object().put("accounts", @accounts))
       ["POST", "accounts"] => {
         user = request.text_at("user")
+        if @hanging_users.has(user) { return no_response() }
         if @accounts.any(account => account.user == user) { return FakeResponse { status: 409 } }
         @accounts.push(account_of(user))
         FakeResponse { status: 201 }
       }
       ["PATCH", "accounts", id] => {
         edit account = @accounts.first_where(each => each.id == id) else panic("no such account")
+        if @hanging_users.has(account.user) { return no_response() }
         account.is_enabled = false
         FakeResponse { status: 204 }
       }
@@ -60,6 +64,8 @@ fn Servers.page(self, request: PeerRequest, take lists: json.Writer) -> FakeResp
   cursor = @cursors.get(request.peer) else return FakeResponse { body: lists.finish() }
   FakeResponse { body: lists.put("next", cursor).finish() }
 }
+
+fn no_response() -> FakeResponse { FakeResponse { status: 0, delay_ms: 60_000 } }
 
 fn account_of(user: Str) -> Account { Account { id: "id-{user}", user, is_enabled: true } }
 
@@ -374,6 +380,95 @@ test "a wrong command line or setting is refused before any call" {
     expect run_command("APP_TOKEN= --state state eng").exit_code == 2
     expect run_command("DIRECTORY_URL= --state state eng").exit_code == 2
     expect since.outgoing_calls("GET").is_empty()
+  })
+}
+
+// ## Stuck changes
+
+fn set_up(eng: List<Text>, accounts: List<Text>, hanging: List<Text>) {
+  Peers.groups["eng"] = Members { users: eng }
+  Peers.accounts = accounts.map(user => account_of(user))
+  Peers.hanging_users = hanging
+}
+
+// Makes the next hour's run, in which one change that hangs uses up the lifetime.
+fn expect_short_run(exit_code: Int, lines: List<Text>) {
+  run = next_hour("--lifetime 3s eng")
+  expect events(run).filter(line => not line.starts_with("about to ")).map(line => {
+    Text(if line.starts_with("tried to ") { line.cut(',').0 } else { line })
+  }) == lines + ["run finished"]
+
+  expect run.exit_code == exit_code
+}
+
+fn held_first(user: Str) -> Text { "held back {user}: absent for the first time" }
+
+fn held_expired(user: Str) -> Text { "held back {user}: the directory's answers expired first" }
+
+// After these two runs, the disabling of bob is stuck, and cy and di are waiting.
+fn get_stuck_on_bob() {
+  set_up(eng: ["ann"], accounts: ["ann", "bob", "cy"], hanging: ["bob"])
+  expect_short_run(0, [held_first("bob"), held_first("cy")])
+  Peers.groups["eng"].users.push("di")
+  expect_short_run(1, ["tried to disable bob", held_expired("cy"), held_expired("di")])
+}
+
+test "a stuck disabling is tried after the other changes" {
+  with_servers(() => {
+    get_stuck_on_bob()
+    expect_short_run(1, ["disabled cy", "created di", "tried to disable bob"])
+    expect enabled_users() == ["ann", "bob", "di"]
+  })
+}
+
+test "stuck changes take turns" {
+  with_servers(() => {
+    set_up(eng: ["ann"], accounts: ["ann", "bob", "bea", "cy"], hanging: ["bob", "bea"])
+    expect_short_run(0, [held_first("bob"), held_first("bea"), held_first("cy")])
+    Peers.groups["eng"].users.push("di")
+    (bob, bea, cy, di) =
+      (held_expired("bob"), held_expired("bea"), held_expired("cy"), held_expired("di"))
+    expect_short_run(1, ["tried to disable bob", bea, cy, di])
+    expect_short_run(1, ["tried to disable bea", cy, di, bob])
+    expect_short_run(1, ["disabled cy", "created di", "tried to disable bob", bea])
+
+    Peers.hanging_users = ["bob"]
+    expect_short_run(1, ["disabled bea", "tried to disable bob"])
+  })
+}
+
+test "a stuck creation is tried after the other changes, and only while its user is in a group" {
+  with_servers(() => {
+    set_up(eng: ["ann", "bob", "cy"], accounts: ["ann"], hanging: ["bob"])
+    expect_short_run(1, ["tried to create bob", held_expired("cy")])
+    if each(false, true) {
+      Peers.groups["eng"].users = ["ann", "cy"]
+      expect_short_run(0, ["created cy"])
+    } else {
+      expect_short_run(1, ["created cy", "tried to create bob"])
+    }
+  })
+}
+
+test "a stuck disabling is dropped when its user is back, and needs two new absences" {
+  with_servers(() => {
+    get_stuck_on_bob()
+    Peers.groups["eng"].users.push("bob")
+    expect_short_run(0, ["disabled cy", "created di"])
+
+    Peers.groups["eng"].users = ["ann", "di"]
+    expect_short_run(0, [held_first("bob")])
+  })
+}
+
+test "seven stuck changes don't keep the others waiting with the default lifetime" {
+  with_servers(() => {
+    hanging = List.filled_by(7, at => Text("user{at}"))
+    set_up(eng: ["ann"], accounts: hanging + ["cy", "ann"], hanging)
+    expect next_hour().exit_code == 0
+    Peers.groups["eng"].users.push("di")
+    expect events(next_hour()).has(held_expired("cy"))
+    expect next_hour().exit_code == 1 and enabled_users() == hanging + ["ann", "di"]
   })
 }
 
