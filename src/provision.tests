@@ -369,3 +369,142 @@ test "an account is disabled just when its two absences rest on answers a lifeti
     expect enabled_users().is_empty() == is_due
   }
 }
+
+// ## Generated failures of the app
+
+// What the app does with a change. One that dawdles fails after two minutes.
+type Reaction = works | refuses | dawdles | hangs
+
+data Moody { reactions: Map<Text, Reaction> }
+
+Moody is App {
+  forward accounts
+
+  fn create(self, user: Str) -> App.create {
+    if @failure(user) is some(reason) { :failed(reason) } else { App.create(user) }
+  }
+
+  fn disable(self, account: Account) -> App.disable {
+    if @failure(account.user) is some(reason) { :failed(reason) } else { App.disable(account) }
+  }
+}
+
+fn Moody.failure(self, user: Str) -> error.Error? {
+  match @reactions[user] {
+    :works => return none
+    :refuses => return error.new(403)
+    :dawdles => _ = tasks.sleep(2m)
+    :hangs => _ = tasks.sleep(1h)
+  }
+
+  no_answer()
+}
+
+type Needs = List<(Action, Reaction)> where it.size <= 12
+
+type Runs = Int where 0 <= it <= 6
+
+// In the first runs every change hangs, so even one that then works may be stuck.
+test "changes that keep failing never keep another waiting for ever" (
+  needs: Needs,
+  bad_runs: Runs,
+) {
+  var reactions = Map<Text, Reaction>(), leavers = List<Str>(), joiners = List<Text>()
+  users = List.filled_by(needs.size, at => Text("user{at}"))
+  for at, (action, reaction) in needs {
+    reactions[users[at]] = reaction
+    if action is :create { joiners.push(users[at]) } else { leavers.push(users[at]) }
+  }
+
+  set_group("eng", joiners)
+  set_accounts(leavers)
+  broken = Moody { reactions: Map.of(users, user => (user, Reaction.hangs)) }
+  for _ in 0..bad_runs {
+    _ = with App = broken { run_after(1h) }
+  }
+
+  // One run finds the absences, and then each change can cost the others at most one run.
+  for _ in 0..=needs.size {
+    _ = with App = Moody { reactions } { run_after(1h) }
+  }
+
+  for at, (action, reaction) in needs {
+    if reaction is :works { expect enabled_users().has(users[at]) == (action is :create) }
+  }
+}
+
+// Before a run, someone may join or leave, and someone's account may be made or deleted by hand.
+data Hour { moved: Someone?, edited: Someone?, reactions: [Reaction; 3], trouble: Trouble? }
+
+// The ticket's rules for the order of changes, with a number for each try.
+type OrderModel {
+  absent_before: List<Text> = [],
+  last_tries: Map<Text, Int> = Map(),
+  tries: Int = 0,
+}
+
+// Returns the changes that a run sends, in order.
+fn OrderModel.run(edit self, eng: [Text], rows: [Account], app: Moody) -> List<Text> {
+  absent = rows.filter(row => row.is_enabled and not eng.has(row.user)).map(row => row.user)
+  missing = eng.filter(user => rows.all(row => row.user != user))
+  disablings = absent.map(user => Text("disable {user}"))
+  creations = missing.map(user => Text("create {user}"))
+  @last_tries.retain((change, _) => disablings.has(change) or creations.has(change))
+
+  due = disablings.filter(change => @absent_before.has(user_of(change))) + creations
+  stuck = due.filter(change => @last_tries.has(change)).sorted_by(change => @last_tries[change])
+  order = due.filter(change => not @last_tries.has(change)) + stuck
+  @absent_before = absent
+
+  var sent = List<Text>(), minutes = 0
+  for change in order {
+    if minutes >= 5 { break }
+    sent.push(change)
+    @tries += 1
+    @last_tries[change] = @tries
+    match app.reactions[user_of(change)] {
+      :works => @last_tries.swap_remove(change)
+      :refuses => {}
+      :dawdles => minutes += 2
+      :hangs => minutes += 60
+    }
+  }
+
+  sent
+}
+
+fn user_of(change: Str) -> Text { change.cut(' ').1 else panic("a change has two words") }
+
+test "the order of changes agrees with a plain model" (history: List<Hour>) {
+  set_accounts(["ann", "bob"])
+  var eng: List<Text> = ["cy"], model = OrderModel {}
+  for hour in history {
+    if hour.moved is some(person) {
+      if eng.find(person.name) is some(at) { _ = eng.remove(at) } else { eng.push(person.name) }
+    }
+
+    if hour.edited is some(person) {
+      match App.rows.find_where(row => row.user == person.name) {
+        some(at) => _ = App.rows.remove(at)
+        none => _ = App.create(person.name)
+      }
+    }
+
+    set_group("eng", eng)
+    if hour.trouble is :directory_down {
+      Directory.members.answer_next(:timed_out)
+      expect run_after(1h) fails expansion.Failure.unreadable("eng", _)
+      model.absent_before.clear()
+      continue
+    }
+
+    app = Moody {
+      reactions: Map.of(Someone.all, who => (Text(who.name), hour.reactions[Int(who)])),
+    }
+
+    expected = model.run(eng, copy App.rows, app)
+    log = with App = app { run_after(1h) }
+    expect log.filter_map(line => line.strip_prefix("about to ").map(rest => Text(rest)))
+      == expected
+  }
+}
