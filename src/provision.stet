@@ -2,6 +2,7 @@
 import error
 import tasks
 import unicode { name_key }
+import ./agenda { Job }
 import ./answers { Answer, Cache }
 import ./app { Account, App }
 import ./directory { Directory }
@@ -174,10 +175,7 @@ pub fn run(groups: Groups, policy: Policy, state_folder: Path, edit log: RunLog)
   accounts = list_accounts(policy.lifetime)
   seen = observe(groups, policy.lifetime, edit log)
   folder.save_absences(verdicts.absences(accounts, seen, earlier, read_clock()))
-
-  // If the lifetime is too short for every change, taking access away is the more urgent.
-  disable_absent(accounts, seen, earlier, policy, edit log)
-  create_missing(accounts, seen, edit log)
+  do_jobs(agenda.jobs(accounts, seen), seen, earlier, policy, edit log)
 }
 
 // It gives up after one lifetime, since other runs are locked out for as long as it goes on.
@@ -254,36 +252,16 @@ fn observe(groups: Groups, lifetime: Duration, edit log: RunLog) -> Observation 
   seen
 }
 
-fn disable_absent(
-  accounts: [Account],
-  seen: Observation,
-  earlier: Absences,
-  policy: Policy,
-  edit log: RunLog,
-) {
-  claim if succeeds { has_dealt_with_accounts(accounts, seen) }
-
-  for at, account in accounts {
-    invariant has_dealt_with_accounts(accounts[..at], seen)
-
-    match verdicts.judge(account, seen, earlier, policy, read_clock()) {
-      :leave => {}
-      :hold(hold) => log.add(:held(account.user, hold))
-      :disable => disable(account, seen.expires, edit log)
-    }
-  }
-}
-
-fn create_missing(accounts: [Account], seen: Observation, edit log: RunLog) {
-  claim if succeeds { has_dealt_with_people(accounts, seen) }
-
-  has_account = Set.of(accounts.map(account => name_key(account.user)))
-  for key, person in seen.people {
-    if has_account.has(key) { continue }
-    if read_clock() < person.expires {
-      create(person, edit log)
-    } else {
-      log.add(:held(person.user, :expired))
+fn do_jobs(jobs: [Job], seen: Observation, earlier: Absences, policy: Policy, edit log: RunLog) {
+  for job in jobs {
+    match job {
+      :account(account) => match verdicts.judge(account, seen, earlier, policy, read_clock()) {
+        :leave => {}
+        :hold(hold) => log.add(:held(account.user, hold))
+        :disable => disable(account, seen.expires, edit log)
+      }
+      :person(person) if read_clock() < person.expires => create(person, edit log)
+      :person(person) => log.add(:held(person.user, :expired))
     }
   }
 }
