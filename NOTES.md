@@ -1,11 +1,6 @@
 # Notes
 
 ## Open questions
-- **Should changes that hang be tried last in the next run?** Every run takes them in the same order,
-  and one that the app never answers takes 90 s. So seven such accounts use up the default lifetime
-  in every run, and the leavers and joiners after them wait until someone acts on the exit code of 1.
-  `--keep` gets past an account that can't be disabled. Trying them last would mean saving failed
-  changes in the state, and putting some disablings after the creations.
 - **Should an account be enabled again when its owner is back in a group?** SPEC.md only creates and
   disables, and an administrator may have disabled it on purpose. So it stays disabled, and each run
   lists it as held back.
@@ -33,6 +28,8 @@
 6. Only people in the chosen groups get an account.
 7. Every account that is changed or held back is in the log.
 8. The first and last absences that disable an account rest on answers at least a lifetime apart.
+9. Changes that the app keeps failing never keep another change waiting for ever.
+10. No change is made just because an earlier run wanted it.
 
 ## Other rules
 - A run that is killed, or stops with exit code 3, starts every account's count again. The exception
@@ -48,12 +45,16 @@
   accounts that takes that long to read.
 - If any of a run's expansions has expired by the time that the last is done, nobody counts as absent.
 - There's no limit on the time between two runs in a row.
-- A damaged absences.json stops every run until it's removed.
+- A damaged absences.json or stuck.json stops every run until it's removed.
 - User names match whatever their case, Unicode composition or surrounding spaces. Group names are
   passed on as they are.
 - Cycles that share a group are logged as one, with the names sorted.
-- Accounts are disabled before any are created. One change that fails doesn't stop the others,
-  unless it uses up the lifetime.
+- One change that fails doesn't stop the others in its run, unless it uses up the lifetime.
+- A change stays stuck through runs that hold it back, for lack of time or any other reason. A run
+  in which nobody counts as absent, because an expansion expired, only unsticks what it makes.
+- A stuck disabling is of one account with one user, so it ends if the account gets another user.
+- A creation that the app answers with 409 isn't stuck.
+- A run that is killed forgets which of its own changes got stuck. One that loses its log doesn't.
 - A change is logged before it's sent, and again with its outcome. If the log can't be written, the
   run stops. One that can't write its first line leaves the state as it was.
 - A request is tried up to three times, for up to 30 s each. One page of a list may be up to 1 GiB.

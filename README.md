@@ -11,7 +11,8 @@ or a timer:
     export APP_URL=https://app.example/admin APP_TOKEN=…
     out/main --state state --keep admin engineering support >> provisioner.log
 
-- `--state FOLDER` is where a run leaves its absences for the next. Give each app its own.
+- `--state FOLDER` is where a run leaves its absences and its stuck changes for the next. Give
+  each app its own.
 - `--keep USER` spares an account that isn't in the groups, such as the app's own administrator. It
   can be repeated.
 - `--lifetime TIME` is how long an answer from the directory may be used, 10m by default. Until
@@ -24,6 +25,11 @@ Choose a lifetime that is longer than a run. For hourly runs to disable on the s
 lifetime plus the time that a run takes to list the accounts and read the directory has to be under
 an hour. So if that takes 5 minutes, stay below 55m. Anything below 20m will always do, since the
 accounts and the directory get one lifetime each.
+
+A run disables accounts first, and then creates them. But a change is *stuck* once the app has
+refused it or not confirmed it, and stuck changes come after all of the others, beginning with the
+one that was last tried longest ago. A change stops being stuck when it's made, or when a run finds
+that the account and the directory no longer call for it. Being stuck only affects the order.
 
 A URL has to be https, unless it's on the same machine. The run log goes to standard output:
 
@@ -40,7 +46,7 @@ A URL has to be https, unless it's on the same machine. The run log goes to stan
 | Exit code | Meaning |
 |-|-|
 | 0 | The run finished. |
-| 1 | A change failed, wasn't confirmed or ran out of time, or the log couldn't be written. |
+| 1 | A change failed, wasn't confirmed or ran out of time, the log couldn't be written, or changes were sent and then what is stuck couldn't be saved. |
 | 2 | An option or a setting is wrong. |
 | 3 | Nothing was changed: a group, the accounts or the state couldn't be read, the state couldn't be saved, or another run was going. |
 

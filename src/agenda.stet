@@ -1,6 +1,7 @@
-// Lists what a run has to deal with. It uses no ports.
+// Lists what a run has to deal with, and puts it in order. It uses no ports.
 import unicode { name_key }
 import ./app { Account }
+import ./changes { Change, Stuck }
 import ./observation { Observation, Person }
 
 // An account that is out of step with the directory, or a person who has no account.
@@ -8,16 +9,35 @@ pub type Job = account(Account) | person(Person)
 
 // The accounts come first. If the lifetime is too short for every change, taking access away is the
 // more urgent.
-pub fn jobs(accounts: [Account], seen: Observation) -> List<Job> {
-  var found = List<Job>()
+pub fn find_jobs(accounts: [Account], seen: Observation) -> List<Job> {
+  var jobs = List<Job>()
   for account in accounts {
-    if account.is_enabled != seen.includes(account.user) { found.push(:account(account)) }
+    if account.is_enabled != seen.includes(account.user) { jobs.push(:account(account)) }
   }
 
   has_account = Set.of(accounts.map(account => name_key(account.user)))
   for key, person in seen.people {
-    if not has_account.has(key) { found.push(:person(person)) }
+    if not has_account.has(key) { jobs.push(:person(person)) }
   }
 
-  found
+  jobs
+}
+
+// The change that the account and the directory call for, whether or not it's due yet.
+pub fn Job.change(self) -> Change? {
+  match self {
+    :account(account) => if account.is_enabled { changes.disabling(account) } else { none }
+    :person(person) => changes.creation(person.user)
+  }
+}
+
+// Moves the jobs whose changes are stuck to the end, with the one tried longest ago first.
+pub fn in_order(take jobs: List<Job>, stuck: Stuck) -> List<Job> {
+  jobs.sort_by(job => place(job, stuck))
+  jobs
+}
+
+fn place(job: Job, stuck: Stuck) -> Int {
+  change = job.change() else return -1
+  stuck.last_try(change) else -1
 }

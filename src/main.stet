@@ -14,7 +14,7 @@ import ./verdicts { Policy }
 // DIRECTORY_URL, DIRECTORY_TOKEN, APP_URL and APP_TOKEN set.
 data Options {
   groups: provision.Groups,  // the groups whose people get an account
-  state: cli.File,  // where a run leaves its absences for the next, one folder for each app
+  state: cli.File,  // where a run leaves what it found for the next, one folder for each app
   lifetime: Lifetime = 10m,  // how long an answer from the directory may be used
   keep: List<Text>,  // never disable this user's account
 }
@@ -63,6 +63,10 @@ fn logged_run(groups: provision.Groups, policy: Policy, state_folder: Path) -> u
   var log = RunLog.start(Clock.now())
   provision.run(groups, policy, state_folder, edit log) catch e {
     if e is run_log.Lost(lost) { fail lost }
+    if e is provision.StuckNotSaved(_) {
+      log.add(:stopped_after_changes("{e}")) catch run_log.Lost {} {}
+      return io.report(exit_unfinished, "provisioner: {e}")
+    }
 
     // If this line is lost, the exit code still says that nothing was changed.
     log.add(:stopped("{e}")) catch run_log.Lost {} {}

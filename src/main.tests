@@ -2,8 +2,8 @@
 import json
 import tasks
 import server/scenarios {
-  Behavior, CommandResult, FakeResponse, PeerRequest, Peers, checkpoint, peer_address, run_command,
-  set_peer, set_peer_behavior, start_command, wait, write_file,
+  Behavior, CommandResult, FakeResponse, PeerRequest, Peers, checkpoint, main_host, peer_address,
+  run_command, set_peer, set_peer_behavior, start_command, wait, write_file,
 }
 import ./app { Account }
 import ./directory { Members }
@@ -185,8 +185,9 @@ test "a run just after a slow one holds the account back" {
 
 test "nothing changes while a server is down or the state is damaged" {
   with_servers(() => {
-    match each("directory", "app", "state") {
-      "state" => write_file("state/absences.json", "\{")
+    match each("directory", "app", "absences", "stuck") {
+      "absences" => write_file("state/absences.json", "\{")
+      "stuck" => write_file("state/stuck.json", "\{")
       peer => set_peer(peer, :status(503))
     }
 
@@ -472,6 +473,20 @@ test "seven stuck changes don't keep the others waiting with the default lifetim
   })
 }
 
+test "a run that has sent changes and can't save what is stuck says so, and exits with 1" {
+  with_servers(() => {
+    set_up(eng: ["ann", "bob"], accounts: [], hanging: each<List<Text>>([], ["bob"]))
+    set_peer_behavior("directory", Behavior { delay: 1s })
+    run = start_command("--state state --lifetime 3s eng")
+    wait(500ms)
+    main_host().edit_disk(disk => disk.denied.push("state/stuck.json"))
+    expect run.wait_for_exit(10s) == 1 and enabled_users().has("ann")
+    expect run.stderr().contains("provisioner: can't save which changes are stuck: ")
+    expect run.stdout()
+      .contains("run stopped after its changes: can't save which changes are stuck")
+  })
+}
+
 // ## Failures of the machine and the network
 
 test "whatever fails, a run that saw someone breaks their series of absences" {
@@ -509,10 +524,22 @@ test "whatever fails in a second run, the log is true to what the app did" {
     is_disabled = not enabled_users().has("cy")
     if run.stdout.contains("disabled cy") { expect is_disabled }
     if run.stdout.contains("failed to disable cy") { expect not is_disabled }
-    if is_disabled { expect run.stdout.contains("about to disable cy") }
+    if is_disabled {
+      expect run.stdout.contains("about to disable cy") and run.exit_code != 3
+    }
 
     expect next_hour().exit_code == 0 and next_hour().exit_code == 0
     expect enabled_users() == ["ann", "bob"]
+  })
+}
+
+test "whatever fails in a run with a stuck change, later runs make the others" {
+  with_servers(() => {
+    get_stuck_on_bob()
+    wait(1h)
+    _ = simulate(() => run_command("--state state --lifetime 3s eng"))
+    for _ in 0..2 { expect next_hour("--lifetime 3s eng").exit_code <= 1 }
+    expect enabled_users() == ["ann", "bob", "di"]
   })
 }
 

@@ -5,6 +5,7 @@ import unicode { name_key }
 import ./agenda { Job }
 import ./answers { Answer, Cache }
 import ./app { Account, App }
+import ./changes { Stuck }
 import ./directory { Directory }
 import ./expansion
 import ./observation { Observation, Person }
@@ -19,10 +20,17 @@ pub AccountsUnreadable is Shown {
   fn text(self) -> LogLine { "can't list the app's accounts: {@reason}" }
 }
 
+// The run has sent its changes, so this isn't like the state's other failures.
+pub data StuckNotSaved { reason: state.Failure }
+
+pub StuckNotSaved is Shown {
+  fn text(self) -> LogLine { "can't save which changes are stuck: {@reason}" }
+}
+
 // With no groups, everyone would be absent.
 pub type Groups = List<Text> where it.size > 0
 
-// If this fails with anything but `run_log.Lost`, no account has been changed.
+// If this fails with anything but `run_log.Lost` or `StuckNotSaved`, no account has been changed.
 pub fn run(groups: Groups, policy: Policy, state_folder: Path, edit log: RunLog) {
   // An account is only disabled once every group has been expanded, and none included its user.
   claim before App.disable(account) {
@@ -169,13 +177,31 @@ pub fn run(groups: Groups, policy: Policy, state_folder: Path, edit log: RunLog)
   claim if succeeds { has_logged_cycles() }
 
   folder = state.open(state_folder)
+  var stuck = folder.read_stuck()
   earlier = folder.take_absences()
 
   // The accounts come first, so that listing them doesn't use up the answers' lifetime.
   accounts = list_accounts(policy.lifetime)
   seen = observe(groups, policy.lifetime, edit log)
+  jobs = agenda.in_order(agenda.find_jobs(accounts, seen), stuck)
+
+  // Answers that have expired can't show that a change is no longer called for.
+  called_for = Set.of(jobs.filter_map(job => job.change()))
+  if seen.is_fresh(read_clock()) and stuck.keep_only(called_for) { folder.save_stuck(stuck) }
   folder.save_absences(verdicts.absences(accounts, seen, earlier, read_clock()))
-  do_jobs(agenda.jobs(accounts, seen), seen, earlier, policy, edit log)
+
+  do_jobs(jobs, seen, earlier, policy, edit stuck, edit log) catch lost {
+    save_tries(folder, stuck)
+    fail lost
+  }
+
+  save_tries(folder, stuck)
+}
+
+fn save_tries(folder: state.State, stuck: Stuck) {
+  if stuck.has_sent {
+    folder.save_stuck(stuck) catch reason { fail StuckNotSaved { reason } }
+  }
 }
 
 // It gives up after one lifetime, since other runs are locked out for as long as it goes on.
@@ -252,32 +278,43 @@ fn observe(groups: Groups, lifetime: Duration, edit log: RunLog) -> Observation 
   seen
 }
 
-fn do_jobs(jobs: [Job], seen: Observation, earlier: Absences, policy: Policy, edit log: RunLog) {
+fn do_jobs(
+  jobs: [Job],
+  seen: Observation,
+  earlier: Absences,
+  policy: Policy,
+  edit stuck: Stuck,
+  edit log: RunLog,
+) {
   for job in jobs {
     match job {
       :account(account) => match verdicts.judge(account, seen, earlier, policy, read_clock()) {
         :leave => {}
         :hold(hold) => log.add(:held(account.user, hold))
-        :disable => disable(account, seen.expires, edit log)
+        :disable => disable(account, seen.expires, edit stuck, edit log)
       }
-      :person(person) if read_clock() < person.expires => create(person, edit log)
+      :person(person) if read_clock() < person.expires => create(person, edit stuck, edit log)
       :person(person) => log.add(:held(person.user, :expired))
     }
   }
 }
 
-fn disable(account: Account, expires: MonotonicTime, edit log: RunLog) {
+fn disable(account: Account, expires: MonotonicTime, edit stuck: Stuck, edit log: RunLog) {
   time_left = announce(account.user, :disable, expires, edit log) else return
-  log.add(match tasks.limit_waits(time_left, () => App.disable(account)) {
+  outcome = tasks.limit_waits(time_left, () => App.disable(account))
+  stuck.record(changes.disabling(account), is_made: outcome is :disabled)
+  log.add(match outcome {
     :disabled => :disabled(account.user)
     :failed(reason) => failed_change(account.user, :disable, reason)
     :timed_out | :canceled | :malformed => :unconfirmed(account.user, :disable, no_answer())
   })
 }
 
-fn create(person: Person, edit log: RunLog) {
+fn create(person: Person, edit stuck: Stuck, edit log: RunLog) {
   time_left = announce(person.user, :create, person.expires, edit log) else return
-  log.add(match tasks.limit_waits(time_left, () => App.create(person.user)) {
+  outcome = tasks.limit_waits(time_left, () => App.create(person.user))
+  stuck.record(changes.creation(person.user), is_made: outcome is :created | :exists)
+  log.add(match outcome {
     :created => :created(person.user)
     :exists => :exists(person.user)
     :failed(reason) => failed_change(person.user, :create, reason)

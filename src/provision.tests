@@ -154,12 +154,12 @@ test "changes stop when the answers expire, and the next run makes the rest" {
     "held back di: the directory's answers expired first",
   ]
   expect run_after(1h) == [
-    "about to disable bob",
-    "disabled bob",
     "about to disable cy",
     "disabled cy",
     "about to create di",
     "created di",
+    "about to disable bob",
+    "disabled bob",
   ]
 }
 
@@ -242,14 +242,91 @@ test "no change is made once the log can't be written" {
 test "a change whose answers expire while it's being logged isn't sent" {
   set_accounts(["ann"])
   var log = RunLog.start(Clock.now())
-  disable(copy App.rows[0], expires: read_clock(), edit log)
-  create(Person { user: "bob", expires: read_clock() }, edit log)
+  var stuck = Stuck.new([])
+  disable(copy App.rows[0], expires: read_clock(), edit stuck, edit log)
+  create(Person { user: "bob", expires: read_clock() }, edit stuck, edit log)
+  expect stuck.list().is_empty()
   expect App.disable never called and App.create never called and log.unfinished == 2
 }
 
 test "a name can't forge a line of the log" {
   set_group("eng", ["eve\ndisabled ann"])
   expect run_after(1h) == [`about to create "eve\x0adisabled ann"`, `created "eve\x0adisabled ann"`]
+}
+
+// ## Stuck changes
+
+fn saved_stuck() -> List<changes.Change> { state.open("state").read_stuck().list() }
+
+// After this, the disabling of bob and the creation of cy are stuck.
+fn get_stuck() {
+  set_group("eng", [])
+  set_accounts(["bob"])
+  _ = run_after(1h)
+  set_group("eng", ["cy"])
+  App.disable.answer_next(:failed(error.new(403)))
+  App.create.answer_next(:timed_out)
+  _ = run_after(1h)
+}
+
+test "a change stays stuck through --keep, and through answers that have expired" {
+  get_stuck()
+  match each("kept", "expired") {
+    "kept" => {
+      var log = RunLog.start(Clock.now())
+      App.create.answer_next(:timed_out)
+      run(["eng"], Policy { lifetime: 5m, kept_users: ["bob"] }, "state", edit log)
+    }
+    else => {
+      set_group("eng", [])
+      _ = with Directory = Dozing { time: 5m } { run_after(1h) }
+    }
+  }
+
+  expect saved_stuck() == [:disable("id-bob", "bob"), :create("cy")]
+}
+
+test "a change stays stuck if its user is spelled another way" {
+  get_stuck()
+  App.rows[0].user = "BOB"
+  set_group("eng", ["Cy", "di"])
+  expect run_after(1h).filter(line => line.starts_with("about to "))
+    == ["about to create di", "about to disable BOB", "about to create Cy"]
+}
+
+test "a change stops being stuck when it's made, or no longer called for" {
+  get_stuck()
+  match each("made", "exists", "by hand", "moved", "renamed", "back too late") {
+    "made" => {}
+    "exists" => App.create.answer_next(:exists)
+    "by hand" => set_accounts(["cy"])
+    "moved" => set_group("eng", ["bob"])
+    "renamed" => App.rows[0].user = "rob"
+    else => {
+      App.rows[0].is_enabled = false
+      set_group("eng", ["bob"])
+    }
+  }
+
+  _ = run_after(1h)
+  expect saved_stuck().is_empty()
+}
+
+test "a stuck disabling waits again when its count starts again" {
+  get_stuck()
+  expect run_after(1h, ["typo"]) fails expansion.Failure.no_such_group("typo")
+  expect run_after(1h)
+    == ["held back bob: absent for the first time", "about to create cy", "created cy"]
+  expect saved_stuck() == [:disable("id-bob", "bob")]
+}
+
+test "a run that loses its log still saves what is stuck" {
+  set_group("eng", ["ann"])
+  for _ in 0..2 { Stdout.flush.answer_next(:done) }
+  Stdout.flush.answer_next(:failed(:full))
+  App.create.answer_next(:timed_out)
+  expect run_after(1h) fails run_log.Lost {}
+  expect saved_stuck() == [:create("ann")]
 }
 
 // ## Generated histories

@@ -18,6 +18,7 @@ pub type Event =
   | unconfirmed(Text, Action, error.Error)
   | finished
   | stopped(LogLine)
+  | stopped_after_changes(LogLine)
 
 // Names come from other servers. A LogLine quotes them, so that none can forge a line.
 Event is Shown {
@@ -41,6 +42,7 @@ Event is Shown {
       }
       :finished => "run finished"
       :stopped(reason) => "run stopped with no account changed: {reason}"
+      :stopped_after_changes(reason) => "run stopped after its changes: {reason}"
     }
   }
 }

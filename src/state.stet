@@ -1,6 +1,7 @@
-// The folder in which one run leaves its absences for the next.
+// The folder in which one run leaves its absences and its stuck changes for the next.
 import io
 import json { Json }
+import ./changes { Change, Stuck }
 import ./verdicts { Absences }
 
 data Saved { absences: Absences }
@@ -28,7 +29,10 @@ SavedV2 is Json {
 data SavedV1 { absent_since: Map<Text, Moment> }
 SavedV1 is Json
 
-pub type Failure = in_use | damaged(json.Error) | unusable(io.Error)
+data SavedStuck { changes: List<Change> }
+SavedStuck is Json { is_saved = true }
+
+pub type Failure = in_use | damaged(json.Error) | damaged_stuck(json.Error) | unusable(io.Error)
 
 pub Failure is Shown {
   fn text(self) -> LogLine {
@@ -36,18 +40,24 @@ pub Failure is Shown {
       :in_use => "another run is using the state folder"
       :damaged(reason) =>
         "absences.json is damaged, so remove it to start the count again: {reason}"
+      :damaged_stuck(reason) =>
+        "stuck.json is damaged, so remove it to forget which changes are stuck: {reason}"
       :unusable(reason) => "can't use the state folder: {reason}"
     }
   }
 }
 
 // Other runs are kept out for as long as this value lasts.
-pub type State { file: Path, lock: io.Lock }
+pub type State { absences_file: Path, stuck_file: Path, lock: io.Lock }
 
 pub fn open(folder: Path) -> State {
   {
     io.make_folders(folder)
-    State { file: "{folder}/absences.json", lock: io.lock("{folder}/", wait: 0s) }
+    State {
+      absences_file: "{folder}/absences.json",
+      stuck_file: "{folder}/stuck.json",
+      lock: io.lock("{folder}/", wait: 0s),
+    }
   } catch e {
     fail if e.reason is :busy { Failure.in_use } else { Failure.unusable(e) }
   }
@@ -62,16 +72,31 @@ pub fn State.take_absences(self) -> Absences {
     last State.save_absences(_, left) returned _ and left.is_empty()
   }
 
-  contents = io.read(@file) catch e {
-    if e.reason is :missing { return Map() }
-    fail Failure.unusable(e)
-  }
-
+  contents = read_if_saved(@absences_file) else return Map()
   saved = json.decode_saved<Saved>(contents) catch e { fail Failure.damaged(e) }
   @save_absences(Map())
   saved.absences
 }
 
 pub fn State.save_absences(self, absences: Absences) {
-  io.save(@file, json.encode(Saved { absences })) catch e { fail Failure.unusable(e) }
+  io.save(@absences_file, json.encode(Saved { absences })) catch e { fail Failure.unusable(e) }
+}
+
+// Unlike the absences, these stay on the disk, since an old list can only affect the order.
+pub fn State.read_stuck(self) -> Stuck {
+  contents = read_if_saved(@stuck_file) else return Stuck.new([])
+  saved = json.decode_saved<SavedStuck>(contents) catch e { fail Failure.damaged_stuck(e) }
+  Stuck.new(saved.changes)
+}
+
+pub fn State.save_stuck(self, stuck: Stuck) {
+  saved = SavedStuck { changes: stuck.list() }
+  io.save(@stuck_file, json.encode(saved)) catch e { fail Failure.unusable(e) }
+}
+
+fn read_if_saved(file: Path) -> List<u8>? {
+  io.read(file) catch e {
+    if e.reason is :missing { return none }
+    fail Failure.unusable(e)
+  }
 }

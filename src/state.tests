@@ -64,6 +64,14 @@ test "a file that is denied isn't taken as empty" {
   expect open("state").take_absences() fails :unusable(_)
 }
 
+test "stuck changes keep their order through a power cut, and aren't erased by being read" {
+  expect open("state").read_stuck().list().is_empty()
+  listed: List<Change> = [:create("di"), :disable("7", "bob"), :create("cy")]
+  open("state").save_stuck(Stuck.new(listed))
+  Disk.restart(each(0..9))
+  for _ in 0..2 { expect open("state").read_stuck().list() == listed }
+}
+
 test "only one run has the folder at a time" {
   first = open("state")
   expect open("state") fails :in_use
