@@ -312,6 +312,23 @@ test "a change stops being stuck when it's made, or no longer called for" {
   expect saved_stuck().is_empty()
 }
 
+// The answer for ops expires a second later, so di is sent in the second after bob's time is up.
+test "a stuck change isn't left with only the end of every lifetime" {
+  set_group("eng", [])
+  set_group("ops", [])
+  set_accounts(["bob"])
+  _ = run_after(1h, ["eng", "ops"])
+
+  set_group("ops", ["di"])
+  with App = Moody { reactions: Map.of_pairs([("bob", :hangs), ("di", :works)]) } {
+    with App = Slow { delay: 2s }, Directory = Slow { delay: 1s } {
+      for _ in 0..3 { _ = run_after(1h, ["eng", "ops"]) }
+    }
+  }
+
+  expect enabled_users() == ["bob", "di"]
+}
+
 test "a stuck disabling waits again when its count starts again" {
   get_stuck()
   expect run_after(1h, ["typo"]) fails expansion.Failure.no_such_group("typo")
