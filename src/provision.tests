@@ -320,10 +320,8 @@ test "a stuck change isn't left with only the end of every lifetime" {
   _ = run_after(1h, ["eng", "ops"])
 
   set_group("ops", ["di"])
-  with App = Moody { reactions: Map.of_pairs([("bob", :hangs), ("di", :works)]) } {
-    with App = Slow { delay: 2s }, Directory = Slow { delay: 1s } {
-      for _ in 0..3 { _ = run_after(1h, ["eng", "ops"]) }
-    }
+  for _ in 0..3 {
+    run_slowly(Moody { reactions: Map.of_pairs([("bob", :hangs), ("di", :works)]) })
   }
 
   expect enabled_users() == ["bob", "di"]
@@ -494,8 +492,17 @@ fn Moody.failure(self, user: Str) -> error.Error? {
   no_answer()
 }
 
-type Needs = List<(Action, Reaction)> where it.size <= 12
+// Makes a run of eng and ops, in which each answer takes a second and each change at least two.
+fn run_slowly(app: Moody) {
+  with App = app {
+    with App = Slow { delay: 2s }, Directory = Slow { delay: 1s } {
+      _ = run_after(1h, ["eng", "ops"])
+    }
+  }
+}
 
+type Need = leaver | eng_joiner | ops_joiner
+type Needs = List<(Need, Reaction)> where it.size <= 8
 type Runs = Int where 0 <= it <= 6
 
 // In the first runs every change hangs, so even one that then works may be stuck.
@@ -503,27 +510,30 @@ test "changes that keep failing never keep another waiting for ever" (
   needs: Needs,
   bad_runs: Runs,
 ) {
-  var reactions = Map<Text, Reaction>(), leavers = List<Str>(), joiners = List<Text>()
+  var reactions = Map<Text, Reaction>(), leavers = List<Str>()
   users = List.filled_by(needs.size, at => Text("user{at}"))
-  for at, (action, reaction) in needs {
+  set_group("eng", [])
+  set_group("ops", [])
+  for at, (need, reaction) in needs {
     reactions[users[at]] = reaction
-    if action is :create { joiners.push(users[at]) } else { leavers.push(users[at]) }
+    match need {
+      :leaver => leavers.push(users[at])
+      :eng_joiner => Directory.groups["eng"].users.push(users[at])
+      :ops_joiner => Directory.groups["ops"].users.push(users[at])
+    }
   }
 
-  set_group("eng", joiners)
   set_accounts(leavers)
   broken = Moody { reactions: Map.of(users, user => (user, Reaction.hangs)) }
-  for _ in 0..bad_runs {
-    _ = with App = broken { run_after(1h) }
-  }
+  for _ in 0..bad_runs { run_slowly(broken) }
 
-  // One run finds the absences, and then each change can cost the others at most one run.
-  for _ in 0..=needs.size {
-    _ = with App = Moody { reactions } { run_after(1h) }
-  }
-
-  for at, (action, reaction) in needs {
-    if reaction is :works { expect enabled_users().has(users[at]) == (action is :create) }
+  // One run finds the absences. A change can then use up one run as it gets stuck, and one more in
+  // its turn.
+  for _ in 0..=2 * needs.size { run_slowly(Moody { reactions }) }
+  for at, (need, reaction) in needs {
+    if reaction is :works {
+      expect enabled_users().has(users[at]) == (need is not :leaver)
+    }
   }
 }
 
