@@ -1,6 +1,11 @@
 # Notes
 
 ## Open questions
+- **Should a try count as a stuck change's last if other failures left it too little time?** Strictly
+  by the last try, a change that hangs can leave the next one the last moment of the lifetime in
+  every run, which breaks rule 9. So such a try doesn't count, as README.md says. A change that needs
+  more than half of the time that a run has for changes can still be cut off in every run, and needs
+  a longer `--lifetime`.
 - **Should an account be enabled again when its owner is back in a group?** SPEC.md only creates and
   disables, and an administrator may have disabled it on purpose. So it stays disabled, and each run
   lists it as held back.

@@ -31,6 +31,10 @@ refused it or not confirmed it, and stuck changes come after all of the others, 
 one that was last tried longest ago. A change stops being stuck when it's made, or when a run finds
 that the account and the directory no longer call for it. Being stuck only affects the order.
 
+One kind of try doesn't count. If a stuck change runs out of time, and had less of it than that
+run's failed changes had already taken, it keeps its place. Otherwise they could leave it the same
+scrap of the lifetime in every run.
+
 A URL has to be https, unless it's on the same machine. The run log goes to standard output:
 
     run started at 2027-03-01T10:00:00.017007Z

@@ -14,6 +14,8 @@ pub fn creation(user: Str) -> Change { :create(name_key(user)) }
 pub type Stuck {
   last_tries: Map<Change, Size>,
   tries: Size,
+  // The time that this run has spent on changes that failed.
+  time_lost: Duration,
   // Whether this run has sent a change.
   pub readonly has_sent: Bool,
 }
@@ -22,7 +24,7 @@ pub type Stuck {
 pub fn Stuck.new(changes: [Change]) -> Stuck {
   var last_tries = Map<Change, Size>()
   for at, change in changes { last_tries[change] = at }
-  Stuck { last_tries, tries: changes.size, has_sent: false }
+  Stuck { last_tries, tries: changes.size, time_lost: 0s, has_sent: false }
 }
 
 // Returns them in the order that `new` takes.
@@ -40,13 +42,42 @@ pub fn Stuck.keep_only(edit self, called_for: Set<Change>) -> Bool {
   @last_tries.size < had
 }
 
-// Records that a change was sent.
-pub fn Stuck.record(edit self, change: Change, is_made: Bool) {
+// Records that a change was sent with `time_given` until its answers expired, and that `time_left`
+// of that remained afterward.
+pub fn Stuck.record(
+  edit self,
+  change: Change,
+  is_made: Bool,
+  time_given: Duration,
+  time_left: Duration,
+) {
   @has_sent = true
   if is_made {
     @last_tries.swap_remove(change)
-  } else {
-    @last_tries[change] = @tries
-    @tries += 1
+    return
   }
+
+  // A stuck change that was crowded out keeps its place. If it went behind the changes that took
+  // its time, they could do the same in every run.
+  was_crowded_out = time_left <= 0s and time_given < @time_lost
+  @time_lost += time_given - time_left
+  if was_crowded_out and @last_tries.has(change) { return }
+
+  @last_tries[change] = @tries
+  @tries += 1
+}
+
+test "a stuck change only keeps its place if it ran out of less time than failures had taken" {
+  (ann, bob, cy) = (creation("ann"), creation("bob"), creation("cy"))
+  (second, time_given, time_left, order) = each<(Change, Duration, Duration, List<Change>)>(
+    (bob, 59s, 0s, [bob, ann]),
+    (bob, 59s, 1s, [ann, bob]),
+    (bob, 60s, 0s, [ann, bob]),
+    (cy, 59s, 0s, [bob, ann, cy]),
+  )
+  var stuck = Stuck.new([ann, bob])
+  stuck.record(creation("di"), is_made: true, time_given: 1h, time_left: 1m + time_given)
+  stuck.record(ann, is_made: false, time_given: 1m + time_given, time_left: time_given)
+  stuck.record(second, is_made: false, time_given, time_left)
+  expect stuck.list() == order
 }

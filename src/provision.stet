@@ -300,9 +300,11 @@ fn do_jobs(
 }
 
 fn disable(account: Account, expires: MonotonicTime, edit stuck: Stuck, edit log: RunLog) {
-  time_left = announce(account.user, :disable, expires, edit log) else return
-  outcome = tasks.limit_waits(time_left, () => App.disable(account))
-  stuck.record(changes.disabling(account), is_made: outcome is :disabled)
+  time_given = announce(account.user, :disable, expires, edit log) else return
+  outcome = tasks.limit_waits(time_given, () => App.disable(account))
+  is_made = outcome is :disabled
+  time_left = expires - read_clock()
+  stuck.record(changes.disabling(account), is_made, time_given, time_left)
   log.add(match outcome {
     :disabled => :disabled(account.user)
     :failed(reason) => failed_change(account.user, :disable, reason)
@@ -311,9 +313,11 @@ fn disable(account: Account, expires: MonotonicTime, edit stuck: Stuck, edit log
 }
 
 fn create(person: Person, edit stuck: Stuck, edit log: RunLog) {
-  time_left = announce(person.user, :create, person.expires, edit log) else return
-  outcome = tasks.limit_waits(time_left, () => App.create(person.user))
-  stuck.record(changes.creation(person.user), is_made: outcome is :created | :exists)
+  time_given = announce(person.user, :create, person.expires, edit log) else return
+  outcome = tasks.limit_waits(time_given, () => App.create(person.user))
+  is_made = outcome is :created | :exists
+  time_left = person.expires - read_clock()
+  stuck.record(changes.creation(person.user), is_made, time_given, time_left)
   log.add(match outcome {
     :created => :created(person.user)
     :exists => :exists(person.user)

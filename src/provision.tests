@@ -540,7 +540,7 @@ test "changes that keep failing never keep another waiting for ever" (
 // Before a run, someone may join or leave, and someone's account may be made or deleted by hand.
 data Hour { moved: Someone?, edited: Someone?, reactions: [Reaction; 3], trouble: Trouble? }
 
-// The ticket's rules for the order of changes, with a number for each try.
+// README.md's rules for the order of changes, with a number for each try.
 type OrderModel {
   absent_before: List<Text> = [],
   last_tries: Map<Text, Int> = Map(),
@@ -564,9 +564,13 @@ fn OrderModel.run(edit self, eng: [Text], rows: [Account], app: Moody) -> List<T
   for change in order {
     if minutes >= 5 { break }
     sent.push(change)
+    reaction = app.reactions[user_of(change)]
+
+    // After two changes have dawdled, only one minute is left for a third.
+    is_crowded_out = minutes == 4 and reaction is :dawdles | :hangs and stuck.has(change)
     @tries += 1
-    @last_tries[change] = @tries
-    match app.reactions[user_of(change)] {
+    if not is_crowded_out { @last_tries[change] = @tries }
+    match reaction {
       :works => @last_tries.swap_remove(change)
       :refuses => {}
       :dawdles => minutes += 2
