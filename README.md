@@ -93,8 +93,12 @@ Proved, of any one run:
   as failed if the error says that it had no effect.
 - A run that finishes has logged the outcome of each change. For each account that is out of step
   with the directory, and each person who has none, it has sent a change or logged "held back".
+- All of that holds whatever the state folder says is stuck, so no change is made just because an
+  earlier run wanted it.
+- Once a run has sent a change, it can only stop early because it can't write the log or save what
+  is stuck, unless it crashes or is killed.
 
-The proofs stop at the HTTP clients, at the file that holds the absences, and at the wording of the
+The proofs stop at the HTTP clients, at the state folder's files, and at the wording of the
 log. They take Stet's word for its libraries, including which user names count as the same. They go
 by the accounts as the app listed them at the start of the run.
 
@@ -110,6 +114,9 @@ Only tested:
   groups, and on generated larger ones.
 - That the changes that are due do get made, and aren't just held back. Generated histories are
   compared with a plain model.
+- Which changes are stuck, the order in which they're tried, and that they never keep another
+  waiting for ever. Generated failures of the app are compared with a plain model. A change that
+  needs more than half of the time that a run has for changes may still be cut off in every run.
 - The wording of the log, the exit codes and the default lifetime.
 - The HTTP clients, against scripted servers. The built program is run on 100,000 people in 5,000
   groups, which takes about two seconds over loopback.

@@ -176,6 +176,11 @@ pub fn run(groups: Groups, policy: Policy, state_folder: Path, edit log: RunLog)
   // It has logged each cycle of each expansion.
   claim if succeeds { has_logged_cycles() }
 
+  // Once it has sent a change, it can't fail in a way that says that nothing was changed.
+  claim if App.disable called or App.create called {
+    succeeds or fails run_log.Lost or fails StuckNotSaved
+  }
+
   folder = state.open(state_folder)
   var stuck = folder.read_stuck()
   earlier = folder.take_absences()
@@ -183,14 +188,14 @@ pub fn run(groups: Groups, policy: Policy, state_folder: Path, edit log: RunLog)
   // The accounts come first, so that listing them doesn't use up the answers' lifetime.
   accounts = list_accounts(policy.lifetime)
   seen = observe(groups, policy.lifetime, edit log)
-  jobs = agenda.in_order(agenda.find_jobs(accounts, seen), stuck)
 
   // Answers that have expired can't show that a change is no longer called for.
-  called_for = Set.of(jobs.filter_map(job => job.change()))
-  if seen.is_fresh(read_clock()) and stuck.keep_only(called_for) { folder.save_stuck(stuck) }
-  folder.save_absences(verdicts.absences(accounts, seen, earlier, read_clock()))
+  if seen.is_fresh(read_clock()) and stuck.keep_only(agenda.called_for(accounts, seen)) {
+    folder.save_stuck(stuck)
+  }
 
-  do_jobs(jobs, seen, earlier, policy, edit stuck, edit log) catch lost {
+  folder.save_absences(verdicts.absences(accounts, seen, earlier, read_clock()))
+  make_changes(accounts, seen, earlier, policy, edit stuck, edit log) catch lost {
     save_tries(folder, stuck)
     fail lost
   }
@@ -278,15 +283,21 @@ fn observe(groups: Groups, lifetime: Duration, edit log: RunLog) -> Observation 
   seen
 }
 
-fn do_jobs(
-  jobs: [Job],
+fn make_changes(
+  accounts: [Account],
   seen: Observation,
   earlier: Absences,
   policy: Policy,
   edit stuck: Stuck,
   edit log: RunLog,
 ) {
-  for job in jobs {
+  claim if succeeds { has_dealt_with_accounts(accounts, seen) }
+  claim if succeeds { has_dealt_with_people(accounts, seen) }
+
+  jobs = agenda.in_order(agenda.find_jobs(accounts, seen), stuck)
+  for at, job in jobs {
+    invariant has_dealt_with(jobs[..at], seen)
+
     match job {
       :account(account) => match verdicts.judge(account, seen, earlier, policy, read_clock()) {
         :leave => {}
@@ -439,6 +450,15 @@ spec fn has_logged_cycles() -> Bool {
 
 spec fn was_held_back(user: Str) -> Bool {
   any RunLog.add(_, event) returned _ { event is :held(name, _) and name == user }
+}
+
+spec fn has_dealt_with(jobs: [Job], seen: Observation) -> Bool {
+  every job in jobs {
+    match job {
+      :account(account) => has_dealt_with_accounts([account], seen)
+      :person(person) => App.create(person.user) called or was_held_back(person.user)
+    }
+  }
 }
 
 spec fn has_dealt_with_accounts(accounts: [Account], seen: Observation) -> Bool {
