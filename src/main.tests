@@ -384,6 +384,19 @@ test "a wrong command line or setting is refused before any call" {
   })
 }
 
+test "a refused command line names what is wrong, and prints no log" {
+  scenarios.run(main, autostart: false, () => {
+    (arguments, named) = each(
+      ("--state state --lifetime 3s eng", "DIRECTORY_URL"),
+      ("--state state --lifetime 0s eng", "--lifetime"),
+      ("--lifetime 3s eng", "--state"),
+      ("--state state --lifetime 3s", "GROUP"),
+    )
+    run = run_command(arguments)
+    expect run.exit_code == 2 and run.stdout == "" and run.stderr.contains(named)
+  })
+}
+
 // ## Stuck changes
 
 fn set_up(eng: List<Text>, accounts: List<Text>, hanging: List<Text>) {
