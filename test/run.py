@@ -25,6 +25,7 @@ accounts = [
     for i, user in enumerate(people[len(joiners):] + leavers)
 ]
 fetches = collections.Counter()
+refused_users, hanging_users = set(), set()
 
 
 class Servers(http.server.BaseHTTPRequestHandler):
@@ -48,12 +49,25 @@ class Servers(http.server.BaseHTTPRequestHandler):
             self.reply(200, {"accounts": accounts[start:end], "next": cursor})
 
     def do_POST(self):
-        accounts.append({"id": str(len(accounts)), "enabled": True, **self.body()})
-        self.reply(201, {})
+        account = {"id": str(len(accounts)), "enabled": True, **self.body()}
+        if self.accepts(account):
+            accounts.append(account)
+            self.reply(201, {})
 
     def do_PATCH(self):
-        accounts[int(self.path.removeprefix("/app/accounts/"))].update(self.body())
-        self.reply(200, {})
+        account, change = accounts[int(self.path.removeprefix("/app/accounts/"))], self.body()
+        if self.accepts(account):
+            account.update(change)
+            self.reply(200, {})
+
+    def accepts(self, account):
+        if account["user"] in refused_users:
+            self.reply(403, {})
+        elif account["user"] in hanging_users:
+            self.rfile.read()  # Until the program hangs up.
+        else:
+            return True
+        return False
 
     def body(self):
         return json.loads(self.rfile.read(int(self.headers["Content-Length"])))
@@ -102,6 +116,11 @@ def users_in(log, prefix):
     return sorted(line.removeprefix(prefix).split(":")[0] for line in log if line.startswith(prefix))
 
 
+def changes_sent(result):
+    log = result.stdout.splitlines()
+    return [line.removeprefix("about to ") for line in log if line.startswith("about to ")]
+
+
 # Nothing is changed if the log can't be written.
 if os.path.exists("/dev/full"):
     before = enabled_users()
@@ -127,9 +146,20 @@ for absence in saved["absences"].values():
 with open("state/absences.json", "w") as file:
     json.dump(saved, file)
 
+# Every disabling but the last gets stuck.
+refused_users.update(leavers[:-1])
 second = run(*departments)
-assert second.returncode == 0
-assert users_in(second.stdout.splitlines(), "disabled ") == sorted(leavers)
+assert second.returncode == 1
+assert users_in(second.stdout.splitlines(), "failed to disable ") == sorted(leavers[:-1])
+assert enabled_users() == sorted(people + leavers[:-1])
+
+# A joiner goes ahead of them, and they keep their order.
+refused_users.clear()
+people.append("newcomer")
+groups[teams[0]][0].append("newcomer")
+third = run(*departments)
+assert third.returncode == 0
+assert changes_sent(third) == ["create newcomer"] + [f"disable {user}" for user in leavers[:-1]]
 assert enabled_users() == sorted(people)
 
 # A run that has nothing to change still has a log to write.
@@ -137,3 +167,11 @@ if os.path.exists("/dev/full"):
     groups["everyone"] = (people, [])
     with open("/dev/full", "w") as full:
         assert run("everyone", stdout=full).returncode == 1
+
+# By the real clock, a change that hangs uses up the lifetime, and comes last in the next run.
+accounts.clear()
+groups["eng"] = (["bob", "cy"], [])
+hanging_users.add("bob")
+assert changes_sent(run("--lifetime", "3s", "eng")) == ["create bob"]
+assert changes_sent(run("--lifetime", "3s", "eng")) == ["create cy", "create bob"]
+assert enabled_users() == ["cy"]
