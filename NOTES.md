@@ -6,22 +6,6 @@
   every run, which breaks rule 9. So such a try doesn't count, as README.md says. A change that needs
   more than half of the time that a run has for changes can still be cut off in every run, and needs
   a longer `--lifetime`.
-- **Should an account be enabled again when its owner is back in a group?** SPEC.md only creates and
-  disables, and an administrator may have disabled it on purpose. So it stays disabled, and each run
-  lists it as held back.
-- **What if the directory gives a partial answer in two runs in a row?** It can't be told from a real
-  departure, so those accounts are disabled, however many there are. That includes everyone in a
-  subgroup that it twice says doesn't exist. SPEC.md sets no ceiling.
-- **What if an account is renamed while a run is going?** A run goes by the users that the accounts
-  had when it listed them, and disables by id. So an account that is due to be disabled still is,
-  even if it's given to someone entitled in those minutes. To prevent that, the app would have to
-  refuse a change to an account whose user isn't the one expected. Listing the accounts again
-  before disabling any would only shorten the time.
-- **Can two people's user names differ only in case?** They're taken as one person, by Unicode's
-  rules, under which `weiß` and `weiss` match too. If they are two, the one who leaves keeps their
-  account, the one who joins gets none, and the log says nothing.
-- **Which protocols do the two servers speak?** SPEC.md names none, so README.md defines a small JSON
-  API for each.
 
 ## Rules that must always hold
 1. Nobody loses their account until two runs in a row have read the whole directory afresh and not
@@ -50,6 +34,9 @@
   accounts that takes that long to read.
 - If any of a run's expansions has expired by the time that the last is done, nobody counts as absent.
 - There's no limit on the time between two runs in a row.
+- There's no ceiling on disablings. A partial answer in two runs in a row can't be told from a real
+  departure, and that includes everyone in a subgroup that the directory twice says doesn't exist.
+- No account is enabled again. If its owner is back in a group, each run lists it as held back.
 - A damaged absences.json or stuck.json stops every run until it's removed.
 - User names match whatever their case, Unicode composition or surrounding spaces. Group names are
   passed on as they are.

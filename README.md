@@ -54,6 +54,13 @@ A URL has to be https, unless it's on the same machine. The run log goes to stan
 | 2 | An option or a setting is wrong. |
 | 3 | Nothing was changed: a group, the accounts or the state couldn't be read, the state couldn't be saved, or another run was going. |
 
+## Limits
+- An account that is renamed during a run goes by the user that it had when it was listed. So one
+  that is due to be disabled still is, even if it has just been given to someone entitled.
+- User names that differ only in case are one person, and by Unicode's rules so are names such as
+  `weiß` and `weiss`. If they are really two people, the one who leaves keeps their account, the one
+  who joins gets none, and the log says nothing.
+
 ## What it asks of the servers
 Each request has its server's token, as `Authorization: Bearer`.
 
