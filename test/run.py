@@ -2,6 +2,7 @@
 # Runs the built program, $PROGRAM, over real sockets against a large directory. One server on
 # $PORT stands in for both the directory and the app.
 import collections
+import contextlib
 import http.server
 import json
 import os
@@ -64,7 +65,8 @@ class Servers(http.server.BaseHTTPRequestHandler):
         if account["user"] in refused_users:
             self.reply(403, {})
         elif account["user"] in hanging_users:
-            self.rfile.read()  # Until the program hangs up.
+            with contextlib.suppress(ConnectionResetError):
+                self.rfile.read()  # Until the program hangs up.
         else:
             return True
         return False
