@@ -1,11 +1,7 @@
 # Notes
 
 ## Open questions
-- **Should a try count as a stuck change's last if other failures left it too little time?** Strictly
-  by the last try, a change that hangs can leave the next one the last moment of the lifetime in
-  every run, which breaks rule 9. So such a try doesn't count, as README.md says. A change that needs
-  more than half of the time that a run has for changes can still be cut off in every run, and needs
-  a longer `--lifetime`.
+None.
 
 ## Rules that must always hold
 1. Nobody loses their account until two runs in a row have read the whole directory afresh and not
@@ -19,10 +15,14 @@
 8. The first and last absences that disable an account rest on answers at least a lifetime apart.
 9. Changes that the app keeps failing never keep another change waiting for ever.
 10. No change is made just because an earlier run wanted it.
+11. A run never sends disablings for more accounts than its limit.
+12. An account is only enabled if this program disabled it, for the same user, and a current
+    expansion includes that user.
 
 ## Other rules
 - A run that is killed, or stops with exit code 3, starts every account's count again. The exception
-  is one that couldn't lock, read or clear the state, since that never asks the directory.
+  is one that couldn't lock, read or clear the state, since that never asks the directory. And one
+  that gets as far as saving its absences has counted like any other.
 - An account's count starts again if the app gives it another user. It also does if absences.json is
   from a version that didn't record users, or that dated an absence by its run's start.
 - A run that comes too soon holds the account back, and neither restarts its count nor moves its
@@ -34,17 +34,32 @@
   accounts that takes that long to read.
 - If any of a run's expansions has expired by the time that the last is done, nobody counts as absent.
 - There's no limit on the time between two runs in a row.
-- There's no ceiling on disablings. A partial answer in two runs in a row can't be told from a real
+- Within the limit on disablings, a partial answer in two runs in a row can't be told from a real
   departure, and that includes everyone in a subgroup that the directory twice says doesn't exist.
-- No account is enabled again. If its owner is back in a group, each run lists it as held back.
-- A damaged absences.json or stuck.json stops every run until it's removed.
+- If more disablings are due than the limit, not counting stuck ones, none is sent. Otherwise stuck
+  ones get what the others leave of the limit. An account that the limit spares keeps its absence's
+  date, and the run exits with 4.
+- An account whose answers have expired when its turn comes is held back as expired, even if the
+  limit would have spared it too.
+- An account is the program's to enable from when the app confirms its disabling, until the app
+  confirms its enabling or a run lists it as enabled, gone or with another user. Age doesn't end that.
+- It's only enabled within `--enable-within` of the app's confirmation. While that date is in the
+  future, after the clock was set back, its age is unknown and it's held back.
+- A killed run may forget the accounts that it disabled or was due to enable, and no others. One that
+  exits with 3, or loses its log, forgets none. A closed pipe counts as a lost log, and not a kill.
+- A run that may have forgotten an account because a save failed says so and exits with 1, even if
+  it has sent no change.
+- A damaged absences.json, stuck.json or disabled.json stops every run until it's removed.
 - User names match whatever their case, Unicode composition or surrounding spaces. Group names are
   passed on as they are.
 - Cycles that share a group are logged as one, with the names sorted.
 - One change that fails doesn't stop the others in its run, unless it uses up the lifetime.
 - A change stays stuck through runs that hold it back, for lack of time or any other reason. A run
   in which nobody counts as absent, because an expansion expired, only unsticks what it makes.
-- A stuck disabling is of one account with one user, so it ends if the account gets another user.
+- A stuck change keeps its place if it ran out of time, and had less of it than that run's failed
+  changes had already taken.
+- A stuck disabling or enabling is of one account with one user, so it ends if the account gets
+  another user.
 - A creation that the app answers with 409 isn't stuck.
 - A run that is killed forgets which of its own changes got stuck. One that loses its log doesn't.
 - A change is logged before it's sent, and again with its outcome. If the log can't be written, the
