@@ -15,6 +15,9 @@ or a timer:
   each app its own.
 - `--keep USER` spares an account that isn't in the groups, such as the app's own administrator. It
   can be repeated.
+- `--max-disable LIMIT` is the most accounts that one run may disable: a whole number, such as `25`
+  or `0`, or a whole percentage up to `100%` of the enabled accounts, rounded down. The default is
+  the larger of 10 and 10%.
 - `--lifetime TIME` is how long an answer from the directory may be used, 10m by default. Until
   then, a shared subgroup isn't fetched again. After that, changes that rest on it are left to the
   next run. It also keeps two runs from seeing the same sync: a run only disables an account if it
@@ -29,7 +32,8 @@ accounts and the directory get one lifetime each.
 A run disables accounts first, and then creates them. But a change is *stuck* once the app has
 refused it or not confirmed it, and stuck changes come after all of the others, beginning with the
 one that was last tried longest ago. A change stops being stuck when it's made, or when a run finds
-that the account and the directory no longer call for it. Being stuck only affects the order.
+that the account and the directory no longer call for it. Being stuck only affects the order,
+and how a disabling counts toward the limit.
 
 One kind of try doesn't count. If a stuck change runs out of time, and had less of it than that
 run's failed changes had already taken, it keeps its place. Otherwise they could leave it the same
@@ -53,6 +57,24 @@ A URL has to be https, unless it's on the same machine. The run log goes to stan
 | 1 | A change failed, wasn't confirmed or ran out of time, the log couldn't be written, or changes were sent and then what is stuck couldn't be saved. |
 | 2 | An option or a setting is wrong. |
 | 3 | Nothing was changed: a group, the accounts or the state couldn't be read, the state couldn't be saved, or another run was going. |
+| 4 | The run finished, and held back an account as over the limit on disablings. A change may have failed too. |
+
+### After exit code 4
+If more disablings are due than the limit, a run sends none of them, and makes its other changes:
+
+    too many disablings: 1900 are due, and the limit is 200
+    held back bob: over the limit on disablings
+
+Look up some of those people in the directory.
+- If they should still be there, the directory is syncing or a group is broken. Wait, or mend it.
+  Their accounts are untouched, and the first run that sees them again forgets their absences.
+- If they have really left, run the same command once with a limit that covers them, such as
+  `--max-disable 1900`. You can do that at once, since their absences keep their dates.
+
+Stuck disablings aren't counted as due, and are only tried while the run has sent fewer disablings
+than the limit. So if there's no "too many disablings" line, the accounts that were held back are
+stuck ones. They take turns in later runs. Find out from the log why the app fails them, and then
+raise the limit for one run if you don't want to wait.
 
 ## Limits
 - An account that is renamed during a run goes by the user that it had when it was listed. So one

@@ -1,4 +1,4 @@
-// provisioner --state FOLDER [--lifetime TIME] [--keep USER]... GROUP...
+// provisioner --state FOLDER [--lifetime TIME] [--keep USER]... [--max-disable LIMIT] GROUP...
 //
 // Gives an account to everyone in these groups of the directory, and disables the accounts of those
 // who have been absent from them for two runs in a row. README.md has the settings and the APIs.
@@ -7,6 +7,7 @@ import io
 import ./app { App, HttpApp }
 import ./directory { Directory, HttpDirectory }
 import ./provision
+import ./quotas { Limit }
 import ./run_log { RunLog }
 import ./verdicts { Policy }
 
@@ -17,10 +18,15 @@ data Options {
   state: cli.File,  // where a run leaves what it found for the next, one folder for each app
   lifetime: Lifetime = 10m,  // how long an answer from the directory may be used
   keep: List<Text>,  // never disable this user's account
+  max_disable: Limit?,  // the most to disable, as 25 or 5% (default the larger of 10 and 10%)
 }
 
 Options is cli.Cli {
-  groups as "GROUP", state as "--state FOLDER", lifetime as "--lifetime TIME", keep as "--keep USER"
+  groups as "GROUP",
+  state as "--state FOLDER",
+  lifetime as "--lifetime TIME",
+  keep as "--keep USER",
+  max_disable as "--max-disable LIMIT"
 }
 
 type Lifetime = Duration where it > 0s, "must be more than 0s"
@@ -37,12 +43,14 @@ claim before provision.run(groups, policy, _, _) {
     groups == options.groups
       and policy.lifetime == options.lifetime
       and policy.kept_users == options.keep
+      and policy.max_disable == options.max_disable
   }
 }
 
 const exit_unfinished: u8 = 1
 const exit_bad_setting: u8 = 2
 const exit_nothing_changed: u8 = 3
+const exit_over_limit: u8 = 4
 
 fn main() -> u8 {
   options = cli.read<Options>("provisioner") catch e { return cli.report(e) }
@@ -50,7 +58,12 @@ fn main() -> u8 {
     return io.report(exit_bad_setting, "provisioner: {e}")
   }
 
-  policy = Policy { lifetime: options.lifetime, kept_users: options.keep }
+  policy = Policy {
+    lifetime: options.lifetime,
+    kept_users: options.keep,
+    max_disable: options.max_disable,
+  }
+
   with Directory = directory_client, App = app_client {
     logged_run(options.groups, policy, options.state.path()) catch run_log.Lost {} {
       io.report(exit_unfinished, "provisioner: stopped, because the log can't be written")
@@ -74,6 +87,13 @@ fn logged_run(groups: provision.Groups, policy: Policy, state_folder: Path) -> u
   }
 
   log.add(:finished)
+  if log.over_limit > 0 {
+    return io.report(
+      exit_over_limit,
+      "provisioner: the limit held back {log.over_limit} of the disablings",
+    )
+  }
+
   if log.unfinished == 0 { return 0 }
   io.report(exit_unfinished, "provisioner: the log has {log.unfinished} failed or expired changes")
 }

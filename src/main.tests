@@ -21,6 +21,8 @@ shared type Servers {
   endless_server: Text? = none,
   // The app never answers, and never makes, a change to these users.
   hanging_users: List<Text> = [],
+  // The app refuses every change to these users.
+  refused_users: List<Text> = [],
   // Each server's `next`, on every page.
   cursors: Map<Text, Text> = Map(),
 }
@@ -45,6 +47,7 @@ Servers is Peers {
       ["POST", "accounts"] => {
         user = request.text_at("user")
         if @hanging_users.has(user) { return no_response() }
+        if @refused_users.has(user) { return FakeResponse { status: 403 } }
         if @accounts.any(account => account.user == user) { return FakeResponse { status: 409 } }
         @accounts.push(account_of(user))
         FakeResponse { status: 201 }
@@ -52,6 +55,7 @@ Servers is Peers {
       ["PATCH", "accounts", id] => {
         edit account = @accounts.first_where(each => each.id == id) else panic("no such account")
         if @hanging_users.has(account.user) { return no_response() }
+        if @refused_users.has(account.user) { return FakeResponse { status: 403 } }
         account.is_enabled = false
         FakeResponse { status: 204 }
       }
@@ -391,6 +395,10 @@ test "a refused command line names what is wrong, and prints no log" {
       ("--state state --lifetime 0s eng", "--lifetime"),
       ("--lifetime 3s eng", "--state"),
       ("--state state --lifetime 3s", "GROUP"),
+      ("--state state --max-disable 101% eng", "--max-disable"),
+      ("--state state --max-disable 2.5% eng", "--max-disable"),
+      ("--state state --max-disable ten eng", "--max-disable"),
+      ("--state state --max-disable -1 eng", "--max-disable"),
     )
     run = run_command(arguments)
     expect run.exit_code == 2 and run.stdout == "" and run.stderr.contains(named)
@@ -497,6 +505,136 @@ test "a run that has sent changes and can't save what is stuck says so, and exit
     expect run.stderr().contains("provisioner: can't save which changes are stuck: ")
     expect run.stdout()
       .contains("run stopped after its changes: can't save which changes are stuck")
+  })
+}
+
+// ## The limit on disablings
+
+fn numbered(prefix: Str, count: Size) -> List<Text> {
+  List.filled_by(count, at => Text("{prefix}{at}"))
+}
+
+fn held_over(user: Str) -> Text { "held back {user}: over the limit on disablings" }
+
+fn too_many(due: Int, limit: Int) -> Text {
+  "too many disablings: {due} are due, and the limit is {limit}"
+}
+
+// Checks the exit code, and the log without its announcements or the reasons for failures.
+fn expect_run(run: CommandResult, exit_code: Int, lines: List<Text>) {
+  expect events(run).filter(line => not line.starts_with("about to ")).map(line => {
+    Text(if line.starts_with("failed to ") { line.cut(':').0 } else { line })
+  }) == lines + ["run finished"]
+
+  expect run.exit_code == exit_code
+}
+
+test "a sync that lasts over two runs costs nobody their account" {
+  with_servers(() => {
+    everyone = numbered("user", 2000)
+    missing = everyone[100..]
+    set_up(eng: copy everyone[..100], accounts: everyone, hanging: [])
+    expect_run(next_hour(), 0, missing.map(user => held_first(user)))
+    second = next_hour()
+    expect_run(second, 4, [too_many(1900, 200)] + missing.map(user => held_over(user)))
+    expect second.stderr == "provisioner: the limit held back 1900 of the disablings\n"
+
+    Peers.groups["eng"].users = everyone
+    expect_run(next_hour(), 0, [])
+    expect enabled_users() == everyone
+  })
+}
+
+test "a run with a higher limit can follow at once" {
+  with_servers(() => {
+    set_up(eng: ["ann"], accounts: ["ann", "bob", "cy"], hanging: [])
+    _ = next_hour()
+    held = [held_over("bob"), held_over("cy")]
+    expect_run(next_hour("--max-disable 0 eng"), 4, [too_many(2, 0)] + held)
+    expect_run(run_command("--state state --max-disable 1 eng"), 4, [too_many(2, 1)] + held)
+    expect_run(run_command("--state state --max-disable 2 eng"), 0, ["disabled bob", "disabled cy"])
+  })
+}
+
+test "a percentage is of the enabled accounts, and only the accounts that are due count" {
+  with_servers(() => {
+    due = numbered("due", each(4, 5))
+    staying = numbered("user", 17 - due.size)
+    set_up(eng: staying + ["new"], accounts: due + ["new", "root"] + staying, hanging: [])
+    for user in numbered("gone", 5) {
+      Peers.accounts.push(Account { ..account_of(user), is_enabled: false })
+    }
+
+    _ = next_hour()
+    Peers.groups["eng"].users = staying + ["di"]
+    run = next_hour("--max-disable 25% --keep root eng")
+    others = [held_first("new"), "held back root: absent, but named by --keep", "created di"]
+    if due.size == 4 {
+      expect_run(run, 0, due.map(user => Text("disabled {user}")) + others)
+    } else {
+      expect_run(run, 4, [too_many(5, 4)] + due.map(user => held_over(user)) + others)
+    }
+  })
+}
+
+test "a small app may disable ten accounts by default" {
+  with_servers(() => {
+    (due, exit_code, left) = each((10, 0, 0), (11, 4, 11))
+    set_up(eng: [], accounts: numbered("user", due), hanging: [])
+    _ = next_hour()
+    expect next_hour().exit_code == exit_code and enabled_users().size == left
+  })
+}
+
+// After this, the disablings of bob and bea are stuck in that order, and cy is absent once.
+fn get_stuck_on_two() {
+  set_up(
+    eng: ["ann", "cy", "di", "ed"],
+    accounts: ["ann", "bob", "bea", "cy", "di", "ed"],
+    hanging: [],
+  )
+  Peers.refused_users = ["bob", "bea"]
+  _ = next_hour()
+  Peers.groups["eng"].users = ["ann", "di", "ed"]
+  expect_run(next_hour("--max-disable 2 eng"), 1, [
+    "failed to disable bob",
+    "failed to disable bea",
+    held_first("cy"),
+  ])
+}
+
+test "stuck disablings aren't counted, and take turns at what is left of the limit" {
+  with_servers(() => {
+    get_stuck_on_two()
+    expect_run(next_hour("--max-disable 2 eng"), 4, [
+      "disabled cy",
+      "failed to disable bob",
+      held_over("bea"),
+    ])
+    expect_run(next_hour("--max-disable 2 eng"), 1, [
+      "failed to disable bea",
+      "failed to disable bob",
+    ])
+  })
+}
+
+test "when too many are due, no stuck disabling is sent either" {
+  with_servers(() => {
+    get_stuck_on_two()
+    Peers.groups["eng"].users = ["ann"]
+    _ = next_hour("--keep cy eng")
+    held = ["cy", "di", "ed", "bob", "bea"].map(user => held_over(user))
+    expect_run(next_hour("--max-disable 2 eng"), 4, [too_many(3, 2)] + held)
+  })
+}
+
+test "retries don't count toward the limit" {
+  with_servers(() => {
+    get_stuck_on_two()
+    Peers.refusal = FakeResponse { status: 503 }
+    since = checkpoint()
+    expect next_hour("--max-disable 3 eng").exit_code == 1
+    expect since.outgoing_calls("PATCH").size == 9
   })
 }
 

@@ -9,6 +9,7 @@ import ./changes { Stuck }
 import ./directory { Directory }
 import ./expansion
 import ./observation { Observation, Person }
+import ./quotas { Quota }
 import ./run_log { Action, Event, RunLog }
 import ./state
 import ./timing { read_clock, read_date }
@@ -295,6 +296,10 @@ fn make_changes(
   claim if succeeds { has_dealt_with_people(accounts, seen) }
 
   jobs = agenda.in_order(agenda.find_jobs(accounts, seen), stuck)
+  limit = quotas.most_disablings(policy.max_disable, accounts.count(account => account.is_enabled))
+  var quota = Quota.new(limit, due: count_due(jobs, seen, earlier, policy, stuck, read_clock()))
+  if quota.is_exceeded() { log.add(:too_many(quota.due, limit)) }
+
   for at, job in jobs {
     invariant has_dealt_with(jobs[..at], seen)
 
@@ -302,7 +307,8 @@ fn make_changes(
       :account(account) => match verdicts.judge(account, seen, earlier, policy, read_clock()) {
         :leave => {}
         :hold(hold) => log.add(:held(account.user, hold))
-        :disable => disable(account, seen.expires, edit stuck, edit log)
+        :disable if not quota.has_room() => log.add(:held(account.user, :over_limit))
+        :disable => disable(account, seen.expires, edit quota, edit stuck, edit log)
       }
       :person(person) if read_clock() < person.expires => create(person, edit stuck, edit log)
       :person(person) => log.add(:held(person.user, :expired))
@@ -310,8 +316,31 @@ fn make_changes(
   }
 }
 
-fn disable(account: Account, expires: MonotonicTime, edit stuck: Stuck, edit log: RunLog) {
+// Stuck disablings are left out, so that they can't block the others for ever.
+fn count_due(
+  jobs: [Job],
+  seen: Observation,
+  earlier: Absences,
+  policy: Policy,
+  stuck: Stuck,
+  now: MonotonicTime,
+) -> Size {
+  jobs.count(job => {
+    job is :account(account)
+      and verdicts.judge(account, seen, earlier, policy, now) is :disable
+      and stuck.last_try(changes.disabling(account)) is none
+  })
+}
+
+fn disable(
+  account: Account,
+  expires: MonotonicTime,
+  edit quota: Quota,
+  edit stuck: Stuck,
+  edit log: RunLog,
+) {
   time_given = announce(account.user, :disable, expires, edit log) else return
+  quota.spend()
   outcome = tasks.limit_waits(time_given, () => App.disable(account))
   is_made = outcome is :disabled
   time_left = expires - read_clock()

@@ -242,10 +242,10 @@ test "no change is made once the log can't be written" {
 test "a change whose answers expire while it's being logged isn't sent" {
   set_accounts(["ann"])
   var log = RunLog.start(Clock.now())
-  var stuck = Stuck.new([])
-  disable(copy App.rows[0], expires: read_clock(), edit stuck, edit log)
+  var stuck = Stuck.new([]), quota = Quota.new(limit: 1, due: 1)
+  disable(copy App.rows[0], expires: read_clock(), edit quota, edit stuck, edit log)
   create(Person { user: "bob", expires: read_clock() }, edit stuck, edit log)
-  expect stuck.list().is_empty()
+  expect stuck.list().is_empty() and quota.sent == 0
   expect App.disable never called and App.create never called and log.unfinished == 2
 }
 

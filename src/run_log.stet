@@ -9,6 +9,7 @@ pub type Event =
   | started(Moment)
   | cycle(List<Text>)
   | missing_group(Text)
+  | too_many(due: Size, limit: Size)
   | about_to(Text, Action)
   | created(Text)
   | exists(Text)
@@ -31,6 +32,7 @@ Event is Shown {
         line
       }
       :missing_group(group) => "missing subgroup {group}: taken as empty"
+      :too_many(due, limit) => "too many disablings: {due} are due, and the limit is {limit}"
       :about_to(user, action) => "about to {action.name} {user}"
       :created(user) => "created {user}"
       :exists(user) => "exists {user}: the app says that it has this account already"
@@ -47,11 +49,12 @@ Event is Shown {
   }
 }
 
-// `unfinished` counts the changes that failed, weren't confirmed or ran out of time.
-pub type RunLog { pub readonly unfinished: Size }
+// `unfinished` counts the changes that failed, weren't confirmed or ran out of time, and
+// `over_limit` the accounts that the limit on disablings spared.
+pub type RunLog { pub readonly unfinished: Size, pub readonly over_limit: Size }
 
 pub fn RunLog.start(now: Moment) -> RunLog {
-  var log = RunLog { unfinished: 0 }
+  var log = RunLog { unfinished: 0, over_limit: 0 }
   log.add(:started(now))
   log
 }
@@ -69,4 +72,5 @@ pub fn RunLog.add(edit self, event: Event) {
   Console.line(event.text())
   if Stdout.flush() is not :done { fail Lost {} }
   if event is :held(_, :expired) | :refused(_, _, _) | :unconfirmed(_, _, _) { @unfinished += 1 }
+  if event is :held(_, :over_limit) { @over_limit += 1 }
 }

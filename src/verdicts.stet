@@ -2,12 +2,15 @@
 import unicode { name_key }
 import ./app { Account }
 import ./observation { Observation }
+import ./quotas { Limit }
 
 pub data Policy {
   // How long an answer from the directory may be used.
   lifetime: Duration,
   // The users whose accounts are never disabled, such as the app's own administrator.
   kept_users: List<Text> = [],
+  // How many accounts a run may disable, or none for the default.
+  max_disable: Limit? = none,
 }
 
 // `user` is who was looked for, and `since` is when the first run in the unbroken series that
@@ -24,6 +27,7 @@ pub table Hold     | reason: LogLine {
   too_soon         | "absent again, but less than a lifetime after the first time"
   expired          | "the directory's answers expired first"
   kept             | "absent, but named by --keep"
+  over_limit       | "over the limit on disablings"
   already_disabled | "entitled, but the account is disabled, so enable it by hand"
 }
 

@@ -148,6 +148,11 @@ for absence in saved["absences"].values():
 with open("state/absences.json", "w") as file:
     json.dump(saved, file)
 
+# One too many are due, and the next run can follow at once.
+over = run("--max-disable", "1999", *departments)
+assert over.returncode == 4 and changes_sent(over) == []
+assert users_in(over.stdout.splitlines(), "held back ") == sorted(leavers)
+
 # Every disabling but the last gets stuck.
 refused_users.update(leavers[:-1])
 second = run(*departments)
