@@ -36,6 +36,7 @@ claim never uses App except [provision.run]
 
 // Each line of the log is checked as it's written. The command line library only prints help.
 claim never uses Console except [RunLog.add, cli.read, cli.report]
+claim never uses Stdout except [RunLog.add, cli.read, cli.report]
 
 // It makes one run, with the groups and the policy that the command line gives.
 claim before provision.run(groups, policy, _, _) {

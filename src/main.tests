@@ -508,6 +508,17 @@ test "a run that has sent changes and can't save what is stuck says so, and exit
   })
 }
 
+test "a log whose reader has gone stops the run with 1, and what is stuck is still saved" {
+  with_servers(() => {
+    set_up(eng: ["bob", "cy"], accounts: [], hanging: ["bob"])
+    run = start_command("--state state --lifetime 3s eng")
+    wait(1s)
+    run.close_output()
+    expect run.wait_for_exit(10s) == 1 and run.stderr().contains("the log can't be written")
+    expect_short_run(1, ["created cy", "tried to create bob"])
+  })
+}
+
 // ## The limit on disablings
 
 fn numbered(prefix: Str, count: Size) -> List<Text> {

@@ -21,9 +21,14 @@ fn enabled_users() -> List<Text> { App.rows.filter(row => row.is_enabled).map(ro
 fn run_after(wait: Duration, groups: Groups = ["eng"], lifetime: Duration = 5m) -> List<Text> {
   _ = tasks.sleep(wait)
   var log = RunLog.start(Clock.now())
-  logged = Console.line.calls.size
+  logged = Stdout.out.size
   run(groups, Policy { lifetime }, "state", edit log)
-  Console.line.calls[logged..].map(call => call.args.l.unquoted())
+  Stdout.out[logged..].utf8_lossy().lines().map(line => Text(line))
+}
+
+fn lose_log_after(lines: Size) {
+  for _ in 0..lines { Stdout.write_unbuffered.answer_next(:done) }
+  Stdout.write_unbuffered.answer_next(:failed(:full))
 }
 
 test "missing accounts are created, and each cycle is logged once" {
@@ -233,8 +238,7 @@ test "a change that fails doesn't stop the others, and the next run tries it aga
 
 test "no change is made once the log can't be written" {
   set_group("eng", ["ann"])
-  if each(false, true) { Stdout.flush.answer_next(:done) }  // The first line may still fit.
-  Stdout.flush.answer_next(:failed(:full))
+  lose_log_after(lines: each(0, 1))  // The first line may still fit.
   expect run_after(1h) fails run_log.Lost {}
   expect App.create never called
 }
@@ -337,8 +341,7 @@ test "a stuck disabling waits again when its count starts again" {
 
 test "a run that loses its log still saves what is stuck" {
   set_group("eng", ["ann"])
-  for _ in 0..2 { Stdout.flush.answer_next(:done) }
-  Stdout.flush.answer_next(:failed(:full))
+  lose_log_after(lines: 2)
   App.create.answer_next(:timed_out)
   expect run_after(1h) fails run_log.Lost {}
   expect saved_stuck() == [:create("ann")]

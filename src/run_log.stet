@@ -1,5 +1,6 @@
 // The run log, which goes to standard output with one line for each event.
 import error
+import io
 import ./verdicts { Hold }
 
 pub type Action = create | disable
@@ -49,6 +50,8 @@ Event is Shown {
   }
 }
 
+fn Event.line(self) -> Text { "{@text()}\n" }
+
 // `unfinished` counts the changes that failed, weren't confirmed or ran out of time, and
 // `over_limit` the accounts that the limit on disablings spared.
 pub type RunLog { pub readonly unfinished: Size, pub readonly over_limit: Size }
@@ -62,15 +65,14 @@ pub fn RunLog.start(now: Moment) -> RunLog {
 // The log couldn't be written.
 pub data Lost {}
 
-// Fails if the line can't be written, so that a run makes no changes that it can't log.
+// Fails if the line can't be written, so that a run makes no changes that it can't log. Printing
+// through `Console` would let a closed pipe kill the run before it had saved its state.
 pub fn RunLog.add(edit self, event: Event) {
   claim if succeeds {
-    Console.line(event.text()) called
-      and after Console.line returned _ { Stdout.flush returned :done }
+    last io.write_stdout(written) returned _ and written == event.line().bytes
   }
 
-  Console.line(event.text())
-  if Stdout.flush() is not :done { fail Lost {} }
+  io.write_stdout(event.line()) catch _ { fail Lost {} }
   if event is :held(_, :expired) | :refused(_, _, _) | :unconfirmed(_, _, _) { @unfinished += 1 }
   if event is :held(_, :over_limit) { @over_limit += 1 }
 }
