@@ -77,7 +77,7 @@ fn logged_run(groups: provision.Groups, policy: Policy, state_folder: Path) -> u
   var log = RunLog.start(Clock.now())
   provision.run(groups, policy, state_folder, edit log) catch e {
     if e is run_log.Lost(lost) { fail lost }
-    if e is provision.StuckNotSaved(_) {
+    if e is provision.NotSaved(_) {
       log.add(:stopped_after_changes("{e}")) catch run_log.Lost {} {}
       return io.report(exit_unfinished, "provisioner: {e}")
     }

@@ -189,9 +189,10 @@ test "a run just after a slow one holds the account back" {
 
 test "nothing changes while a server is down or the state is damaged" {
   with_servers(() => {
-    match each("directory", "app", "absences", "stuck") {
+    match each("directory", "app", "absences", "stuck", "ledger") {
       "absences" => write_file("state/absences.json", "\{")
       "stuck" => write_file("state/stuck.json", "\{")
+      "ledger" => write_file("state/disabled.json", "\{")
       peer => set_peer(peer, :status(503))
     }
 
@@ -646,6 +647,29 @@ test "retries don't count toward the limit" {
     since = checkpoint()
     expect next_hour("--max-disable 3 eng").exit_code == 1
     expect since.outgoing_calls("PATCH").size == 9
+  })
+}
+
+// ## Enabling
+
+test "a run that can't save what it disabled says so, and exits with 1" {
+  with_servers(() => {
+    (denied, unsaved) = each<(List<Text>, Text)>(
+      (["state/disabled.json"], "which accounts it may enable"),
+      (
+        ["state/disabled.json", "state/stuck.json"],
+        "which changes are stuck, or which accounts it may enable",
+      ),
+    )
+    _ = next_hour()
+    wait(1h)
+    set_peer_behavior("directory", Behavior { delay: 1s })
+    run = start_command("--state state eng")
+    wait(500ms)
+    main_host().edit_disk(disk => disk.denied.extend(denied))
+    expect run.wait_for_exit(10s) == 1 and enabled_users() == ["ann", "bob"]
+    expect run.stderr().contains("provisioner: can't save {unsaved}: ")
+    expect run.stdout().contains("run stopped after its changes: can't save {unsaved}: ")
   })
 }
 

@@ -8,6 +8,7 @@ import ./app { Account, App }
 import ./changes { Stuck }
 import ./directory { Directory }
 import ./expansion
+import ./ledgers { Entry, Ledger }
 import ./observation { Observation, Person }
 import ./quotas { Quota }
 import ./run_log { Action, Event, RunLog }
@@ -21,17 +22,24 @@ pub AccountsUnreadable is Shown {
   fn text(self) -> LogLine { "can't list the app's accounts: {@reason}" }
 }
 
-// The run has sent its changes, so this isn't like the state's other failures.
-pub data StuckNotSaved { reason: state.Failure }
+// What the run has done is lost to the next, so this isn't like the state's other failures.
+pub type NotSaved = stuck(state.Failure) | ledger(state.Failure) | both(state.Failure)
 
-pub StuckNotSaved is Shown {
-  fn text(self) -> LogLine { "can't save which changes are stuck: {@reason}" }
+pub NotSaved is Shown {
+  fn text(self) -> LogLine {
+    match self {
+      :stuck(reason) => "can't save which changes are stuck: {reason}"
+      :ledger(reason) => "can't save which accounts it may enable: {reason}"
+      :both(reason) =>
+        "can't save which changes are stuck, or which accounts it may enable: {reason}"
+    }
+  }
 }
 
 // With no groups, everyone would be absent.
 pub type Groups = List<Text> where it.size > 0
 
-// If this fails with anything but `run_log.Lost` or `StuckNotSaved`, no account has been changed.
+// If this fails with anything but `run_log.Lost` or `NotSaved`, no account has been changed.
 pub fn run(groups: Groups, policy: Policy, state_folder: Path, edit log: RunLog) {
   // An account is only disabled once every group has been expanded, and none included its user.
   claim before App.disable(account) {
@@ -179,15 +187,20 @@ pub fn run(groups: Groups, policy: Policy, state_folder: Path, edit log: RunLog)
 
   // Once it has sent a change, it can't fail in a way that says that nothing was changed.
   claim if App.disable called or App.create called {
-    succeeds or fails run_log.Lost or fails StuckNotSaved
+    succeeds or fails run_log.Lost or fails NotSaved
   }
 
   folder = state.open(state_folder)
   var stuck = folder.read_stuck()
+  last_ledger = folder.read_ledger()
   earlier = folder.take_absences()
 
   // The accounts come first, so that listing them doesn't use up the answers' lifetime.
   accounts = list_accounts(policy.lifetime)
+
+  // This is saved at once, since the directory may turn out to be unreadable.
+  var ledger = ledgers.still_ours(last_ledger, accounts)
+  if ledger.size < last_ledger.size { folder.save_ledger(ledger) }
   seen = observe(groups, policy.lifetime, edit log)
 
   // Answers that have expired can't show that a change is no longer called for.
@@ -196,9 +209,22 @@ pub fn run(groups: Groups, policy: Policy, state_folder: Path, edit log: RunLog)
   }
 
   folder.save_absences(verdicts.absences(accounts, seen, earlier, read_clock()))
-  make_changes(accounts, seen, earlier, policy, edit stuck, edit log) catch lost {
-    save_tries(folder, stuck)
+  on_disk = copy ledger
+  make_changes(accounts, seen, earlier, policy, edit ledger, edit stuck, edit log) catch lost {
+    save_outcomes(folder, ledger, on_disk, stuck)
     fail lost
+  }
+
+  save_outcomes(folder, ledger, on_disk, stuck)
+}
+
+// Each file is saved even if the other can't be.
+fn save_outcomes(folder: state.State, ledger: Ledger, on_disk: Ledger, stuck: Stuck) {
+  if ledger != on_disk {
+    folder.save_ledger(ledger) catch reason {
+      save_tries(folder, stuck) catch _ { fail NotSaved.both(reason) }
+      fail NotSaved.ledger(reason)
+    }
   }
 
   save_tries(folder, stuck)
@@ -206,7 +232,7 @@ pub fn run(groups: Groups, policy: Policy, state_folder: Path, edit log: RunLog)
 
 fn save_tries(folder: state.State, stuck: Stuck) {
   if stuck.has_sent {
-    folder.save_stuck(stuck) catch reason { fail StuckNotSaved { reason } }
+    folder.save_stuck(stuck) catch reason { fail NotSaved.stuck(reason) }
   }
 }
 
@@ -289,6 +315,7 @@ fn make_changes(
   seen: Observation,
   earlier: Absences,
   policy: Policy,
+  edit ledger: Ledger,
   edit stuck: Stuck,
   edit log: RunLog,
 ) {
@@ -308,7 +335,7 @@ fn make_changes(
         :leave => {}
         :hold(hold) => log.add(:held(account.user, hold))
         :disable if not quota.has_room() => log.add(:held(account.user, :over_limit))
-        :disable => disable(account, seen.expires, edit quota, edit stuck, edit log)
+        :disable => disable(account, seen.expires, edit quota, edit ledger, edit stuck, edit log)
       }
       :person(person) if read_clock() < person.expires => create(person, edit stuck, edit log)
       :person(person) => log.add(:held(person.user, :expired))
@@ -336,6 +363,7 @@ fn disable(
   account: Account,
   expires: MonotonicTime,
   edit quota: Quota,
+  edit ledger: Ledger,
   edit stuck: Stuck,
   edit log: RunLog,
 ) {
@@ -343,6 +371,10 @@ fn disable(
   quota.spend()
   outcome = tasks.limit_waits(time_given, () => App.disable(account))
   is_made = outcome is :disabled
+  if is_made {
+    ledger[account.id] = Entry { user: account.user, disabled_at: read_date() }
+  }
+
   time_left = expires - read_clock()
   stuck.record(changes.disabling(account), is_made, time_given, time_left)
   log.add(match outcome {

@@ -246,8 +246,8 @@ test "no change is made once the log can't be written" {
 test "a change whose answers expire while it's being logged isn't sent" {
   set_accounts(["ann"])
   var log = RunLog.start(Clock.now())
-  var stuck = Stuck.new([]), quota = Quota.new(limit: 1, due: 1)
-  disable(copy App.rows[0], expires: read_clock(), edit quota, edit stuck, edit log)
+  var stuck = Stuck.new([]), quota = Quota.new(limit: 1, due: 1), ledger: Ledger = Map()
+  disable(copy App.rows[0], expires: read_clock(), edit quota, edit ledger, edit stuck, edit log)
   create(Person { user: "bob", expires: read_clock() }, edit stuck, edit log)
   expect stuck.list().is_empty() and quota.sent == 0
   expect App.disable never called and App.create never called and log.unfinished == 2
@@ -345,6 +345,56 @@ test "a run that loses its log still saves what is stuck" {
   App.create.answer_next(:timed_out)
   expect run_after(1h) fails run_log.Lost {}
   expect saved_stuck() == [:create("ann")]
+}
+
+// ## The accounts that the program may enable
+
+fn saved_ledger() -> List<Text> { state.open("state").read_ledger().keys().sorted() }
+
+fn disable_everyone(users: [Str]) {
+  set_group("eng", [])
+  set_accounts(users)
+  for _ in 0..2 { _ = run_after(1h) }
+}
+
+test "only a disabling that the app confirms is remembered, with the time of that" {
+  sim.set_max_delay(0ms)  // The times below are exact.
+  set_group("eng", [])
+  set_accounts(["ann", "bob"])
+  _ = run_after(1h)
+  App.disable.answer_next(each(:timed_out, :malformed, :failed(error.new(403))))
+  start = Clock.now()
+  _ = with App = Slow { delay: 1m } { run_after(1h) }
+  expect saved_ledger() == ["id-bob"]
+  entry = state.open("state").read_ledger()["id-bob"]
+  expect entry.user == "bob" and (entry.disabled_at - (start + 62m)).abs() < 1ms
+}
+
+test "an account is forgotten once it's listed as changed, even if the directory is down" {
+  disable_everyone(["ann", "bob", "cy", "di", "ed"])
+  App.rows[0].is_enabled = true
+  App.rows[1].user = "rob"
+  App.rows[2].user = " CY"
+  _ = App.rows.remove(3)
+  expect run_after(1h, ["typo"]) fails expansion.Failure.no_such_group("typo")
+  expect saved_ledger() == ["id-cy", "id-ed"]
+}
+
+test "an account isn't forgotten for its age, or by a run that can't list the accounts" {
+  disable_everyone(["bob"])
+  App.accounts.answer_next(:timed_out)
+  expect run_after(1h) fails AccountsUnreadable { .. }
+  _ = run_after(10_000h)
+  expect saved_ledger() == ["id-bob"]
+}
+
+test "a run that loses its log still remembers what it disabled" {
+  set_group("eng", [])
+  set_accounts(["ann", "bob"])
+  _ = run_after(1h)
+  lose_log_after(lines: 2)
+  expect run_after(1h) fails run_log.Lost {}
+  expect enabled_users() == ["bob"] and saved_ledger() == ["id-ann"]
 }
 
 // ## Generated histories

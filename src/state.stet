@@ -1,7 +1,8 @@
-// The folder in which one run leaves its absences and its stuck changes for the next.
+// The folder in which one run leaves its absences, its stuck changes and its ledger for the next.
 import io
 import json { Json }
 import ./changes { Change, Stuck }
+import ./ledgers { Ledger }
 import ./verdicts { Absences }
 
 data Saved { absences: Absences }
@@ -32,7 +33,15 @@ SavedV1 is Json
 data SavedStuck { changes: List<Change> }
 SavedStuck is Json { is_saved = true }
 
-pub type Failure = in_use | damaged(json.Error) | damaged_stuck(json.Error) | unusable(io.Error)
+data SavedLedger { accounts: Ledger }
+SavedLedger is Json { is_saved = true }
+
+pub type Failure =
+  | in_use
+  | damaged(json.Error)
+  | damaged_stuck(json.Error)
+  | damaged_ledger(json.Error)
+  | unusable(io.Error)
 
 pub Failure is Shown {
   fn text(self) -> LogLine {
@@ -42,13 +51,15 @@ pub Failure is Shown {
         "absences.json is damaged, so remove it to start the count again: {reason}"
       :damaged_stuck(reason) =>
         "stuck.json is damaged, so remove it to forget which changes are stuck: {reason}"
+      :damaged_ledger(reason) =>
+        "disabled.json is damaged, so remove it to forget which accounts may be enabled: {reason}"
       :unusable(reason) => "can't use the state folder: {reason}"
     }
   }
 }
 
 // Other runs are kept out for as long as this value lasts.
-pub type State { absences_file: Path, stuck_file: Path, lock: io.Lock }
+pub type State { absences_file: Path, stuck_file: Path, ledger_file: Path, lock: io.Lock }
 
 pub fn open(folder: Path) -> State {
   {
@@ -56,6 +67,7 @@ pub fn open(folder: Path) -> State {
     State {
       absences_file: "{folder}/absences.json",
       stuck_file: "{folder}/stuck.json",
+      ledger_file: "{folder}/disabled.json",
       lock: io.lock("{folder}/", wait: 0s),
     }
   } catch e {
@@ -82,7 +94,8 @@ pub fn State.save_absences(self, absences: Absences) {
   io.save(@absences_file, json.encode(Saved { absences })) catch e { fail Failure.unusable(e) }
 }
 
-// Unlike the absences, these stay on the disk, since an old list can only affect the order.
+// Unlike the absences, these stay on the disk, since an old list can only affect the order, and
+// how a disabling counts toward the limit.
 pub fn State.read_stuck(self) -> Stuck {
   contents = read_if_saved(@stuck_file) else return Stuck.new([])
   saved = json.decode_saved<SavedStuck>(contents) catch e { fail Failure.damaged_stuck(e) }
@@ -92,6 +105,17 @@ pub fn State.read_stuck(self) -> Stuck {
 pub fn State.save_stuck(self, stuck: Stuck) {
   saved = SavedStuck { changes: stuck.list() }
   io.save(@stuck_file, json.encode(saved)) catch e { fail Failure.unusable(e) }
+}
+
+pub fn State.read_ledger(self) -> Ledger {
+  contents = read_if_saved(@ledger_file) else return Map()
+  saved = json.decode_saved<SavedLedger>(contents) catch e { fail Failure.damaged_ledger(e) }
+  saved.accounts
+}
+
+pub fn State.save_ledger(self, ledger: Ledger) {
+  saved = SavedLedger { accounts: ledger }
+  io.save(@ledger_file, json.encode(saved)) catch e { fail Failure.unusable(e) }
 }
 
 fn read_if_saved(file: Path) -> List<u8>? {

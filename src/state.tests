@@ -1,4 +1,5 @@
 import system { FakeDisk }
+import ./ledgers { Entry }
 import ./verdicts { Absence }
 
 with Fs, Disk, FileInfo, FileControl = FakeDisk.new()
@@ -70,6 +71,18 @@ test "stuck changes keep their order through a power cut, and aren't erased by b
   open("state").save_stuck(Stuck.new(listed))
   Disk.restart(each(0..9))
   for _ in 0..2 { expect open("state").read_stuck().list() == listed }
+}
+
+test "the ledger lasts through a power cut, and isn't erased by being read" {
+  expect open("state").read_ledger().is_empty()
+  disabled_at = Moment.from_seconds(1_800_000_000)
+  ledger: Ledger = Map.of_pairs([("7", Entry { user: "bob", disabled_at })])
+  open("state").save_ledger(ledger)
+  expect io.read_text("state/disabled.json")
+    == `{"accounts":{"7":{"user":"bob","disabled_at":"2027-01-15T08:00:00.000Z"}}}`
+
+  Disk.restart(each(0..9))
+  for _ in 0..2 { expect open("state").read_ledger() == ledger }
 }
 
 test "only one run has the folder at a time" {
