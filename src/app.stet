@@ -1,4 +1,4 @@
-// The app's admin API, which lists, creates and disables accounts.
+// The app's admin API, which lists, creates, disables and enables accounts.
 import error
 import json { Json }
 import web
@@ -13,6 +13,7 @@ pub port App {
   // `exists` means that the user has an account already, perhaps from a call whose reply was lost.
   create(user: Str) within forever -> created | exists | failed(error.Error)
   disable(account: Account) within forever -> disabled | failed(error.Error)
+  enable(account: Account) within forever -> enabled | failed(error.Error)
 }
 
 pub type HttpApp { api: web.Client }
@@ -23,6 +24,7 @@ pub fn HttpApp.from_env() -> HttpApp {
 
 data Page is Json { accounts: List<Account>, next: Text? }
 data NewAccount is Json { user: Text }
+data AccountChange is Json { enabled: Bool }
 
 pub HttpApp is App {
   fn accounts(self) -> App.accounts {
@@ -50,8 +52,18 @@ pub HttpApp is App {
   }
 
   fn disable(self, account: Account) -> App.disable {
-    call = web.Request { method: "PATCH", body: :json(`{"enabled":false}`), effect: :repeatable }
-    _ = @api.request("/accounts/{account.id}", call) catch e { return :failed(e) }
+    @set_enabled(account, false) catch e { return :failed(e) }
     :disabled
   }
+
+  fn enable(self, account: Account) -> App.enable {
+    @set_enabled(account, true) catch e { return :failed(e) }
+    :enabled
+  }
+}
+
+fn HttpApp.set_enabled(self, account: Account, enabled: Bool) {
+  body = json.encode(AccountChange { enabled })
+  call = web.Request { method: "PATCH", body: :json(body), effect: :repeatable }
+  _ = @api.request("/accounts/{account.id}", call)
 }

@@ -65,6 +65,19 @@ test "an account is disabled, even if the first reply is lost" {
   expect asked.requests == List.filled(2, Text(`PATCH /accounts/b%207 {"enabled":false}`))
 }
 
+test "an account is enabled, even if the first reply is lost" {
+  asked =
+    exchange([lost_reply(), reply(204)], () => with App = scripted_app() { App.enable(bob()) })
+  expect asked.result is :enabled
+  expect asked.requests == List.filled(2, Text(`PATCH /accounts/b%207 {"enabled":true}`))
+}
+
+test "only a 2xx confirms an enabling" {
+  answer = reply(each(302, 403, 404, 409, 500))
+  expect exchange([answer], () => with App = scripted_app() { App.enable(bob()) }).result
+    is :failed(_)
+}
+
 test "a refusal is told from a change that may have been made" {
   (replies, had_no_effect) = each<(List<List<Step>>, Bool)>(
     ([reply(403)], true),

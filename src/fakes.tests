@@ -26,6 +26,12 @@ pub FakeApp is App {
     row.is_enabled = false
     :disabled
   }
+
+  fn enable(edit self, account: Account) -> App.enable {
+    edit row = @rows.first_where(each => each.id == account.id) else panic("no such account")
+    row.is_enabled = true
+    :enabled
+  }
 }
 
 // Delays each of the directory's answers, or each of the app's changes.
@@ -49,5 +55,10 @@ pub Slow is App {
   fn disable(self, account: Account) -> App.disable {
     _ = tasks.sleep(@delay)
     App.disable(account)
+  }
+
+  fn enable(self, account: Account) -> App.enable {
+    _ = tasks.sleep(@delay)
+    App.enable(account)
   }
 }

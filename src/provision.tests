@@ -532,6 +532,10 @@ Moody is App {
   fn disable(self, account: Account) -> App.disable {
     if @failure(account.user) is some(reason) { :failed(reason) } else { App.disable(account) }
   }
+
+  fn enable(self, account: Account) -> App.enable {
+    if @failure(account.user) is some(reason) { :failed(reason) } else { App.enable(account) }
+  }
 }
 
 fn Moody.failure(self, user: Str) -> error.Error? {
