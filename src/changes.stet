@@ -4,9 +4,11 @@ import unicode { name_key }
 import ./app { Account }
 
 // A user is given by their `name_key`.
-pub type Change = disable(id: Text, user: Text) | create(user: Text)
+pub type Change = disable(id: Text, user: Text) | enable(id: Text, user: Text) | create(user: Text)
 
 pub fn disabling(account: Account) -> Change { :disable(account.id, name_key(account.user)) }
+
+pub fn enabling(account: Account) -> Change { :enable(account.id, name_key(account.user)) }
 
 pub fn creation(user: Str) -> Change { :create(name_key(user)) }
 

@@ -1,6 +1,7 @@
 // Keeps track of the accounts that this program has disabled, and so may enable. It uses no ports.
 import unicode { name_key }
 import ./app { Account }
+import ./observation { Observation }
 
 // `disabled_at` is when the app confirmed the disabling.
 pub data Entry { user: Text, disabled_at: Moment }
@@ -23,4 +24,23 @@ pub fn still_ours(ledger: Ledger, accounts: [Account]) -> Ledger {
   }
 
   kept
+}
+
+// Returns the entries that this run is due to enable.
+pub fn due(ledger: Ledger, seen: Observation, within: Duration) -> Ledger {
+  var due = copy ledger
+  due.retain((_, entry) => seen.includes(entry.user) and is_recent(entry, seen.started, within))
+  due
+}
+
+// If the clock has been set back, a date in the future doesn't say how old the disabling is.
+fn is_recent(entry: Entry, now: Moment, within: Duration) -> Bool {
+  0s <= now - entry.disabled_at < within
+}
+
+test "a disabling is recent for less than the time given, and never with 0s" {
+  now = Clock.now()
+  aged = [-1000h, -1us, 0s, 1h - 1us, 1h].map(age => Entry { user: "bob", disabled_at: now - age })
+  expect aged.map(entry => is_recent(entry, now, 1h)) == [false, false, true, true, false]
+  expect not aged.any(entry => is_recent(entry, now, 0s))
 }

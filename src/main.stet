@@ -1,7 +1,9 @@
-// provisioner --state FOLDER [--lifetime TIME] [--keep USER]... [--max-disable LIMIT] GROUP...
+// provisioner --state FOLDER [--lifetime TIME] [--keep USER]... [--max-disable LIMIT]
+//   [--enable-within TIME] GROUP...
 //
 // Gives an account to everyone in these groups of the directory, and disables the accounts of those
-// who have been absent from them for two runs in a row. README.md has the settings and the APIs.
+// who have been absent from them for two runs in a row. It enables those accounts again if their
+// users come back. README.md has the settings and the APIs.
 import cli
 import io
 import ./app { App, HttpApp }
@@ -19,6 +21,8 @@ data Options {
   lifetime: Lifetime = 10m,  // how long an answer from the directory may be used
   keep: List<Text>,  // never disable this user's account
   max_disable: Limit?,  // the most to disable, as 25 or 5% (default the larger of 10 and 10%)
+  // enable an account again only this soon after disabling it, or never with 0s
+  enable_within: Duration = verdicts.default_enable_within,
 }
 
 Options is cli.Cli {
@@ -27,6 +31,8 @@ Options is cli.Cli {
   lifetime as "--lifetime TIME",
   keep as "--keep USER",
   max_disable as "--max-disable LIMIT"
+
+  enable_within as "--enable-within TIME"
 }
 
 type Lifetime = Duration where it > 0s, "must be more than 0s"
@@ -45,6 +51,7 @@ claim before provision.run(groups, policy, _, _) {
       and policy.lifetime == options.lifetime
       and policy.kept_users == options.keep
       and policy.max_disable == options.max_disable
+      and policy.enable_within == options.enable_within
   }
 }
 
@@ -63,6 +70,7 @@ fn main() -> u8 {
     lifetime: options.lifetime,
     kept_users: options.keep,
     max_disable: options.max_disable,
+    enable_within: options.enable_within,
   }
 
   with Directory = directory_client, App = app_client {

@@ -56,7 +56,7 @@ Servers is Peers {
         edit account = @accounts.first_where(each => each.id == id) else panic("no such account")
         if @hanging_users.has(account.user) { return no_response() }
         if @refused_users.has(account.user) { return FakeResponse { status: 403 } }
-        account.is_enabled = false
+        account.is_enabled = request.body == `{"enabled":true}`
         FakeResponse { status: 204 }
       }
       else => FakeResponse { status: 404 }
@@ -400,6 +400,10 @@ test "a refused command line names what is wrong, and prints no log" {
       ("--state state --max-disable 2.5% eng", "--max-disable"),
       ("--state state --max-disable ten eng", "--max-disable"),
       ("--state state --max-disable -1 eng", "--max-disable"),
+      ("--state state --max-disable 0 --enable-within 0s eng", "DIRECTORY_URL"),
+      ("--state state --max-disable 100% --enable-within 10d eng", "DIRECTORY_URL"),
+      ("--state state --enable-within 7 eng", "--enable-within"),
+      ("--state state --enable-within -1d eng", "--enable-within"),
     )
     run = run_command(arguments)
     expect run.exit_code == 2 and run.stdout == "" and run.stderr.contains(named)

@@ -204,13 +204,23 @@ pub fn run(groups: Groups, policy: Policy, state_folder: Path, edit log: RunLog)
   seen = observe(groups, policy.lifetime, edit log)
 
   // Answers that have expired can't show that a change is no longer called for.
-  if seen.is_fresh(read_clock()) and stuck.keep_only(agenda.called_for(accounts, seen)) {
+  if seen.is_fresh(read_clock()) and stuck.keep_only(agenda.called_for(accounts, seen, ledger)) {
     folder.save_stuck(stuck)
   }
 
   folder.save_absences(verdicts.absences(accounts, seen, earlier, read_clock()))
+  to_enable = ledgers.due(ledger, seen, policy.enable_within)
   on_disk = copy ledger
-  make_changes(accounts, seen, earlier, policy, edit ledger, edit stuck, edit log) catch lost {
+  make_changes(
+    accounts,
+    seen,
+    earlier,
+    to_enable,
+    policy,
+    edit ledger,
+    edit stuck,
+    edit log,
+  ) catch lost {
     save_outcomes(folder, ledger, on_disk, stuck)
     fail lost
   }
@@ -314,6 +324,7 @@ fn make_changes(
   accounts: [Account],
   seen: Observation,
   earlier: Absences,
+  to_enable: Ledger,
   policy: Policy,
   edit ledger: Ledger,
   edit stuck: Stuck,
@@ -322,7 +333,7 @@ fn make_changes(
   claim if succeeds { has_dealt_with_accounts(accounts, seen) }
   claim if succeeds { has_dealt_with_people(accounts, seen) }
 
-  jobs = agenda.in_order(agenda.find_jobs(accounts, seen), stuck)
+  jobs = agenda.in_order(agenda.find_jobs(accounts, seen, to_enable), stuck)
   limit = quotas.most_disablings(policy.max_disable, accounts.count(account => account.is_enabled))
   var quota = Quota.new(limit, due: count_due(jobs, seen, earlier, policy, stuck, read_clock()))
   if quota.is_exceeded() { log.add(:too_many(quota.due, limit)) }
@@ -337,6 +348,9 @@ fn make_changes(
         :disable if not quota.has_room() => log.add(:held(account.user, :over_limit))
         :disable => disable(account, seen.expires, edit quota, edit ledger, edit stuck, edit log)
       }
+      :returner(account, person) if read_clock() < person.expires =>
+        enable(account, person.expires, edit ledger, edit stuck, edit log)
+      :returner(account, _) => log.add(:held(account.user, :expired))
       :person(person) if read_clock() < person.expires => create(person, edit stuck, edit log)
       :person(person) => log.add(:held(person.user, :expired))
     }
@@ -381,6 +395,26 @@ fn disable(
     :disabled => :disabled(account.user)
     :failed(reason) => failed_change(account.user, :disable, reason)
     :timed_out | :canceled | :malformed => :unconfirmed(account.user, :disable, no_answer())
+  })
+}
+
+fn enable(
+  account: Account,
+  expires: MonotonicTime,
+  edit ledger: Ledger,
+  edit stuck: Stuck,
+  edit log: RunLog,
+) {
+  time_given = announce(account.user, :enable, expires, edit log) else return
+  outcome = tasks.limit_waits(time_given, () => App.enable(account))
+  is_made = outcome is :enabled
+  if is_made { ledger.swap_remove(account.id) }
+  time_left = expires - read_clock()
+  stuck.record(changes.enabling(account), is_made, time_given, time_left)
+  log.add(match outcome {
+    :enabled => :enabled(account.user)
+    :failed(reason) => failed_change(account.user, :enable, reason)
+    :timed_out | :canceled | :malformed => :unconfirmed(account.user, :enable, no_answer())
   })
 }
 
@@ -516,7 +550,7 @@ spec fn was_held_back(user: Str) -> Bool {
 spec fn has_dealt_with(jobs: [Job], seen: Observation) -> Bool {
   every job in jobs {
     match job {
-      :account(account) => has_dealt_with_accounts([account], seen)
+      :account(account) | :returner(account, _) => has_dealt_with_accounts([account], seen)
       :person(person) => App.create(person.user) called or was_held_back(person.user)
     }
   }
@@ -526,6 +560,7 @@ spec fn has_dealt_with_accounts(accounts: [Account], seen: Observation) -> Bool 
   every account in accounts {
     account.is_enabled == seen.people.has(name_key(account.user))
       or App.disable(account) called
+      or App.enable(account) called
       or was_held_back(account.user)
   }
 }

@@ -69,7 +69,7 @@ test "separate cycles and missing subgroups are all logged, whichever group lead
   ]
 }
 
-test "an account is held back once, then disabled, and not enabled again" {
+test "an account is held back once, then disabled, and enabled when its user is back" {
   set_group("eng", ["ann"])
   set_accounts(["ann", "bob"])
   expect run_after(1h) == ["held back bob: absent for the first time"]
@@ -77,9 +77,8 @@ test "an account is held back once, then disabled, and not enabled again" {
   expect run_after(1h) == []
 
   set_group("eng", ["ann", "bob"])
-  expect run_after(1h)
-    == ["held back bob: entitled, but the account is disabled, so enable it by hand"]
-  expect enabled_users() == ["ann"]
+  expect run_after(1h) == ["about to enable bob", "enabled bob"]
+  expect enabled_users() == ["ann", "bob"]
 }
 
 test "one partial answer doesn't disable an account that was just renamed" {
@@ -248,9 +247,11 @@ test "a change whose answers expire while it's being logged isn't sent" {
   var log = RunLog.start(Clock.now())
   var stuck = Stuck.new([]), quota = Quota.new(limit: 1, due: 1), ledger: Ledger = Map()
   disable(copy App.rows[0], expires: read_clock(), edit quota, edit ledger, edit stuck, edit log)
+  enable(copy App.rows[0], expires: read_clock(), edit ledger, edit stuck, edit log)
   create(Person { user: "bob", expires: read_clock() }, edit stuck, edit log)
   expect stuck.list().is_empty() and quota.sent == 0
-  expect App.disable never called and App.create never called and log.unfinished == 2
+  expect App.disable never called and App.enable never called and App.create never called
+  expect log.unfinished == 3
 }
 
 test "a name can't forge a line of the log" {
@@ -397,6 +398,57 @@ test "a run that loses its log still remembers what it disabled" {
   expect enabled_users() == ["bob"] and saved_ledger() == ["id-ann"]
 }
 
+test "enablings come after disablings and before creations, in the app's order" {
+  disable_everyone(["ann", "bob"])
+  App.rows.push(Account { id: "id-cy", user: "cy", is_enabled: true })
+  _ = run_after(1h)
+  set_group("eng", ["di", "BOB", "ann"])
+  expect run_after(1h).filter_map(line => line.strip_prefix("about to ").map(rest => Text(rest)))
+    == ["disable cy", "enable ann", "enable bob", "create di"]
+  expect saved_ledger() == ["id-cy"]
+}
+
+test "an enabling only gets the time that its own expansion has left" {
+  disable_everyone(["ann", "bob", "cy", "di"])
+  set_group("eng", ["ann"])
+  set_group("ops", ["bob", "cy", "di"])
+  log = with Directory = Slow { delay: 3m }, App = Slow { delay: 90s } {
+    run_after(1h, ["eng", "ops"])
+  }
+
+  expect log == [
+    "held back ann: the directory's answers expired first",
+    "about to enable bob",
+    "enabled bob",
+    "about to enable cy",
+    "tried to enable cy, but the app didn't confirm it: there was no answer",
+    "held back di: the directory's answers expired first",
+  ]
+  expect saved_ledger() == ["id-ann", "id-cy", "id-di"]
+  expect saved_stuck() == [:enable("id-cy", "cy")]
+}
+
+test "an enabling stays stuck while it's too old, but not once its user has left again" {
+  disable_everyone(["bob"])
+  set_group("eng", ["bob"])
+  App.enable.answer_next(:timed_out)
+  _ = run_after(1h)
+  _ = run_after(200h)
+  expect saved_stuck() == [:enable("id-bob", "bob")]
+
+  set_group("eng", [])
+  _ = run_after(1h)
+  expect saved_stuck().is_empty() and saved_ledger() == ["id-bob"]
+}
+
+test "a disabling's age is taken when the run begins to ask the directory" {
+  disable_everyone(["bob"])
+  set_group("eng", ["bob"])
+  (wait, enabled) = each<(Duration, List<Text>)>((168h - 1m, ["bob"]), (168h, []))
+  _ = with Directory = Slow { delay: 3m } { run_after(wait) }
+  expect enabled_users() == enabled
+}
+
 // ## Generated histories
 
 type Someone = ann | bob | cy
@@ -474,7 +526,7 @@ test "the accounts agree with a plain model after every run" (history: List<Visi
         times.clear()
       } else if visit.eng.has(person) or visit.ops.has(person) {
         times.clear()
-        if not is_enabled.has(person) { is_enabled[person] = true }
+        is_enabled[person] = true
       } else if is_enabled.has(person) {
         times.push(minutes)
         if minutes - times[0] >= 5 { is_enabled[person] = false }
@@ -600,6 +652,8 @@ data Hour { moved: Someone?, edited: Someone?, reactions: [Reaction; 3], trouble
 // README.md's rules for the order of changes, with a number for each try.
 type OrderModel {
   absent_before: List<Text> = [],
+  // The users whose accounts the program disabled.
+  ours: List<Text> = [],
   last_tries: Map<Text, Int> = Map(),
   tries: Int = 0,
 }
@@ -609,10 +663,13 @@ fn OrderModel.run(edit self, eng: [Text], rows: [Account], app: Moody) -> List<T
   absent = rows.filter(row => row.is_enabled and not eng.has(row.user)).map(row => row.user)
   missing = eng.filter(user => rows.all(row => row.user != user))
   disablings = absent.map(user => Text("disable {user}"))
+  enablings = rows
+    .filter(row => @ours.has(row.user) and eng.has(row.user))
+    .map(row => Text("enable {row.user}"))
   creations = missing.map(user => Text("create {user}"))
-  @last_tries.retain((change, _) => disablings.has(change) or creations.has(change))
+  @last_tries.retain((change, _) => (disablings + enablings + creations).has(change))
 
-  due = disablings.filter(change => @absent_before.has(user_of(change))) + creations
+  due = disablings.filter(change => @absent_before.has(user_of(change))) + enablings + creations
   stuck = due.filter(change => @last_tries.has(change)).sorted_by(change => @last_tries[change])
   order = due.filter(change => not @last_tries.has(change)) + stuck
   @absent_before = absent
@@ -628,7 +685,11 @@ fn OrderModel.run(edit self, eng: [Text], rows: [Account], app: Moody) -> List<T
     @tries += 1
     if not is_crowded_out { @last_tries[change] = @tries }
     match reaction {
-      :works => @last_tries.swap_remove(change)
+      :works => {
+        @last_tries.swap_remove(change)
+        @ours.retain(user => user != user_of(change))
+        if disablings.has(change) { @ours.push(user_of(change)) }
+      }
       :refuses => {}
       :dawdles => minutes += 2
       :hangs => minutes += 60
@@ -649,6 +710,7 @@ test "the order of changes agrees with a plain model" (history: List<Hour>) {
     }
 
     if hour.edited is some(person) {
+      model.ours.retain(user => user != person.name)
       match App.rows.find_where(row => row.user == person.name) {
         some(at) => _ = App.rows.remove(at)
         none => _ = App.create(person.name)

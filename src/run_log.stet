@@ -3,7 +3,7 @@ import error
 import io
 import ./verdicts { Hold }
 
-pub type Action = create | disable
+pub type Action = create | disable | enable
 
 // A case with a Text holds the name of the user or the group that it's about.
 pub type Event =
@@ -15,6 +15,7 @@ pub type Event =
   | created(Text)
   | exists(Text)
   | disabled(Text)
+  | enabled(Text)
   | held(Text, Hold)
   | refused(Text, Action, error.Error)
   | unconfirmed(Text, Action, error.Error)
@@ -38,6 +39,7 @@ Event is Shown {
       :created(user) => "created {user}"
       :exists(user) => "exists {user}: the app says that it has this account already"
       :disabled(user) => "disabled {user}"
+      :enabled(user) => "enabled {user}"
       :held(user, hold) => "held back {user}: {hold.reason}"
       :refused(user, action, reason) => "failed to {action.name} {user}: {reason}"
       :unconfirmed(user, action, reason) => {

@@ -4,6 +4,8 @@ import ./app { Account }
 import ./observation { Observation }
 import ./quotas { Limit }
 
+pub const default_enable_within = 7 * 24h
+
 pub data Policy {
   // How long an answer from the directory may be used.
   lifetime: Duration,
@@ -11,6 +13,8 @@ pub data Policy {
   kept_users: List<Text> = [],
   // How many accounts a run may disable, or none for the default.
   max_disable: Limit? = none,
+  // How long after its disabling an account may be enabled again.
+  enable_within: Duration = default_enable_within,
 }
 
 // `user` is who was looked for, and `since` is when the first run in the unbroken series that
