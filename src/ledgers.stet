@@ -33,6 +33,11 @@ pub fn due(ledger: Ledger, seen: Observation, within: Duration) -> Ledger {
   due
 }
 
+pub fn without(take ledger: Ledger, others: Ledger) -> Ledger {
+  ledger.retain((id, _) => not others.has(id))
+  ledger
+}
+
 // If the clock has been set back, a date in the future doesn't say how old the disabling is.
 fn is_recent(entry: Entry, now: Moment, within: Duration) -> Bool {
   0s <= now - entry.disabled_at < within

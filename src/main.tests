@@ -656,6 +656,46 @@ test "retries don't count toward the limit" {
 
 // ## Enabling
 
+fn held_disabled(user: Str) -> Text {
+  "held back {user}: entitled, but the account is disabled, so enable it by hand"
+}
+
+fn set_by_hand(user: Str, is_enabled: Bool) {
+  edit account = Peers.accounts.first_where(each => each.user == user) else panic("no such user")
+  account.is_enabled = is_enabled
+}
+
+// After these two runs the program has disabled these users' accounts, and only ann is in eng.
+fn have_disabled(users: List<Text>) {
+  set_up(eng: ["ann"], accounts: ["ann"] + users, hanging: [])
+  _ = next_hour()
+  expect_run(next_hour(), 0, users.map(user => Text("disabled {user}")))
+}
+
+test "a killed run forgets an account that it has enabled, and keeps those that weren't due" {
+  with_servers(() => {
+    have_disabled(["old"])
+    wait(200h)
+    Peers.accounts.extend(["bob", "cy", "di"].map(user => account_of(user)))
+    for _ in 0..2 { _ = next_hour() }
+
+    Peers.groups["eng"].users = ["ann", "old", "bob", "cy"]
+    Peers.hanging_users = ["cy"]
+    run = start_command("--state state eng")
+    wait(1s)
+    run.signal(:kill)
+    expect run.wait_for_exit(1s) is not none and run.stdout().contains("enabled bob")
+
+    set_by_hand("bob", is_enabled: false)
+    Peers.groups["eng"].users = ["ann", "old", "bob", "di"]
+    expect_run(next_hour("--enable-within 10d eng"), 0, [
+      held_disabled("bob"),
+      "enabled old",
+      "enabled di",
+    ])
+  })
+}
+
 test "a run that can't save what it disabled says so, and exits with 1" {
   with_servers(() => {
     (denied, unsaved) = each<(List<Text>, Text)>(
@@ -730,6 +770,23 @@ test "whatever fails in a run with a stuck change, later runs make the others" {
     _ = simulate(() => run_command("--state state --lifetime 3s eng"))
     for _ in 0..2 { expect next_hour("--lifetime 3s eng").exit_code <= 1 }
     expect enabled_users() == ["ann", "bob", "di"]
+  })
+}
+
+test "whatever fails in a run that enables, an account disabled by hand afterward stays so" {
+  with_servers(() => {
+    have_disabled(["bob", "cy"])
+    Peers.groups["eng"].users = ["ann", "bob"]
+    wait(1h)
+    run = simulate(() => run_command("--state state eng"))
+    wait(1h)
+
+    // A run that exits with 3 has forgotten nothing, and no run forgets an account that isn't due.
+    set_by_hand("bob", is_enabled: false)
+    Peers.groups["eng"].users = ["ann", "bob", "cy"]
+    expect next_hour().exit_code == 0 and enabled_users().has("cy")
+    if run.stdout.contains("enabled bob") { expect not enabled_users().has("bob") }
+    if run.exit_code == 3 { expect enabled_users().has("bob") }
   })
 }
 

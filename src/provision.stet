@@ -210,7 +210,7 @@ pub fn run(groups: Groups, policy: Policy, state_folder: Path, edit log: RunLog)
 
   folder.save_absences(verdicts.absences(accounts, seen, earlier, read_clock()))
   to_enable = ledgers.due(ledger, seen, policy.enable_within)
-  on_disk = copy ledger
+  on_disk = set_aside(folder, ledger, to_enable)
   make_changes(
     accounts,
     seen,
@@ -226,6 +226,28 @@ pub fn run(groups: Groups, policy: Policy, state_folder: Path, edit log: RunLog)
   }
 
   save_outcomes(folder, ledger, on_disk, stuck)
+}
+
+// Takes the accounts that are about to be enabled off the disk, and returns what is left there.
+//
+// A run may enable an account, and then be killed before it can save. If the account were still in
+// the ledger, and someone then disabled it by hand, the next run would undo that.
+fn set_aside(folder: state.State, ledger: Ledger, to_enable: Ledger) -> Ledger {
+  if to_enable.is_empty() { return ledger }
+
+  rest = ledgers.without(ledger, to_enable)
+  folder.save_ledger(rest) catch reason {
+    // A save can fail after it has replaced the file, and a run that stops here must forget
+    // nothing.
+    is_intact = (folder.read_ledger() == ledger) catch _ { false }
+    if not is_intact {
+      folder.save_ledger(ledger) catch again { fail NotSaved.ledger(again) }
+    }
+
+    fail reason
+  }
+
+  rest
 }
 
 // Each file is saved even if the other can't be.

@@ -449,6 +449,49 @@ test "a disabling's age is taken when the run begins to ask the directory" {
   expect enabled_users() == enabled
 }
 
+test "a run that loses its log only forgets the accounts that it has enabled" {
+  disable_everyone(["ann", "bob", "cy"])
+  set_group("eng", ["ann", "bob"])
+  (lines, left) = each<(Size, List<Text>)>(
+    (1, ["id-ann", "id-bob", "id-cy"]),
+    (2, ["id-bob", "id-cy"]),
+    (4, ["id-cy"]),
+  )
+  lose_log_after(lines)
+  expect run_after(1h) fails run_log.Lost {}
+  expect saved_ledger() == left
+}
+
+test "a full disk that leaves the ledger as it was is like any other failure of the state" {
+  disable_everyone(["bob"])
+  folder = state.open("state")
+  ledger = folder.read_ledger()
+  Fs.free_bytes = 0
+  expect set_aside(folder, ledger, to_enable: ledger) fails state.Failure.unusable(_)
+  expect folder.read_ledger() == ledger
+}
+
+test "whichever writes fail, a run only forgets an account if it says that it couldn't save" {
+  disable_everyone(["ann", "bob", "cy"])
+  set_group("eng", ["ann", "bob"])
+  App.enable.answer_next(:failed(error.new(403)))
+  Fs.failing_changes = [each(0..30)] + List.filled(each(0, 1, 30), 0)
+  is_said = {
+    _ = run_after(1h)
+    false
+  } catch e {
+    e is NotSaved(:ledger(_) | :both(_))
+  }
+
+  Fs.failing_changes = []
+  disabled = App.rows.filter(row => not row.is_enabled).map(row => row.id)
+  if is_said {
+    expect saved_ledger().has("id-cy") and saved_ledger().all(id => disabled.has(id))
+  } else {
+    expect saved_ledger() == disabled
+  }
+}
+
 // ## Generated histories
 
 type Someone = ann | bob | cy
