@@ -672,6 +672,109 @@ fn have_disabled(users: List<Text>) {
   expect_run(next_hour(), 0, users.map(user => Text("disabled {user}")))
 }
 
+test "a mass disabling needs a limit that covers it, and is undone when everyone is back" {
+  set_time_limit(120s)
+  with_servers(() => {
+    everyone = numbered("user", 2000)
+    missing = everyone[100..]
+    set_up(eng: copy everyone[..100], accounts: everyone, hanging: [])
+    expect next_hour().exit_code == 0 and next_hour().exit_code == 4
+    expect run_command("--state state --max-disable 1899 eng").exit_code == 4
+    expect enabled_users() == everyone
+    run = run_command("--state state --max-disable 1900 eng")
+    expect_run(run, 0, missing.map(user => Text("disabled {user}")))
+
+    Peers.groups["eng"].users = everyone
+    expect_run(next_hour(), 0, missing.map(user => Text("enabled {user}")))
+    expect enabled_users() == everyone
+  })
+}
+
+test "only an account whose disabling the app confirmed is enabled, and only once" {
+  with_servers(() => {
+    set_up(eng: ["ann"], accounts: ["ann", "bob", "cy", "ed"], hanging: ["ed"])
+    set_by_hand("cy", is_enabled: false)
+    _ = next_hour()
+    expect_short_run(1, ["disabled bob", "tried to disable ed"])
+    set_by_hand("ed", is_enabled: false)  // The disabling took effect after all.
+
+    Peers.groups["eng"].users = ["ann", "bob", "cy", "ed"]
+    expect_run(next_hour(), 0, [held_disabled("cy"), held_disabled("ed"), "enabled bob"])
+    set_by_hand("bob", is_enabled: false)
+    expect_run(next_hour(), 0, ["bob", "cy", "ed"].map(user => held_disabled(user)))
+  })
+}
+
+test "a run that can't read the directory only forgets an account that it finds changed" {
+  with_servers(() => {
+    (was_enabled_by_hand, line) =
+      each<(Bool, Text)>((false, "enabled bob"), (true, held_disabled("bob")))
+    have_disabled(["bob"])
+    set_by_hand("bob", is_enabled: was_enabled_by_hand)
+    set_peer_behavior("directory", Behavior { response: :status(503) })
+    expect next_hour().exit_code == 3
+
+    set_peer_behavior("directory", Behavior {})
+    set_by_hand("bob", is_enabled: false)
+    Peers.groups["eng"].users.push("bob")
+    expect_run(next_hour(), 0, [line])
+  })
+}
+
+test "an account that was disabled 8 days ago needs a longer --enable-within, and the same user" {
+  with_servers(() => {
+    have_disabled(["bob"])
+    wait(8 * 24h)
+    Peers.groups["eng"].users.push("bob")
+    expect_run(next_hour(), 0, [held_disabled("bob")])
+    if each(false, true) {
+      Peers.accounts[1].user = "di"
+      Peers.groups["eng"].users.push("di")
+      expect_run(next_hour("--enable-within 10d eng"), 0, [held_disabled("di"), "created bob"])
+    } else {
+      expect_run(next_hour("--enable-within 10d eng"), 0, ["enabled bob"])
+    }
+  })
+}
+
+test "--enable-within 0s turns enabling off, and forgets nothing" {
+  with_servers(() => {
+    have_disabled(["bob"])
+    Peers.groups["eng"].users.push("bob")
+    expect_run(run_command("--state state --enable-within 0s eng"), 0, [held_disabled("bob")])
+    expect_run(next_hour("--max-disable 0 eng"), 0, ["enabled bob"])
+  })
+}
+
+test "an enabling that the app refuses gets stuck" {
+  with_servers(() => {
+    have_disabled(["bob"])
+    Peers.groups["eng"].users.push("bob")
+    Peers.refused_users = ["bob"]
+    run = next_hour()
+    expect_run(run, 1, ["failed to enable bob"])
+    expect events(run)[1].contains("403")
+
+    Peers.groups["eng"].users.push("di")
+    Peers.refused_users = []
+    expect_run(next_hour(), 0, ["created di", "enabled bob"])
+  })
+}
+
+test "a state folder from before enabling keeps its counts and stuck changes, and enables nobody" {
+  with_servers(() => {
+    set_up(eng: ["ed"], accounts: ["bob", "cy", "ed"], hanging: [])
+    set_by_hand("ed", is_enabled: false)
+    write_file(
+      "state/absences.json",
+      `{"stet_version":3,"absences":{"id-bob":{"user":"bob","since":"2027-01-01T08:00:00.000Z"},`
+        + `"id-cy":{"user":"cy","since":"2027-01-01T08:00:00.000Z"}}}`,
+    )
+    write_file("state/stuck.json", `{"changes":[{"disable":["id-bob","bob"]}]}`)
+    expect_run(next_hour(), 0, ["disabled cy", held_disabled("ed"), "disabled bob"])
+  })
+}
+
 test "a killed run forgets an account that it has enabled, and keeps those that weren't due" {
   with_servers(() => {
     have_disabled(["old"])
