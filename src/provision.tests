@@ -18,11 +18,16 @@ fn set_accounts(users: [Str]) {
 fn enabled_users() -> List<Text> { App.rows.filter(row => row.is_enabled).map(row => row.user) }
 
 // Waits, makes one run, and returns its log without the first line.
-fn run_after(wait: Duration, groups: Groups = ["eng"], lifetime: Duration = 5m) -> List<Text> {
+fn run_after(
+  wait: Duration,
+  groups: Groups = ["eng"],
+  lifetime: Duration = 5m,
+  max_disable: quotas.Limit? = none,
+) -> List<Text> {
   _ = tasks.sleep(wait)
   var log = RunLog.start(Clock.now())
   logged = Stdout.out.size
-  run(groups, Policy { lifetime }, "state", edit log)
+  run(groups, Policy { lifetime, max_disable }, "state", edit log)
   Stdout.out[logged..].utf8_lossy().lines().map(line => Text(line))
 }
 
@@ -582,6 +587,58 @@ test "the accounts agree with a plain model after every run" (history: List<Visi
   }
 }
 
+// What an administrator does to the app's one account before a run.
+type Meddling = enable | disable | rename(Someone)
+
+data Day {
+  is_after_four_days: Bool,
+  meddling: Meddling?,
+  is_in_eng: [Bool; 3],
+  is_directory_down: Bool,
+  is_refused: Bool,
+}
+
+test "an account is enabled just when a plain model says that it's the program's to enable" (
+  history: List<Day>,
+) {
+  disable_everyone(["ann"])
+  var hours = 0, disabled: (Text, Int)? = ("ann", 0)
+  for day in history {
+    match day.meddling {
+      none => {}
+      some(:enable) => App.rows[0].is_enabled = true
+      some(:disable) => App.rows[0].is_enabled = false
+      some(:rename(user)) => App.rows[0].user = user.name
+    }
+
+    before = copy App.rows[0]
+    if before.is_enabled or disabled is some((user, _)) and user != before.user { disabled = none }
+
+    eng = Someone.all.filter(who => day.is_in_eng[Int(who)]).map(who => Text(who.name))
+    set_group("eng", eng)
+    wait = if day.is_after_four_days { 96 } else { 1 }
+    hours += wait
+    reaction: Reaction = if day.is_refused { :refuses } else { :works }
+    app = Moody { reactions: Map.of(Someone.all, who => (Text(who.name), reaction)) }
+    log = with App = app {
+      run_after(1h * wait, [if day.is_directory_down { "typo" } else { "eng" }]) catch _ { [] }
+    }
+
+    is_due = not day.is_directory_down
+      and disabled is some((user, at))
+      and eng.has(user)
+      and hours - at < 7 * 24
+    expect log.has("about to enable {before.user}") == is_due
+    if not before.is_enabled {
+      expect App.rows[0].is_enabled == (is_due and not day.is_refused)
+    }
+
+    if App.rows[0].is_enabled { disabled = none }
+    if before.is_enabled and not App.rows[0].is_enabled { disabled = (before.user, hours) }
+    App.rows.truncate(1)  // A new account would have the user that this one is given next.
+  }
+}
+
 // ## Generated timings
 
 type Seconds = Int where 0 <= it <= 140
@@ -690,9 +747,18 @@ test "changes that keep failing never keep another waiting for ever" (
 }
 
 // Before a run, someone may join or leave, and someone's account may be made or deleted by hand.
-data Hour { moved: Someone?, edited: Someone?, reactions: [Reaction; 3], trouble: Trouble? }
+data Hour {
+  moved: Someone?,
+  edited: Someone?,
+  reactions: [Reaction; 3],
+  trouble: Trouble?,
+  limit: SmallLimit,
+}
 
-// README.md's rules for the order of changes, with a number for each try.
+type SmallLimit = Int where 0 <= it <= 3
+
+// README.md's rules for the order of changes and the limit on disablings, with a number for each
+// try.
 type OrderModel {
   absent_before: List<Text> = [],
   // The users whose accounts the program disabled.
@@ -702,7 +768,7 @@ type OrderModel {
 }
 
 // Returns the changes that a run sends, in order.
-fn OrderModel.run(edit self, eng: [Text], rows: [Account], app: Moody) -> List<Text> {
+fn OrderModel.run(edit self, eng: [Text], rows: [Account], app: Moody, limit: Int) -> List<Text> {
   absent = rows.filter(row => row.is_enabled and not eng.has(row.user)).map(row => row.user)
   missing = eng.filter(user => rows.all(row => row.user != user))
   disablings = absent.map(user => Text("disable {user}"))
@@ -717,9 +783,15 @@ fn OrderModel.run(edit self, eng: [Text], rows: [Account], app: Moody) -> List<T
   order = due.filter(change => not @last_tries.has(change)) + stuck
   @absent_before = absent
 
+  is_too_many = due.count(change => disablings.has(change) and not stuck.has(change)) > limit
   var sent = List<Text>(), minutes = 0
   for change in order {
     if minutes >= 5 { break }
+    if disablings.has(change) {
+      if is_too_many { continue }
+      if stuck.has(change) and sent.count(other => disablings.has(other)) >= limit { continue }
+    }
+
     sent.push(change)
     reaction = app.reactions[user_of(change)]
 
@@ -772,8 +844,8 @@ test "the order of changes agrees with a plain model" (history: List<Hour>) {
       reactions: Map.of(Someone.all, who => (Text(who.name), hour.reactions[Int(who)])),
     }
 
-    expected = model.run(eng, copy App.rows, app)
-    log = with App = app { run_after(1h) }
+    expected = model.run(eng, copy App.rows, app, hour.limit)
+    log = with App = app { run_after(1h, max_disable: :count(hour.limit)) }
     expect log.filter_map(line => line.strip_prefix("about to ").map(rest => Text(rest)))
       == expected
   }
