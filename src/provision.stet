@@ -110,6 +110,17 @@ pub fn run(groups: Groups, policy: Policy, state_folder: Path, edit log: RunLog)
     }
   }
 
+  // A run never sends more disablings than its limit, and none if it counted too many as due.
+  claim before App.disable(_) {
+    any list_accounts returned accounts { is_allowed(App.disable.calls.size + 1, policy, accounts) }
+  }
+
+  claim before App.disable(_) {
+    any list_accounts returned accounts {
+      any count_due returned due { is_allowed(due, policy, accounts) }
+    }
+  }
+
   // Only the chosen groups count.
   claim before expansion.expand(group, _) { groups.has(group) }
 
@@ -354,6 +365,7 @@ fn make_changes(
 ) {
   claim if succeeds { has_dealt_with_accounts(accounts, seen) }
   claim if succeeds { has_dealt_with_people(accounts, seen) }
+  claim before App.disable(_) { is_allowed(App.disable.calls.size + 1, policy, accounts) }
 
   jobs = agenda.in_order(agenda.find_jobs(accounts, seen, to_enable), stuck)
   limit = quotas.most_disablings(policy.max_disable, accounts.count(account => account.is_enabled))
@@ -362,6 +374,7 @@ fn make_changes(
 
   for at, job in jobs {
     invariant has_dealt_with(jobs[..at], seen)
+    invariant quota.sent == App.disable.calls.size
 
     match job {
       :account(account) => match verdicts.judge(account, seen, earlier, policy, read_clock()) {
@@ -403,6 +416,9 @@ fn disable(
   edit stuck: Stuck,
   edit log: RunLog,
 ) {
+  claim quota.sent == old quota.sent + App.disable.calls.size
+  claim App.disable.calls.size <= 1
+
   time_given = announce(account.user, :disable, expires, edit log) else return
   quota.spend()
   outcome = tasks.limit_waits(time_given, () => App.disable(account))
@@ -528,6 +544,16 @@ spec fn matches_answers(seen: Observation) -> Bool {
         answer.has_user(person.user) and person.expires <= answer.expires
       }
     }
+}
+
+// Whether the limit allows this many disablings.
+spec fn is_allowed(disablings: Int, policy: Policy, accounts: [Account]) -> Bool {
+  enabled = accounts.count(account => account.is_enabled)
+  match policy.max_disable {
+    some(:count(count)) => disablings <= count
+    some(:percent(percent)) => disablings * 100 <= enabled * percent
+    none => disablings <= 10 or disablings * 10 <= enabled
+  }
 }
 
 spec fn has_logged_creations() -> Bool {
