@@ -4,6 +4,7 @@
 // It keeps a group's direct members and not its whole expansion. So each answer has an age of its
 // own, and no half-expanded group from inside a cycle is ever kept.
 import lru
+import unicode { name_key }
 import ./directory { Members }
 
 // `members` is none if the directory has no such group.
@@ -11,6 +12,11 @@ pub data Answer { members: Frozen<Members>?, expires: MonotonicTime }
 
 pub spec fn Answer.has_user(self, user: Text) -> Bool {
   @members is some(members) and members.users.has(user)
+}
+
+// Whether it has a user whose `name_key` this is.
+pub spec fn Answer.has_key(self, key: Text) -> Bool {
+  @members is some(members) and any user in members.users { name_key(user) == key }
 }
 
 pub spec fn Answer.has_subgroup(self, group: Text) -> Bool {

@@ -18,6 +18,13 @@ pub fn is_ours(account: Account, ledger: Ledger) -> Bool {
 
 // Leaves out the accounts that the app lists as enabled or with another user, or no longer lists.
 pub fn still_ours(ledger: Ledger, accounts: [Account]) -> Ledger {
+  claim every id, entry in result { ledger.get(id) == entry and is_listed(id, entry, accounts) }
+
+  // It forgets no account that is still the program's.
+  claim every account in accounts {
+    if is_ours(account, ledger) { result.has(account.id) }
+  }
+
   var kept: Ledger = Map()
   for account in accounts {
     if is_ours(account, ledger) { kept[account.id] = ledger[account.id] }
@@ -28,12 +35,18 @@ pub fn still_ours(ledger: Ledger, accounts: [Account]) -> Ledger {
 
 // Returns the entries that this run is due to enable.
 pub fn due(ledger: Ledger, seen: Observation, within: Duration) -> Ledger {
+  claim every id, entry in result {
+    ledger.get(id) == entry and 0s <= seen.started - entry.disabled_at < within
+  }
+
   var due = copy ledger
   due.retain((_, entry) => seen.includes(entry.user) and is_recent(entry, seen.started, within))
   due
 }
 
 pub fn without(take ledger: Ledger, others: Ledger) -> Ledger {
+  claim every id, entry in result { (old ledger).get(id) == entry and not others.has(id) }
+
   ledger.retain((id, _) => not others.has(id))
   ledger
 }
@@ -41,6 +54,13 @@ pub fn without(take ledger: Ledger, others: Ledger) -> Ledger {
 // If the clock has been set back, a date in the future doesn't say how old the disabling is.
 fn is_recent(entry: Entry, now: Moment, within: Duration) -> Bool {
   0s <= now - entry.disabled_at < within
+}
+
+// The app lists the entry's account as disabled, and with the same user.
+pub spec fn is_listed(id: Text, entry: Entry, accounts: [Account]) -> Bool {
+  any account in accounts {
+    account.id == id and not account.is_enabled and name_key(account.user) == name_key(entry.user)
+  }
 }
 
 test "a disabling is recent for less than the time given, and never with 0s" {

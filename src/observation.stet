@@ -14,6 +14,7 @@ pub type Observation {
   // Keyed by `name_key`, since the directory and the app may write a name in different cases.
   pub readonly people: Map<Text, Person>,
 }
+  claim every key, person in @people { key == name_key(person.user) }
 
 pub fn Observation.new(started: Moment) -> Observation {
   Observation { started, ended: started, expires: MonotonicTime.distant_future(), people: Map() }

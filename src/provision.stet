@@ -121,6 +121,44 @@ pub fn run(groups: Groups, policy: Policy, state_folder: Path, edit log: RunLog)
     }
   }
 
+  // An account is only enabled if the ledger says that this program disabled it, for the same user,
+  // and recently enough.
+  claim before App.enable(account) {
+    any state.State.read_ledger returned saved {
+      saved.get(account.id) is some(entry)
+        and name_key(entry.user) == name_key(account.user)
+        and any observe returned seen {
+          0s <= seen.started - entry.disabled_at < policy.enable_within
+        }
+    }
+  }
+
+  claim before App.enable(account) {
+    not account.is_enabled and any list_accounts returned accounts { accounts.has(account) }
+  }
+
+  // One of the directory's answers has its user, and hasn't expired.
+  claim before App.enable(account) {
+    last read_clock returned now and any expansion.fetch returned answer {
+      now < answer.expires and answer.has_key(name_key(account.user))
+    }
+  }
+
+  // It's off the disk by then, so a kill can't leave it the program's.
+  claim before App.enable(account) {
+    last state.State.save_ledger(_, left) returned _ and not left.has(account.id)
+  }
+
+  // The ledger only gains the accounts whose disabling the app has confirmed, and only keeps those
+  // that the app lists as the program left them.
+  claim before state.State.save_ledger(_, left) {
+    every id, entry in left {
+      was_disabled(id, entry)
+        or (any state.State.read_ledger returned saved { saved.get(id) == entry })
+          and any list_accounts returned accounts { ledgers.is_listed(id, entry, accounts) }
+    }
+  }
+
   // Only the chosen groups count.
   claim before expansion.expand(group, _) { groups.has(group) }
 
@@ -149,6 +187,10 @@ pub fn run(groups: Groups, policy: Policy, state_folder: Path, edit log: RunLog)
     after RunLog.add returned _ { read_clock returned _ }
   }
 
+  claim before App.enable(_) {
+    after RunLog.add returned _ { read_clock returned _ }
+  }
+
   // The last run's absences are off the disk before this one can learn that they have ended.
   claim before Directory.members(_) { state.State.take_absences returned _ }
 
@@ -163,17 +205,29 @@ pub fn run(groups: Groups, policy: Policy, state_folder: Path, edit log: RunLog)
     last RunLog.add(_, event) returned _ and event is :about_to(user, :create) and user == created
   }
 
+  claim before App.enable(account) {
+    last RunLog.add(_, event) returned _
+      and event is :about_to(user, :enable)
+      and user == account.user
+  }
+
   // The log never says more than the app did.
   claim before RunLog.add(_, event) {
     match event {
       :created(user) => last App.create(user) returned :created
       :exists(user) => last App.create(user) returned :exists
       :disabled(user) => last App.disable(account) returned :disabled and account.user == user
+      :enabled(user) => last App.enable(account) returned :enabled and account.user == user
       :refused(user, :create, _) => {
         last App.create(user) returned :failed(reason) and reason.had_no_effect()
       }
       :refused(user, :disable, _) => {
         last App.disable(account) returned :failed(reason)
+          and reason.had_no_effect()
+          and account.user == user
+      }
+      :refused(user, :enable, _) => {
+        last App.enable(account) returned :failed(reason)
           and reason.had_no_effect()
           and account.user == user
       }
@@ -183,6 +237,7 @@ pub fn run(groups: Groups, policy: Policy, state_folder: Path, edit log: RunLog)
 
   // A run that finishes has logged the outcome of each change.
   claim if succeeds { has_logged_creations() and has_logged_disablings() }
+  claim if succeeds { has_logged_enablings() }
 
   // It has dealt with each account that is out of step, and with each person who has none.
   claim if succeeds {
@@ -197,7 +252,7 @@ pub fn run(groups: Groups, policy: Policy, state_folder: Path, edit log: RunLog)
   claim if succeeds { has_logged_cycles() }
 
   // Once it has sent a change, it can't fail in a way that says that nothing was changed.
-  claim if App.disable called or App.create called {
+  claim if App.disable called or App.enable called or App.create called {
     succeeds or fails run_log.Lost or fails NotSaved
   }
 
@@ -213,6 +268,9 @@ pub fn run(groups: Groups, policy: Policy, state_folder: Path, edit log: RunLog)
   var ledger = ledgers.still_ours(last_ledger, accounts)
   if ledger.size < last_ledger.size { folder.save_ledger(ledger) }
   seen = observe(groups, policy.lifetime, edit log)
+  prove every key, person in seen.people {
+    any expansion.fetch returned answer { person.expires <= answer.expires and answer.has_key(key) }
+  }
 
   // Answers that have expired can't show that a change is no longer called for.
   if seen.is_fresh(read_clock()) and stuck.keep_only(agenda.called_for(accounts, seen, ledger)) {
@@ -244,6 +302,11 @@ pub fn run(groups: Groups, policy: Policy, state_folder: Path, edit log: RunLog)
 // A run may enable an account, and then be killed before it can save. If the account were still in
 // the ledger, and someone then disabled it by hand, the next run would undo that.
 fn set_aside(folder: state.State, ledger: Ledger, to_enable: Ledger) -> Ledger {
+  claim if succeeds and not to_enable.is_empty() {
+    last state.State.save_ledger(_, left) returned _
+      and every id, _ in left { not to_enable.has(id) }
+  }
+
   if to_enable.is_empty() { return ledger }
 
   rest = ledgers.without(ledger, to_enable)
@@ -366,6 +429,18 @@ fn make_changes(
   claim if succeeds { has_dealt_with_accounts(accounts, seen) }
   claim if succeeds { has_dealt_with_people(accounts, seen) }
   claim before App.disable(_) { is_allowed(App.disable.calls.size + 1, policy, accounts) }
+  claim before App.disable(_) {
+    any count_due returned due { is_allowed(due, policy, accounts) }
+  }
+
+  claim before App.enable(account) {
+    ledgers.is_ours(account, to_enable)
+      and last read_clock returned now
+      and seen.people.get(name_key(account.user)) is some(person)
+      and now < person.expires
+  }
+
+  claim every id, entry in ledger { (old ledger).get(id) == entry or was_disabled(id, entry) }
 
   jobs = agenda.in_order(agenda.find_jobs(accounts, seen, to_enable), stuck)
   limit = quotas.most_disablings(policy.max_disable, accounts.count(account => account.is_enabled))
@@ -375,6 +450,7 @@ fn make_changes(
   for at, job in jobs {
     invariant has_dealt_with(jobs[..at], seen)
     invariant quota.sent == App.disable.calls.size
+    invariant every id, entry in ledger { (old ledger).get(id) == entry or was_disabled(id, entry) }
 
     match job {
       :account(account) => match verdicts.judge(account, seen, earlier, policy, read_clock()) {
@@ -548,12 +624,18 @@ spec fn matches_answers(seen: Observation) -> Bool {
 
 // Whether the limit allows this many disablings.
 spec fn is_allowed(disablings: Int, policy: Policy, accounts: [Account]) -> Bool {
+  opaque
   enabled = accounts.count(account => account.is_enabled)
   match policy.max_disable {
     some(:count(count)) => disablings <= count
     some(:percent(percent)) => disablings * 100 <= enabled * percent
     none => disablings <= 10 or disablings * 10 <= enabled
   }
+}
+
+// The app has confirmed the disabling of this account, with this user.
+spec fn was_disabled(id: Text, entry: Entry) -> Bool {
+  any App.disable(account) returned :disabled { account.id == id and account.user == entry.user }
 }
 
 spec fn has_logged_creations() -> Bool {
@@ -575,6 +657,18 @@ spec fn has_logged_disablings() -> Bool {
       match outcome {
         :disabled => event is :disabled(name) and name == account.user
         else => event is :refused(name, :disable, _) | :unconfirmed(name, :disable, _)
+          and name == account.user
+      }
+    }
+  }
+}
+
+spec fn has_logged_enablings() -> Bool {
+  after App.enable(account) returned outcome {
+    any RunLog.add(_, event) returned _ {
+      match outcome {
+        :enabled => event is :enabled(name) and name == account.user
+        else => event is :refused(name, :enable, _) | :unconfirmed(name, :enable, _)
           and name == account.user
       }
     }
