@@ -16,6 +16,7 @@ pub spec fn Answer.has_user(self, user: Text) -> Bool {
 
 // Whether it has a user whose `name_key` this is.
 pub spec fn Answer.has_key(self, key: Text) -> Bool {
+  opaque
   @members is some(members) and any user in members.users { name_key(user) == key }
 }
 

@@ -263,10 +263,7 @@ pub fn run(groups: Groups, policy: Policy, state_folder: Path, edit log: RunLog)
 
   // The accounts come first, so that listing them doesn't use up the answers' lifetime.
   accounts = list_accounts(policy.lifetime)
-
-  // This is saved at once, since the directory may turn out to be unreadable.
-  var ledger = ledgers.still_ours(last_ledger, accounts)
-  if ledger.size < last_ledger.size { folder.save_ledger(ledger) }
+  var ledger = forget_changed(folder, last_ledger, accounts)
   seen = observe(groups, policy.lifetime, edit log)
   prove every key, person in seen.people {
     any expansion.fetch returned answer { person.expires <= answer.expires and answer.has_key(key) }
@@ -280,6 +277,7 @@ pub fn run(groups: Groups, policy: Policy, state_folder: Path, edit log: RunLog)
   folder.save_absences(verdicts.absences(accounts, seen, earlier, read_clock()))
   to_enable = ledgers.due(ledger, seen, policy.enable_within)
   on_disk = set_aside(folder, ledger, to_enable)
+  prove App.disable.calls.size == 0
   make_changes(
     accounts,
     seen,
@@ -295,6 +293,20 @@ pub fn run(groups: Groups, policy: Policy, state_folder: Path, edit log: RunLog)
   }
 
   save_outcomes(folder, ledger, on_disk, stuck)
+}
+
+// Returns the accounts that are still the program's. That's saved at once, since the directory may
+// turn out to be unreadable.
+fn forget_changed(folder: state.State, ledger: Ledger, accounts: [Account]) -> Ledger {
+  claim if succeeds {
+    every id, entry in result {
+      ledger.get(id) == entry and ledgers.is_listed(id, entry, accounts)
+    }
+  }
+
+  kept = ledgers.still_ours(ledger, accounts)
+  if kept.size < ledger.size { folder.save_ledger(kept) }
+  kept
 }
 
 // Takes the accounts that are about to be enabled off the disk, and returns what is left there.
@@ -438,6 +450,10 @@ fn make_changes(
       and last read_clock returned now
       and seen.people.get(name_key(account.user)) is some(person)
       and now < person.expires
+  }
+
+  claim before App.enable(_) {
+    after RunLog.add returned _ { read_clock returned _ }
   }
 
   claim every id, entry in ledger { (old ledger).get(id) == entry or was_disabled(id, entry) }
