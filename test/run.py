@@ -175,6 +175,17 @@ if os.path.exists("/dev/full"):
     with open("/dev/full", "w") as full:
         assert run("everyone", stdout=full).returncode == 1
 
+# The leavers come back. A run whose log is closed partway forgets none that it didn't enable.
+groups[teams[0]][0].extend(leavers)
+with subprocess.Popen(["grep", "-q", "^enabled "], stdin=subprocess.PIPE) as reader:
+    assert run(*departments, stdout=reader.stdin).returncode == 1
+
+waiting = [account["user"] for account in accounts if not account["enabled"]]
+assert 0 < len(waiting) < len(leavers)
+back = run(*departments)
+assert back.returncode == 0 and changes_sent(back) == [f"enable {user}" for user in waiting]
+assert enabled_users() == sorted(people + leavers)
+
 # By the real clock, a change that hangs uses up the lifetime, and comes last in the next run.
 accounts.clear()
 groups["eng"] = (["bob", "cy"], [])
