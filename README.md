@@ -1,7 +1,8 @@
 # Directory Group Provisioner
 A command that gives an account in an app to everyone in some groups of the company directory, at
 any depth of nesting. It disables an account once its owner has been absent for two runs in a row,
-since the directory sometimes leaves people out while it syncs.
+since the directory sometimes leaves people out while it syncs. It limits how many accounts one run
+disables, and enables an account that it disabled if its owner comes back.
 
 ## Running it
 Build it with `stet release`, and keep the folder out/ together. Then run this every hour, from cron
@@ -11,13 +12,16 @@ or a timer:
     export APP_URL=https://app.example/admin APP_TOKEN=…
     out/main --state state --keep admin engineering support >> provisioner.log
 
-- `--state FOLDER` is where a run leaves its absences and its stuck changes for the next. Give
-  each app its own.
+- `--state FOLDER` is where a run leaves its absences, its stuck changes and the accounts that it
+  may enable, for the next. Give each app its own.
 - `--keep USER` spares an account that isn't in the groups, such as the app's own administrator. It
   can be repeated.
 - `--max-disable LIMIT` is the most accounts that one run may disable: a whole number, such as `25`
   or `0`, or a whole percentage up to `100%` of the enabled accounts, rounded down. The default is
   the larger of 10 and 10%.
+- `--enable-within TIME` is how soon after its disabling an account may be enabled again, since a
+  user name may pass to a new employee. The default is `7d`, and `0s` turns enabling off. An older
+  account is held back but not forgotten, so a run with a longer time can still enable it.
 - `--lifetime TIME` is how long an answer from the directory may be used, 10m by default. Until
   then, a shared subgroup isn't fetched again. After that, changes that rest on it are left to the
   next run. It also keeps two runs from seeing the same sync: a run only disables an account if it
@@ -29,11 +33,15 @@ lifetime plus the time that a run takes to list the accounts and read the direct
 an hour. So if that takes 5 minutes, stay below 55m. Anything below 20m will always do, since the
 accounts and the directory get one lifetime each.
 
-A run disables accounts first, and then creates them. But a change is *stuck* once the app has
-refused it or not confirmed it, and stuck changes come after all of the others, beginning with the
-one that was last tried longest ago. A change stops being stuck when it's made, or when a run finds
-that the account and the directory no longer call for it. Being stuck only affects the order,
-and how a disabling counts toward the limit.
+An account is only enabled if the app confirmed this program's disabling of it, and no run has since
+enabled it, or found it enabled, gone or with another user. Any other disabled account of someone
+entitled is held back, to be enabled by hand.
+
+A run disables accounts first, then enables them, and then creates them. But a change is *stuck*
+once the app has refused it or not confirmed it, and stuck changes come after all of the others,
+beginning with the one that was last tried longest ago. A change stops being stuck when it's made,
+or when a run finds that the account and the directory no longer call for it. Being stuck only
+affects the order, and how a disabling counts toward the limit.
 
 One kind of try doesn't count. If a stuck change runs out of time, and had less of it than that
 run's failed changes had already taken, it keeps its place. Otherwise they could leave it the same
@@ -47,6 +55,8 @@ A URL has to be https, unless it's on the same machine. The run log goes to stan
     held back cy: absent for the first time
     about to disable di
     disabled di
+    about to enable ed
+    enabled ed
     about to create bob
     created bob
     run finished
@@ -54,7 +64,7 @@ A URL has to be https, unless it's on the same machine. The run log goes to stan
 | Exit code | Meaning |
 |-|-|
 | 0 | The run finished. |
-| 1 | A change failed, wasn't confirmed or ran out of time, the log couldn't be written, or changes were sent and then what is stuck couldn't be saved. |
+| 1 | A change failed, wasn't confirmed or ran out of time, the log couldn't be written, changes were sent and then what is stuck couldn't be saved, or the accounts that may be enabled were lost because they couldn't be saved. |
 | 2 | An option or a setting is wrong. |
 | 3 | Nothing was changed: a group, the accounts or the state couldn't be read, the state couldn't be saved, or another run was going. |
 | 4 | The run finished, and held back an account as over the limit on disablings. A change may have failed too. |
@@ -77,6 +87,12 @@ stuck ones. They take turns in later runs. Find out from the log why the app fai
 raise the limit for one run if you don't want to wait.
 
 ## Limits
+- If somebody enables an account that the program disabled, and disables it again between two runs,
+  the program can't tell. It enables the account if its user is entitled. So to lock someone out,
+  take them out of the groups, or let a run see the account enabled first. That run mustn't be one
+  that can't list the accounts or save its state.
+- A run that is killed may forget the accounts that it disabled or was due to enable. Those then
+  have to be enabled by hand, as do any that an earlier version of the program disabled.
 - An account that is renamed during a run goes by the user that it had when it was listed. So one
   that is due to be disabled still is, even if it has just been given to someone entitled.
 - User names that differ only in case are one person, and by Unicode's rules so are names such as
@@ -91,7 +107,7 @@ Each request has its server's token, as `Authorization: Bearer`.
 | Directory | `GET /members?group=NAME` | `{"users": ["ann"], "groups": ["oncall"]}`, the direct members, or 404 or 410 if there's no such group |
 | App | `GET /accounts` | `{"accounts": [{"id": "7", "user": "ann", "enabled": true}]}` |
 | App | `POST /accounts` with `{"user": "bob"}` | 2xx, or 409 if the user has an account |
-| App | `PATCH /accounts/ID` with `{"enabled": false}` | 2xx |
+| App | `PATCH /accounts/ID` with `{"enabled": false}` or `{"enabled": true}` | 2xx |
 
 A list that has more pages includes `"next": "CURSOR"`, which is sent back as `cursor=CURSOR`. On
 the last page, `"next"` is missing, null or empty. A cursor that comes twice stops the run.
@@ -107,6 +123,13 @@ Proved, of any one run:
 - An absence is only saved if the directory has answered for all of those groups, and none of its
   answers has the user or had expired. It either keeps the date that it had, or is dated by a
   reading of the clock from after the directory's last answer.
+- A run never sends more disablings than its limit, and sends none if it counted more than that as
+  due. The count itself is only tested.
+- An account is only enabled if the app listed it as disabled, an answer that hadn't expired has its
+  user, and the state folder has that same account with that same user, dated less than
+  `--enable-within` before this run began to ask. It's taken out of the state folder first.
+- An account is only saved as the program's to enable if the app has confirmed its disabling in this
+  run, or it was saved already and the app lists it as disabled with the same user.
 - An account is only created for someone in an answer that hadn't expired. The directory is only
   asked about the chosen groups, and the subgroups that it names.
 - An answer expires one `--lifetime` after the clock was read to ask for it, counting any time that
@@ -124,8 +147,8 @@ Proved, of any one run:
   with the directory, and each person who has none, it has sent a change or logged "held back".
 - All of that holds whatever the state folder says is stuck, so no change is made just because an
   earlier run wanted it.
-- Once a run has sent a change, it can only stop early because it can't write the log or save what
-  is stuck, unless it crashes or is killed.
+- Once a run has sent a change, it can only stop early because it can't write the log or save its
+  state, unless it crashes or is killed.
 
 The proofs stop at the HTTP clients, at the state folder's files, and at the wording of the
 log. They take Stet's word for its libraries, including which user names count as the same. They go
@@ -135,6 +158,11 @@ Only tested:
 - That the absences are those of the run just before, through kills, power cuts, disk failures,
   overlapping runs and renamed accounts, and that a run that comes too soon doesn't move their
   dates.
+- Which disablings count as due, and which stuck ones get the rest of the limit. Generated failures
+  of the app are compared with a plain model.
+- That a disabling is saved, with its date, and that an account is forgotten when it should be and
+  not otherwise, through kills, lost logs, disk failures and changes by hand. Generated histories
+  are compared with a plain model.
 - That a change and its retries stop when the lifetime ends. If the machine falls asleep during a
   change, that one change may still be tried when it wakes.
 - That asking the servers ends. Listing the accounts, and each expansion, gives up after one
