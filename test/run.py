@@ -27,6 +27,7 @@ accounts = [
 ]
 fetches = collections.Counter()
 refused_users, hanging_users = set(), set()
+pipes_to_close = []  # The next change closes these, before it's answered.
 
 
 class Servers(http.server.BaseHTTPRequestHandler):
@@ -62,6 +63,8 @@ class Servers(http.server.BaseHTTPRequestHandler):
             self.reply(200, {})
 
     def accepts(self, account):
+        while pipes_to_close:
+            os.close(pipes_to_close.pop())
         if account["user"] in refused_users:
             self.reply(403, {})
         elif account["user"] in hanging_users:
@@ -176,14 +179,15 @@ if os.path.exists("/dev/full"):
         assert run("everyone", stdout=full).returncode == 1
 
 # The leavers come back. A run whose log is closed partway forgets none that it didn't enable.
-groups[teams[0]][0].extend(leavers)
-with subprocess.Popen(["grep", "-q", "^enabled "], stdin=subprocess.PIPE) as reader:
-    assert run(*departments, stdout=reader.stdin).returncode == 1
+read_end, write_end = os.pipe()
+pipes_to_close.append(read_end)
+groups["returners"] = (people + leavers, [])
+assert run("returners", stdout=write_end).returncode == 1
+assert enabled_users() == sorted(people + leavers[:1])
 
-waiting = [account["user"] for account in accounts if not account["enabled"]]
-assert 0 < len(waiting) < len(leavers)
-back = run(*departments)
-assert back.returncode == 0 and changes_sent(back) == [f"enable {user}" for user in waiting]
+back = run("returners")
+assert back.returncode == 0
+assert changes_sent(back) == [f"enable {user}" for user in leavers[1:]]
 assert enabled_users() == sorted(people + leavers)
 
 # By the real clock, a change that hangs uses up the lifetime, and comes last in the next run.
