@@ -42,11 +42,13 @@ None.
 - An account whose answers have expired when its turn comes is held back as expired, even if the
   limit would have spared it too.
 - An account is the program's to enable from when the app confirms its disabling, until the app
-  confirms its enabling or a run lists it as enabled, gone or with another user. Age doesn't end that.
+  confirms its enabling or a run lists it as enabled, gone or with another user. Age doesn't
+  end that.
 - It's only enabled within `--enable-within` of the app's confirmation. While that date is in the
   future, after the clock was set back, its age is unknown and it's held back.
-- A killed run may forget the accounts that it disabled or was due to enable, and no others. One that
-  exits with 3, or loses its log, forgets none. A closed pipe counts as a lost log, and not a kill.
+- A killed run may forget the accounts that it disabled or was due to enable, and no others. One
+  that exits with 3, or loses its log, forgets none that are still the program's. A closed pipe
+  counts as a lost log, and not a kill.
 - A run that may have forgotten an account because a save failed says so and exits with 1, even if
   it has sent no change.
 - A damaged absences.json, stuck.json or disabled.json stops every run until it's removed.
