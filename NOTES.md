@@ -1,11 +1,14 @@
 # Notes
 
 ## Open questions
-None.
+- Should a dry run that finds an absent person start their count again? Dry runs mustn't disturb the
+  hourly runs, but the absences on either side of one that found the person aren't consecutive. For
+  now rule 1 wins, whichever groups the dry run was given. So a dry run between every two real runs,
+  for a group that has someone who left the real runs' groups, keeps their account enabled.
 
 ## Rules that must always hold
 1. Nobody loses their account until two runs in a row have read the whole directory afresh and not
-   found them.
+   found them. A run that finds them in between, even a dry one, breaks the row.
 2. Nobody loses their account while a current expansion of any group includes them.
 3. Nothing that the directory said is used after its lifetime.
 4. Expansion always finishes, with everyone in the group at any depth and nobody else.
@@ -18,11 +21,13 @@ None.
 11. A run never sends disablings for more accounts than its limit.
 12. An account is only enabled if this program disabled it, for the same user, and a current
     expansion includes that user.
+13. A dry run never asks the app to change anything.
+14. Being absent in a dry run never counts toward a disabling.
 
 ## Other rules
-- A run that is killed, or stops with exit code 3, starts every account's count again. The exception
-  is one that couldn't lock, read or clear the state, since that never asks the directory. And one
-  that gets as far as saving its absences has counted like any other.
+- A real run that is killed, or stops with exit code 3, starts every account's count again. The
+  exception is one that couldn't lock, read or clear the state, since that never asks the directory.
+  And one that gets as far as saving its absences has counted like any other.
 - An account's count starts again if the app gives it another user. It also does if absences.json is
   from a version that didn't record users, or that dated an absence by its run's start.
 - A run that comes too soon holds the account back, and neither restarts its count nor moves its
@@ -46,8 +51,8 @@ None.
   end that.
 - It's only enabled within `--enable-within` of the app's confirmation. While that date is in the
   future, after the clock was set back, its age is unknown and it's held back.
-- A killed run may forget the accounts that it disabled or was due to enable, and no others. One
-  that exits with 3, or loses its log, forgets none that are still the program's. A closed pipe
+- A killed real run may forget the accounts that it disabled or was due to enable, and no others.
+  One that exits with 3, or loses its log, forgets none that are still the program's. A closed pipe
   counts as a lost log, and not a kill.
 - A run that may have forgotten an account because a save failed says so and exits with 1, even if
   it has sent no change.
@@ -67,3 +72,14 @@ None.
 - A change is logged before it's sent, and again with its outcome. If the log can't be written, the
   run stops. One that can't write its first line leaves the state as it was.
 - A request is tried up to three times, for up to 30 s each. One page of a list may be up to 1 GiB.
+- A dry run adds nothing to the state, and leaves the stuck changes alone. It only drops the
+  absences of the people that it finds in an answer, even if it then stops, and the accounts that it
+  lists as no longer the program's to enable.
+- A dry run that is killed or can't save, after it has found an absent person and before it has
+  finished with the directory, may start every account's count again. If it can't write to the state
+  at all, that person's absence stays. One that can't save exits with 3.
+- A dry run with nothing to drop saves nothing, so it doesn't show whether a real run could save. It
+  does create the state folder.
+- A dry run keeps other runs out until it has read the directory, but not while it logs its changes.
+  A real run that is kept out exits with 3, and keeps every count.
+- A dry run takes changes to need no time, so it can't show that a real run would run out of it.
