@@ -1,5 +1,5 @@
 // provisioner --state FOLDER [--lifetime TIME] [--keep USER]... [--max-disable LIMIT]
-//   [--enable-within TIME] GROUP...
+//   [--enable-within TIME] [--dry-run] GROUP...
 //
 // Gives an account to everyone in these groups of the directory, and disables the accounts of those
 // who have been absent from them for two runs in a row. It enables those accounts again if their
@@ -23,6 +23,7 @@ data Options {
   max_disable: Limit?,  // the most to disable, as 25 or 5% (default the larger of 10 and 10%)
   // enable an account again only this soon after disabling it, or never with 0s
   enable_within: Duration = verdicts.default_enable_within,
+  dry_run: Bool,  // log what a run would do now, and change no account
 }
 
 Options is cli.Cli {
@@ -37,8 +38,9 @@ Options is cli.Cli {
 
 type Lifetime = Duration where it > 0s, "must be more than 0s"
 
-// So the claims of `provision.run` cover every change that the program makes.
-claim never uses App except [provision.run]
+// So the claims of `provision.run` cover every change that the program makes, since a preview
+// makes none.
+claim never uses App except [provision.run, provision.preview]
 
 // Each line of the log is checked as it's written. The command line library only prints help.
 claim never uses Console except [RunLog.add, cli.read, cli.report]
@@ -47,12 +49,22 @@ claim never uses Stdout except [RunLog.add, cli.read, cli.report]
 // It makes one run, with the groups and the policy that the command line gives.
 claim before provision.run(groups, policy, _, _) {
   provision.run never called and any cli.read<Options>(_, _, _, _, _) returned options {
-    groups == options.groups
-      and policy.lifetime == options.lifetime
-      and policy.kept_users == options.keep
-      and policy.max_disable == options.max_disable
-      and policy.enable_within == options.enable_within
+    not options.dry_run and is_chosen(groups, policy, options)
   }
+}
+
+claim before provision.preview(groups, policy, _, _) {
+  any cli.read<Options>(_, _, _, _, _) returned options {
+    options.dry_run and is_chosen(groups, policy, options)
+  }
+}
+
+spec fn is_chosen(groups: provision.Groups, policy: Policy, options: Options) -> Bool {
+  groups == options.groups
+    and policy.lifetime == options.lifetime
+    and policy.kept_users == options.keep
+    and policy.max_disable == options.max_disable
+    and policy.enable_within == options.enable_within
 }
 
 const exit_unfinished: u8 = 1
@@ -74,16 +86,32 @@ fn main() -> u8 {
   }
 
   with Directory = directory_client, App = app_client {
-    logged_run(options.groups, policy, options.state.path()) catch run_log.Lost {} {
+    logged_run(
+      options.groups,
+      policy,
+      options.state.path(),
+      options.dry_run,
+    ) catch run_log.Lost {} {
       io.report(exit_unfinished, "provisioner: stopped, because the log can't be written")
     }
   }
 }
 
 // Makes a run between the log's first and last lines, and returns the exit code.
-fn logged_run(groups: provision.Groups, policy: Policy, state_folder: Path) -> u8 {
-  var log = RunLog.start(Clock.now())
-  provision.run(groups, policy, state_folder, edit log) catch e {
+fn logged_run(
+  groups: provision.Groups,
+  policy: Policy,
+  state_folder: Path,
+  is_dry_run: Bool,
+) -> u8 {
+  var log = RunLog.start(Clock.now(), is_dry_run)
+  {
+    if is_dry_run {
+      provision.preview(groups, policy, state_folder, edit log)
+    } else {
+      provision.run(groups, policy, state_folder, edit log)
+    }
+  } catch e {
     if e is run_log.Lost(lost) { fail lost }
     if e is provision.NotSaved(_) {
       log.add(:stopped_after_changes("{e}")) catch run_log.Lost {} {}
@@ -95,7 +123,7 @@ fn logged_run(groups: provision.Groups, policy: Policy, state_folder: Path) -> u
     return io.report(exit_nothing_changed, "provisioner: {e}")
   }
 
-  log.add(:finished)
+  log.add(if is_dry_run { :dry_run_finished } else { :finished })
   if log.over_limit > 0 {
     return io.report(
       exit_over_limit,

@@ -404,6 +404,14 @@ test "a refused command line names what is wrong, and prints no log" {
       ("--state state --max-disable 100% --enable-within 10d eng", "DIRECTORY_URL"),
       ("--state state --enable-within 7 eng", "--enable-within"),
       ("--state state --enable-within -1d eng", "--enable-within"),
+      ("--state state --dry-run eng", "DIRECTORY_URL"),
+      (
+        "--dry-run --state state --lifetime 5m --keep admin --max-disable 25% --enable-within 10d eng sales",
+        "DIRECTORY_URL",
+      ),
+      ("--state state --dry-run", "GROUP"),
+      ("--dry-run eng", "--state"),
+      ("--state state --dry-run --max-disable 101% eng", "--max-disable"),
     )
     run = run_command(arguments)
     expect run.exit_code == 2 and run.stdout == "" and run.stderr.contains(named)
@@ -817,6 +825,170 @@ test "a run that can't save what it disabled says so, and exits with 1" {
     expect run.wait_for_exit(10s) == 1 and enabled_users() == ["ann", "bob"]
     expect run.stderr().contains("provisioner: can't save {unsaved}: ")
     expect run.stdout().contains("run stopped after its changes: can't save {unsaved}: ")
+  })
+}
+
+// ## Dry runs
+
+// Makes a dry run, and checks its exit code, its whole log and that it sent no change.
+fn expect_dry_run(arguments: Str, exit_code: Int, lines: List<Text>) {
+  since = checkpoint()
+  run = run_command("--state state --dry-run {arguments}")
+  log = run.stdout.lines().map(line => Text(line))
+  expect log[0].starts_with("dry run started at 2027-")
+  expect log[1..] == if exit_code == 3 { lines } else { lines + ["dry run finished"] }
+  expect run.exit_code == exit_code
+  expect since.outgoing_calls("POST").is_empty() and since.outgoing_calls("PATCH").is_empty()
+}
+
+test "a dry run logs what the real run after it does" {
+  with_servers(() => {
+    set_up(eng: ["ann", "bob", "cy"], accounts: ["ann", "bob", "cy", "ed"], hanging: [])
+    for _ in 0..2 { _ = next_hour() }
+    wait(22h)
+    Peers.groups["eng"].users = ["ann", "cy"]
+    expect_run(next_hour(), 0, [held_first("bob")])
+
+    wait(1h)
+    Peers.groups["eng"].users = ["ann", "di", "ed"]
+    expect_dry_run("eng", 0, [
+      "would disable bob",
+      held_first("cy"),
+      "would enable ed",
+      "would create di",
+    ])
+    expect_run(run_command("--state state eng"), 0, [
+      "disabled bob",
+      held_first("cy"),
+      "enabled ed",
+      "created di",
+    ])
+  })
+}
+
+test "a dry run starts nobody's count" {
+  with_servers(() => {
+    set_up(eng: ["ann"], accounts: ["ann", "bob"], hanging: [])
+    for _ in 0..2 {
+      wait(1h)
+      expect_dry_run("eng", 0, [held_first("bob")])
+    }
+
+    expect_run(next_hour(), 0, [held_first("bob")])
+    expect_run(next_hour(), 0, ["disabled bob"])
+  })
+}
+
+test "an absence keeps its date through dry runs" {
+  with_servers(() => {
+    set_up(eng: ["ann"], accounts: ["ann", "bob"], hanging: [])
+    _ = next_hour()
+    wait(5m)
+    expect_dry_run("eng", 0, [
+      "held back bob: absent again, but less than a lifetime after the first time",
+    ])
+    wait(50m)
+    expect_dry_run("eng", 0, ["would disable bob"])
+    wait(5m)
+    expect_run(run_command("--state state eng"), 0, ["disabled bob"])
+  })
+}
+
+test "a dry run can try a higher limit" {
+  set_time_limit(120s)
+  with_servers(() => {
+    everyone = numbered("user", 2000)
+    missing = everyone[100..]
+    set_up(eng: copy everyone[..100], accounts: everyone, hanging: [])
+    _ = next_hour()
+    wait(1h)
+    expect_dry_run("eng", 4, [too_many(1900, 200)] + missing.map(user => held_over(user)))
+    expect_dry_run("--max-disable 1900 eng", 0, missing.map(user => Text("would disable {user}")))
+    run = run_command("--state state --max-disable 1900 eng")
+    expect_run(run, 0, missing.map(user => Text("disabled {user}")))
+  })
+}
+
+test "a dry run counts each disabling toward the limit, and stuck ones don't take turns in it" {
+  with_servers(() => {
+    get_stuck_on_two()
+    wait(1h)
+    for _ in 0..2 {
+      expect_dry_run("--max-disable 2 eng", 4, [
+        "would disable cy",
+        "would disable bob",
+        held_over("bea"),
+      ])
+    }
+
+    expect_run(run_command("--state state --max-disable 2 eng"), 4, [
+      "disabled cy",
+      "failed to disable bob",
+      held_over("bea"),
+    ])
+  })
+}
+
+test "a dry run for other groups starts no count, and leaves a change stuck" {
+  with_servers(() => {
+    set_up(eng: ["ann", "bob", "di"], accounts: ["ann", "bob"], hanging: [])
+    Peers.refused_users = ["di"]
+    expect_run(next_hour(), 1, ["failed to create di"])
+    Peers.groups["sales"] = Members { users: ["flo"] }
+    expect_dry_run("sales", 0, [held_first("ann"), held_first("bob"), "would create flo"])
+
+    Peers.groups["eng"].users = ["bob", "di", "gus"]
+    expect_run(next_hour(), 1, [held_first("ann"), "created gus", "failed to create di"])
+  })
+}
+
+test "a dry run that can't read a group exits with 3, and every count goes on" {
+  with_servers(() => {
+    _ = next_hour()
+    expect_dry_run("nope", 3, [
+      "run stopped with no account changed: the directory has no group nope",
+    ])
+    expect events(next_hour()).has("disabled cy")
+  })
+}
+
+test "a dry run goes by the other options, and logs cycles and missing subgroups" {
+  with_servers(() => {
+    have_disabled(["ed"])
+    Peers.accounts.extend([account_of("bob"), account_of("root")])
+    _ = next_hour()
+    wait(1h)
+    Peers.groups["eng"] = Members { users: ["ann", "ed"], groups: ["eng", "gone"] }
+    expect_dry_run("--lifetime 2h --keep root --enable-within 1h eng", 0, [
+      "cycle: eng",
+      "missing subgroup gone: taken as empty",
+      held_disabled("ed"),
+      "held back bob: absent again, but less than a lifetime after the first time",
+      "held back root: absent, but named by --keep",
+    ])
+  })
+}
+
+test "a dry run holds back what rests on expired answers, and exits with 1" {
+  with_servers(() => {
+    have_disabled(["ed"])
+    Peers.groups["eng"].users = ["ed", "di"]
+    Peers.groups["sales"] = Members { users: ["flo"] }
+    set_peer_behavior("directory", Behavior { delay: 2s })
+    held = ["ann", "ed", "di"].map(user => held_expired(user))
+    expect_dry_run("--lifetime 3s eng sales", 1, held + ["would create flo"])
+  })
+}
+
+test "a dry run exits with 3 while another run is going" {
+  with_servers(() => {
+    set_peer_behavior("directory", Behavior { delay: 5s })
+    other = start_command(each("--state state eng", "--state state --dry-run eng"))
+    wait(1s)
+    expect_dry_run("eng", 3, [
+      "run stopped with no account changed: another run is using the state folder",
+    ])
+    expect other.wait_for_exit(1m) == 0
   })
 }
 

@@ -1,4 +1,5 @@
-// One run: it reads the accounts and the directory, and brings the accounts into line.
+// One run: it reads the accounts and the directory, and brings the accounts into line. A dry run
+// only logs what that would take.
 import error
 import tasks
 import unicode { name_key }
@@ -284,6 +285,7 @@ pub fn run(groups: Groups, policy: Policy, state_folder: Path, edit log: RunLog)
     earlier,
     to_enable,
     policy,
+    is_dry_run: false,
     edit ledger,
     edit stuck,
     edit log,
@@ -293,6 +295,35 @@ pub fn run(groups: Groups, policy: Policy, state_folder: Path, edit log: RunLog)
   }
 
   save_outcomes(folder, ledger, on_disk, stuck)
+}
+
+// A dry run, which logs what `run` would do now.
+pub fn preview(groups: Groups, policy: Policy, state_folder: Path, edit log: RunLog) {
+  claim App.disable never called and App.enable never called and App.create never called
+
+  folder = state.open(state_folder)
+  var stuck = folder.read_stuck()
+  last_ledger = folder.read_ledger()
+  earlier = folder.read_absences() else Map()
+
+  accounts = list_accounts(policy.lifetime)
+  var ledger = ledgers.still_ours(last_ledger, accounts)
+  seen = observe(groups, policy.lifetime, edit log)
+
+  // A long preview may wait in a pager, and mustn't keep the hourly runs out while it does.
+  _ = take folder
+  to_enable = ledgers.due(ledger, seen, policy.enable_within)
+  make_changes(
+    accounts,
+    seen,
+    earlier,
+    to_enable,
+    policy,
+    is_dry_run: true,
+    edit ledger,
+    edit stuck,
+    edit log,
+  )
 }
 
 // Returns the accounts that are still the program's. That's saved at once, since the directory may
@@ -428,12 +459,14 @@ fn observe(groups: Groups, lifetime: Duration, edit log: RunLog) -> Observation 
   seen
 }
 
+// In a dry run it logs each change that it would send, so the two can't decide differently.
 fn make_changes(
   accounts: [Account],
   seen: Observation,
   earlier: Absences,
   to_enable: Ledger,
   policy: Policy,
+  is_dry_run: Bool,
   edit ledger: Ledger,
   edit stuck: Stuck,
   edit log: RunLog,
@@ -473,13 +506,20 @@ fn make_changes(
         :leave => {}
         :hold(hold) => log.add(:held(account.user, hold))
         :disable if not quota.has_room() => log.add(:held(account.user, :over_limit))
+        :disable if is_dry_run => {
+          quota.spend()
+          log.add(:would(account.user, :disable))
+        }
         :disable => disable(account, seen.expires, edit quota, edit ledger, edit stuck, edit log)
       }
-      :returner(account, person) if read_clock() < person.expires =>
+      :returner(account, person) if read_clock() >= person.expires =>
+        log.add(:held(account.user, :expired))
+      :returner(account, _) if is_dry_run => log.add(:would(account.user, :enable))
+      :returner(account, person) =>
         enable(account, person.expires, edit ledger, edit stuck, edit log)
-      :returner(account, _) => log.add(:held(account.user, :expired))
-      :person(person) if read_clock() < person.expires => create(person, edit stuck, edit log)
-      :person(person) => log.add(:held(person.user, :expired))
+      :person(person) if read_clock() >= person.expires => log.add(:held(person.user, :expired))
+      :person(person) if is_dry_run => log.add(:would(person.user, :create))
+      :person(person) => create(person, edit stuck, edit log)
     }
   }
 }

@@ -8,9 +8,11 @@ pub type Action = create | disable | enable
 // A case with a Text holds the name of the user or the group that it's about.
 pub type Event =
   | started(Moment)
+  | dry_run_started(Moment)
   | cycle(List<Text>)
   | missing_group(Text)
   | too_many(due: Size, limit: Size)
+  | would(Text, Action)
   | about_to(Text, Action)
   | created(Text)
   | exists(Text)
@@ -20,6 +22,7 @@ pub type Event =
   | refused(Text, Action, error.Error)
   | unconfirmed(Text, Action, error.Error)
   | finished
+  | dry_run_finished
   | stopped(LogLine)
   | stopped_after_changes(LogLine)
 
@@ -28,6 +31,7 @@ Event is Shown {
   fn text(self) -> LogLine {
     match self {
       :started(now) => "run started at {now}"
+      :dry_run_started(now) => "dry run started at {now}"
       :cycle(groups) => {
         var line: LogLine = "cycle:"
         for group in groups { line.add(" {group}") }
@@ -35,6 +39,7 @@ Event is Shown {
       }
       :missing_group(group) => "missing subgroup {group}: taken as empty"
       :too_many(due, limit) => "too many disablings: {due} are due, and the limit is {limit}"
+      :would(user, action) => "would {action.name} {user}"
       :about_to(user, action) => "about to {action.name} {user}"
       :created(user) => "created {user}"
       :exists(user) => "exists {user}: the app says that it has this account already"
@@ -46,6 +51,7 @@ Event is Shown {
         "tried to {action.name} {user}, but the app didn't confirm it: {reason}"
       }
       :finished => "run finished"
+      :dry_run_finished => "dry run finished"
       :stopped(reason) => "run stopped with no account changed: {reason}"
       :stopped_after_changes(reason) => "run stopped after its changes: {reason}"
     }
@@ -58,9 +64,9 @@ fn Event.line(self) -> Text { "{@text()}\n" }
 // `over_limit` the accounts that the limit on disablings spared.
 pub type RunLog { pub readonly unfinished: Size, pub readonly over_limit: Size }
 
-pub fn RunLog.start(now: Moment) -> RunLog {
+pub fn RunLog.start(now: Moment, is_dry_run: Bool = false) -> RunLog {
   var log = RunLog { unfinished: 0, over_limit: 0 }
-  log.add(:started(now))
+  log.add(if is_dry_run { :dry_run_started(now) } else { :started(now) })
   log
 }
 

@@ -84,9 +84,15 @@ pub fn State.take_absences(self) -> Absences {
     last State.save_absences(_, left) returned _ and left.is_empty()
   }
 
-  contents = read_if_saved(@absences_file) else return Map()
-  saved = json.decode_saved<Saved>(contents) catch e { fail Failure.damaged(e) }
+  absences = @read_absences() else return Map()
   @save_absences(Map())
+  absences
+}
+
+// Returns none if no run has saved any.
+pub fn State.read_absences(self) -> Absences? {
+  contents = try read_if_saved(@absences_file)
+  saved = json.decode_saved<Saved>(contents) catch e { fail Failure.damaged(e) }
   saved.absences
 }
 
