@@ -992,6 +992,73 @@ test "a dry run exits with 3 while another run is going" {
   })
 }
 
+// After this, bob and cy have been absent once, and bob is back.
+fn miss_two_and_get_bob_back() {
+  set_up(eng: ["ann"], accounts: ["ann", "bob", "cy"], hanging: [])
+  expect_run(next_hour(), 0, [held_first("bob"), held_first("cy")])
+  wait(30m)
+  Peers.groups["eng"].users.push(" BOB")
+}
+
+test "a dry run that finds someone ends their absence and no other, even if it then stops" {
+  with_servers(() => {
+    miss_two_and_get_bob_back()
+    if each(false, true) {
+      expect_dry_run("eng nope", 3, [
+        "run stopped with no account changed: the directory has no group nope",
+      ])
+    } else {
+      expect_dry_run("eng", 0, ["would disable cy"])
+    }
+
+    Peers.groups["eng"].users = ["ann"]
+    expect_run(run_command("--state state eng"), 0, [held_first("bob"), "disabled cy"])
+  })
+}
+
+test "a killed dry run only starts the counts again if it has found an absent person" {
+  with_servers(() => {
+    miss_two_and_get_bob_back()
+    Peers.groups["sales"] = Members { users: ["ann"] }
+    (groups, lines) = each<(Text, List<Text>)>(
+      ("eng sales", [held_first("bob"), held_first("cy")]),
+      ("sales eng", ["disabled bob", "disabled cy"]),
+    )
+    set_peer_behavior("directory", Behavior { delay: 2s })
+    run = start_command("--state state --dry-run {groups}")
+    wait(3s)
+    run.signal(:kill)
+    expect run.wait_for_exit(1s) is not none
+
+    Peers.groups["eng"].users = ["ann"]
+    expect_run(next_hour(), 0, lines)
+  })
+}
+
+test "a dry run ends an absence even on a full disk" {
+  with_servers(() => {
+    miss_two_and_get_bob_back()
+    main_host().edit_disk(disk => disk.free_bytes = 0)
+    expect_dry_run("eng", 0, ["would disable cy"])
+
+    main_host().edit_disk(disk => disk.free_bytes = 1 << 20)
+    Peers.groups["eng"].users = ["ann"]
+    expect_run(next_hour(), 0, [held_first("bob"), "disabled cy"])
+  })
+}
+
+test "a dry run that can't end an absence says so, and exits with 3" {
+  with_servers(() => {
+    miss_two_and_get_bob_back()
+    set_peer_behavior("directory", Behavior { delay: 1s })
+    run = start_command("--state state --dry-run eng")
+    wait(500ms)
+    main_host().edit_disk(disk => disk.denied.push("state/absences.json"))
+    expect run.wait_for_exit(10s) == 3 and run.stderr().contains("can't use the state folder")
+    expect not run.stdout().contains("would")
+  })
+}
+
 // ## Failures of the machine and the network
 
 test "whatever fails, a run that saw someone breaks their series of absences" {

@@ -13,6 +13,7 @@ import ./ledgers { Entry, Ledger }
 import ./observation { Observation, Person }
 import ./quotas { Quota }
 import ./run_log { Action, Event, RunLog }
+import ./sightings { Lookout }
 import ./state
 import ./timing { read_clock, read_date }
 import ./verdicts { Absences, Policy }
@@ -308,10 +309,14 @@ pub fn preview(groups: Groups, policy: Policy, state_folder: Path, edit log: Run
 
   accounts = list_accounts(policy.lifetime)
   var ledger = ledgers.still_ours(last_ledger, accounts)
-  seen = observe(groups, policy.lifetime, edit log)
+  var lookout = Lookout.new(folder, earlier)
+  seen = with Directory = edit lookout { observe(groups, policy.lifetime, edit log) } catch e {
+    lookout.finish(earlier)
+    fail e
+  }
 
   // A long preview may wait in a pager, and mustn't keep the hourly runs out while it does.
-  _ = take folder
+  lookout.finish(earlier)
   to_enable = ledgers.due(ledger, seen, policy.enable_within)
   make_changes(
     accounts,

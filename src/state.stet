@@ -89,11 +89,16 @@ pub fn State.take_absences(self) -> Absences {
   absences
 }
 
-// Returns none if no run has saved any.
+// Returns none if there's no file.
 pub fn State.read_absences(self) -> Absences? {
   contents = try read_if_saved(@absences_file)
   saved = json.decode_saved<Saved>(contents) catch e { fail Failure.damaged(e) }
   saved.absences
+}
+
+// Unlike a save, this works on a full disk.
+pub fn State.remove_absences(self) {
+  io.remove(@absences_file) catch e { fail Failure.unusable(e) }
 }
 
 pub fn State.save_absences(self, absences: Absences) {
