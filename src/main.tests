@@ -992,6 +992,18 @@ test "a dry run exits with 3 while another run is going" {
   })
 }
 
+test "an account that a dry run lists as enabled is no longer the program's to enable" {
+  with_servers(() => {
+    have_disabled(["bob", "cy"])
+    Peers.groups["eng"].users = ["ann", "bob", "cy"]
+    set_by_hand("bob", is_enabled: true)
+    expect_dry_run("eng", 0, ["would enable cy"])
+
+    set_by_hand("bob", is_enabled: false)
+    expect_run(next_hour(), 0, [held_disabled("bob"), "enabled cy"])
+  })
+}
+
 // After this, bob and cy have been absent once, and bob is back.
 fn miss_two_and_get_bob_back() {
   set_up(eng: ["ann"], accounts: ["ann", "bob", "cy"], hanging: [])

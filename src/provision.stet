@@ -308,7 +308,7 @@ pub fn preview(groups: Groups, policy: Policy, state_folder: Path, edit log: Run
   earlier = folder.read_absences() else Map()
 
   accounts = list_accounts(policy.lifetime)
-  var ledger = ledgers.still_ours(last_ledger, accounts)
+  var ledger = forget_changed(folder, last_ledger, accounts)
   var lookout = Lookout.new(folder, earlier)
   seen = with Directory = edit lookout { observe(groups, policy.lifetime, edit log) } catch e {
     lookout.finish(earlier)
