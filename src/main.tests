@@ -1153,3 +1153,49 @@ test "runs that overlap count as one" {
     expect enabled_users() == ["ann", "cy", "bob"]
   })
 }
+
+test "whatever fails in a dry run that finds no absent person, the next run is as it would be" {
+  with_servers(() => {
+    have_disabled(["ed"])
+    Peers.accounts.push(account_of("bob"))
+    Peers.groups["eng"].users = ["ann", "di"]
+    Peers.refused_users = ["di"]
+    expect_run(next_hour(), 1, [held_first("bob"), "failed to create di"])
+
+    Peers.groups["eng"].users = ["ann", "di", "ed", "gus"]
+    Peers.refused_users = []
+    wait(1h)
+    since = checkpoint()
+    _ = simulate(() => run_command("--state state --dry-run eng"))
+    expect since.outgoing_calls("POST").is_empty() and since.outgoing_calls("PATCH").is_empty()
+    expect_run(next_hour(), 0, ["disabled bob", "enabled ed", "created gus", "created di"])
+  })
+}
+
+test "whatever fails in a dry run, it starts no count, and it saves before it previews" {
+  with_servers(() => {
+    miss_two_and_get_bob_back()
+    Peers.groups["eng"].users = ["bob"]
+    run = simulate(() => run_command("--state state --dry-run eng"))
+
+    Peers.groups["eng"].users = []
+    log = events(next_hour())
+    expect log.has(held_first("ann"))
+    if run.stdout.contains("would disable cy") {
+      expect log.has(held_first("bob")) and log.has("disabled cy")
+    }
+  })
+}
+
+test "a real run that begins during a dry run is kept out, and every count goes on" {
+  with_servers(() => {
+    _ = next_hour()
+    wait(1h)
+    set_peer_behavior("directory", Behavior { delay: 5s })
+    dry_run = start_command("--state state --dry-run eng")
+    wait(1s)
+    expect run_command("--state state eng").exit_code == 3
+    expect dry_run.wait_for_exit(1m) == 0
+    expect events(run_command("--state state eng")).has("disabled cy")
+  })
+}

@@ -31,6 +31,14 @@ fn run_after(
   Stdout.out[logged..].utf8_lossy().lines().map(line => Text(line))
 }
 
+// Makes a dry run at once, and returns its log without the first line.
+fn preview_now(groups: Groups = ["eng"], max_disable: quotas.Limit? = none) -> List<Text> {
+  var log = RunLog.start(Clock.now(), is_dry_run: true)
+  logged = Stdout.out.size
+  preview(groups, Policy { lifetime: 5m, max_disable }, "state", edit log)
+  Stdout.out[logged..].utf8_lossy().lines().map(line => Text(line))
+}
+
 fn lose_log_after(lines: Size) {
   for _ in 0..lines { Stdout.write_unbuffered.answer_next(:done) }
   Stdout.write_unbuffered.answer_next(:failed(:full))
@@ -506,7 +514,7 @@ type Trouble = directory_down | subgroup_down | app_down
 data Visit { is_hasty: Bool, eng: List<Someone>, ops: List<Someone>, trouble: Trouble? }
 
 // Returns whether the run succeeded.
-fn play(visit: Visit) -> Bool {
+fn play(visit: Visit, is_dry_run: Bool = false) -> Bool {
   set_group("eng", visit.eng.map(person => person.name), ["ops"])
   set_group("ops", visit.ops.map(person => person.name), ["eng"])
   match visit.trouble {
@@ -519,7 +527,8 @@ fn play(visit: Visit) -> Bool {
     some(:app_down) => App.accounts.answer_next(:malformed)
   }
 
-  _ = run_after(if visit.is_hasty { 2m } else { 1h }) catch _ { return false }
+  _ = tasks.sleep(if visit.is_hasty { 2m } else { 1h })
+  _ = (if is_dry_run { preview_now() } else { run_after(0s) }) catch _ { return false }
   true
 }
 
@@ -848,5 +857,70 @@ test "the order of changes agrees with a plain model" (history: List<Hour>) {
     log = with App = app { run_after(1h, max_disable: :count(hour.limit)) }
     expect log.filter_map(line => line.strip_prefix("about to ").map(rest => Text(rest)))
       == expected
+  }
+}
+
+// ## Generated dry runs
+
+test "dry runs only affect a count by finding its user" (history: List<(Visit, Bool)>) {
+  set_accounts(["ann", "bob", "cy"])
+  var is_enabled = [true; 3], first_absent_at: [Int?; 3] = [none; 3], minutes = 0
+  for (visit, is_dry_run) in history {
+    expect play(visit, is_dry_run) == (visit.trouble is none)
+    minutes += if visit.is_hasty { 2 } else { 60 }
+    found = match visit.trouble {
+      none => visit.eng + visit.ops
+      some(:subgroup_down) => copy visit.eng
+      else => []
+    }
+
+    for at, person in Someone.all {
+      if found.has(person) { first_absent_at[at] = none }
+      if is_dry_run { continue }
+
+      if visit.trouble is not none {
+        first_absent_at[at] = none
+      } else if found.has(person) {
+        is_enabled[at] = true
+      } else {
+        first = first_absent_at[at] else minutes
+        first_absent_at[at] = first
+        if minutes - first >= 5 { is_enabled[at] = false }
+      }
+    }
+
+    expect App.rows.map(row => row.is_enabled) == is_enabled
+  }
+}
+
+// What a dry run should log in place of this line of a real run, whose changes work or are refused.
+fn as_previewed(line: Str) -> Text? {
+  if line.strip_prefix("about to ") is some(change) { return "would {change}" }
+  if line.cut(' ').0 is "disabled" | "enabled" | "created" | "failed" { none } else { Text(line) }
+}
+
+data Rehearsal { is_hasty: Bool, is_in_eng: [Bool; 3], is_refused: [Bool; 3], limit: SmallLimit }
+
+test "a dry run logs what the next real run does, and one that finds nobody saves nothing" (
+  history: List<Rehearsal>,
+) {
+  set_accounts(["ann", "bob"])
+  set_group("empty", [])
+  for step in history {
+    _ = tasks.sleep(if step.is_hasty { 2m } else { 1h })
+    set_group("eng", Someone.all.filter(who => step.is_in_eng[Int(who)]).map(who => Text(who.name)))
+    files = copy Fs.files
+    _ = preview_now(["empty"])
+    expect Fs.files == files
+
+    previewed = preview_now(max_disable: :count(step.limit))
+    app = Moody {
+      reactions: Map.of(Someone.all, who => {
+        (Text(who.name), if step.is_refused[Int(who)] { Reaction.refuses } else { Reaction.works })
+      }),
+    }
+
+    log = with App = app { run_after(0s, max_disable: :count(step.limit)) }
+    expect previewed == log.filter_map(line => as_previewed(line))
   }
 }
