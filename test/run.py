@@ -98,17 +98,14 @@ settings = {
     "APP_URL": f"{url}/app",
     "APP_TOKEN": "placeholder",
 }
+command = [os.environ["PROGRAM"], "--state", "state"]
+environment = {**os.environ, **settings}
 
 
 def run(*arguments, stdout=subprocess.PIPE):
     fetches.clear()
     started = time.monotonic()
-    result = subprocess.run(
-        [os.environ["PROGRAM"], "--state", "state", *arguments],
-        env={**os.environ, **settings},
-        stdout=stdout,
-        text=True,
-    )
+    result = subprocess.run([*command, *arguments], env=environment, stdout=stdout, text=True)
     print(f"exit code {result.returncode} after {time.monotonic() - started:.1f} s")
     return result
 
@@ -133,6 +130,11 @@ if os.path.exists("/dev/full"):
         result = run("department0", stdout=full)
     assert result.returncode == 1 and enabled_users() == before
 
+before = enabled_users()
+dry = run("--dry-run", *departments)
+assert dry.returncode == 0 and enabled_users() == before and os.listdir("state") == []
+assert users_in(dry.stdout.splitlines(), "would create ") == sorted(joiners)
+
 first = run(*departments)
 log = first.stdout.splitlines()
 assert first.returncode == 0
@@ -150,6 +152,21 @@ for absence in saved["absences"].values():
     absence["since"] = an_hour_ago
 with open("state/absences.json", "w") as file:
     json.dump(saved, file)
+
+# A dry run whose long preview nobody is reading doesn't keep other runs out.
+groups["nobody"] = ([], [])
+with subprocess.Popen(
+    [*command, "--dry-run", "--max-disable", "100%", "nobody"],
+    env=environment,
+    stdout=subprocess.PIPE,
+    text=True,
+) as paged:
+    assert paged.stdout.readline().startswith("dry run started at ")
+    assert paged.stdout.readline().startswith("held back ")
+    dry = run("--dry-run", "--max-disable", "2000", *departments)
+    assert dry.returncode == 0 and paged.poll() is None
+    assert users_in(dry.stdout.splitlines(), "would disable ") == sorted(leavers)
+    assert paged.stdout.read().endswith("dry run finished\n")
 
 # One too many are due, and the next run can follow at once.
 over = run("--max-disable", "1999", *departments)
@@ -189,6 +206,13 @@ back = run("returners")
 assert back.returncode == 0
 assert changes_sent(back) == [f"enable {user}" for user in leavers[1:]]
 assert enabled_users() == sorted(people + leavers)
+
+# Everyone is missed once, and a dry run then finds all but the leavers, a team at a time.
+assert run("nobody").returncode == 0
+assert run("--dry-run", *departments).returncode == 0
+with open("state/absences.json") as file:
+    absences = json.load(file)["absences"]
+assert sorted(absence["user"] for absence in absences.values()) == sorted(leavers)
 
 # By the real clock, a change that hangs uses up the lifetime, and comes last in the next run.
 accounts.clear()
