@@ -302,6 +302,33 @@ pub fn run(groups: Groups, policy: Policy, state_folder: Path, edit log: RunLog)
 pub fn preview(groups: Groups, policy: Policy, state_folder: Path, edit log: RunLog) {
   claim App.disable never called and App.enable never called and App.create never called
 
+  // It never adds an absence, or changes one, and it saves nothing else but a smaller ledger.
+  claim before state.State.save_absences(_, left) {
+    every id, absence in left {
+      any state.State.read_absences returned saved {
+        saved is some(earlier) and earlier.get(id) == absence
+      }
+    }
+  }
+
+  claim before state.State.save_ledger(_, left) {
+    any state.State.read_ledger returned saved {
+      any list_accounts returned accounts {
+        (every id, entry in left { saved.get(id) == entry }) and every account in accounts {
+          if ledgers.is_ours(account, saved) { left.has(account.id) }
+        }
+      }
+    }
+  }
+
+  claim never uses files except [
+    files.read,
+    state.open,
+    state.State.remove_absences,
+    state.State.save_absences,
+    state.State.save_ledger,
+  ]
+
   folder = state.open(state_folder)
   var stuck = folder.read_stuck()
   last_ledger = folder.read_ledger()
@@ -476,8 +503,12 @@ fn make_changes(
   edit stuck: Stuck,
   edit log: RunLog,
 ) {
-  claim if succeeds { has_dealt_with_accounts(accounts, seen) }
-  claim if succeeds { has_dealt_with_people(accounts, seen) }
+  claim if is_dry_run {
+    App.disable never called and App.enable never called and App.create never called
+  }
+
+  claim if succeeds and not is_dry_run { has_dealt_with_accounts(accounts, seen) }
+  claim if succeeds and not is_dry_run { has_dealt_with_people(accounts, seen) }
   claim before App.disable(_) { is_allowed(App.disable.calls.size + 1, policy, accounts) }
   claim before App.disable(_) {
     any count_due returned due { is_allowed(due, policy, accounts) }
@@ -502,8 +533,8 @@ fn make_changes(
   if quota.is_exceeded() { log.add(:too_many(quota.due, limit)) }
 
   for at, job in jobs {
-    invariant has_dealt_with(jobs[..at], seen)
-    invariant quota.sent == App.disable.calls.size
+    invariant is_dry_run or has_dealt_with(jobs[..at], seen)
+    invariant is_dry_run or quota.sent == App.disable.calls.size
     invariant every id, entry in ledger { (old ledger).get(id) == entry or was_disabled(id, entry) }
 
     match job {
