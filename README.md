@@ -12,6 +12,8 @@ or a timer:
     export APP_URL=https://app.example/admin APP_TOKEN=…
     out/main --state state --keep admin engineering support >> provisioner.log
 
+Make a [dry run](#a-dry-run) before the first run, a change of groups or a higher limit.
+
 - `--state FOLDER` is where a run leaves its absences, its stuck changes and the accounts that it
   may enable, for the next. Give each app its own.
 - `--keep USER` spares an account that isn't in the groups, such as the app's own administrator. It
@@ -27,6 +29,7 @@ or a timer:
   next run. It also keeps two runs from seeing the same sync: a run only disables an account if it
   begins to ask the directory at least one lifetime after the first run that missed the user got its
   last answer.
+- `--dry-run` logs what a run with the other options would do now, and changes no account.
 
 Choose a lifetime that is longer than a run. For hourly runs to disable on the second run, the
 lifetime plus the time that a run takes to list the accounts and read the directory has to be under
@@ -69,6 +72,33 @@ A URL has to be https, unless it's on the same machine. The run log goes to stan
 | 3 | Nothing was changed: a group, the accounts or the state couldn't be read, the state couldn't be saved, or another run was going. |
 | 4 | The run finished, and held back an account as over the limit on disablings. A change may have failed too. |
 
+### A dry run
+Add `--dry-run` to the command, with the same state folder:
+
+    $ out/main --state state --dry-run --keep admin engineering support
+    dry run started at 2027-03-01T10:30:00.012114Z
+    cycle: engineering oncall
+    held back admin: absent, but named by --keep
+    would disable bob
+    held back cy: absent for the first time
+    would enable ed
+    would create di
+    dry run finished
+
+The changes come in the order in which a real run would try them. The exit code is that of a real
+run whose changes all succeed, so it's 4 if the limit would hold an account back.
+
+You can make dry runs between the hourly ones. They start nobody's count, and they leave the dates
+of absences, the order of stuck changes and the accounts that they would enable as they were. But
+what a dry run sees still protects people:
+- If it finds someone whom the last run missed, in any group that it was given, their count starts
+  again. If it's then killed before it has read the rest of the directory, everyone's does.
+- If it lists an account that the program disabled as enabled, gone or with another user, the
+  program will no longer enable that account.
+
+Only one run reads the servers at a time, so an hourly run that begins while a dry run is reading
+them exits with 3, and leaves its work to the next.
+
 ### After exit code 4
 If more disablings are due than the limit, a run sends none of them, and makes its other changes:
 
@@ -79,7 +109,8 @@ Look up some of those people in the directory.
 - If they should still be there, the directory is syncing or a group is broken. Wait, or mend it.
   Their accounts are untouched, and the first run that sees them again forgets their absences.
 - If they have really left, run the same command once with a limit that covers them, such as
-  `--max-disable 1900`. You can do that at once, since their absences keep their dates.
+  `--max-disable 1900`. Try it with `--dry-run` first. You needn't wait, since their absences
+  keep their dates.
 
 Stuck disablings aren't counted as due, and are only tried while the run has sent fewer disablings
 than the limit. So if there's no "too many disablings" line, the accounts that were held back are
@@ -113,7 +144,7 @@ A list that has more pages includes `"next": "CURSOR"`, which is sent back as `c
 the last page, `"next"` is missing, null or empty. A cursor that comes twice stops the run.
 
 ## What's proved, and what's tested
-Proved, of any one run:
+Proved, of any one real run:
 - An account is only disabled if the directory has answered, in this run, for every chosen group and
   every subgroup that it named, none of those answers has the account's user, and none had expired.
   The clock is read again for each change. The user also mustn't be named by `--keep`.
@@ -150,6 +181,13 @@ Proved, of any one run:
 - Once a run has sent a change, it can only stop early because it can't write the log or save its
   state, unless it crashes or is killed.
 
+Proved, of any one dry run:
+- With `--dry-run`, the program never asks the app to create, disable or enable an account.
+- Any absence that it saves was in the state folder already, with the same user and date. So being
+  absent in a dry run never counts toward a disabling.
+- It doesn't save the stuck changes. It adds no account to those that the program may enable, and
+  keeps each one that the app lists as the program left it.
+
 The proofs stop at the HTTP clients, at the state folder's files, and at the wording of the
 log. They take Stet's word for its libraries, including which user names count as the same. They go
 by the accounts as the app listed them at the start of the run.
@@ -174,6 +212,8 @@ Only tested:
 - Which changes are stuck, the order in which they're tried, and that they never keep another
   waiting for ever. Generated failures of the app are compared with a plain model. A change that
   needs more than half of the time that a run has for changes may still be cut off in every run.
+- That a dry run logs what the real run after it does, and that it ends the absences of the people
+  it finds and keeps the rest. Generated histories are compared with real runs and a plain model.
 - The wording of the log, the exit codes and the default lifetime.
 - The HTTP clients, against scripted servers. The built program is run on 100,000 people in 5,000
   groups, which takes about two seconds over loopback.
