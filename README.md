@@ -144,55 +144,61 @@ A list that has more pages includes `"next": "CURSOR"`, which is sent back as `c
 the last page, `"next"` is missing, null or empty. A cursor that comes twice stops the run.
 
 ## What's proved, and what's tested
-Proved, of any one real run:
-- An account is only disabled if the directory has answered, in this run, for every chosen group and
-  every subgroup that it named, none of those answers has the account's user, and none had expired.
-  The clock is read again for each change. The user also mustn't be named by `--keep`.
-- The absences from the state folder must have that same account, with that same user, dated at
-  least a lifetime before this run began to ask the directory. They are erased before it's asked
-  anything.
-- An absence is only saved if the directory has answered for all of those groups, and none of its
-  answers has the user or had expired. It either keeps the date that it had, or is dated by a
-  reading of the clock from after the directory's last answer.
-- A run never sends more disablings than its limit, and sends none if it counted more than that as
-  due. The count itself is only tested.
-- An account is only enabled if the app listed it as disabled, an answer that hadn't expired has its
-  user, and the state folder has that same account with that same user, dated less than
-  `--enable-within` before this run began to ask. It's taken out of the state folder first.
-- An account is only saved as the program's to enable if the app has confirmed its disabling in this
-  run, or it was saved already and the app lists it as disabled with the same user.
-- An account is only created for someone in an answer that hadn't expired. The directory is only
-  asked about the chosen groups, and the subgroups that it names.
-- An answer expires one `--lifetime` after the clock was read to ask for it, counting any time that
-  the machine is asleep. The cache only gives out what the directory said about that group in this
-  run, and only before then.
-- An expansion has everyone in its group at any depth, and nobody else.
-- An expansion looks up one group on each turn, and none twice, so it takes no more turns than the
-  directory has group names. Using the cache, choosing the next group, recording an answer,
-  collecting the people and finding the cycles always end.
-- However an expansion's answers lead from a group back to itself, one of its cycles names every
-  group on the way. A run that finishes has logged each of those cycles.
+The proofs are each about one run, and go by what the servers told it: the accounts as they were
+listed at its start, and the directory's answers, even partial ones. If the directory says that a
+subgroup doesn't exist, that counts as an empty answer. An answer is *fresh* until it's one
+`--lifetime` old.
+
+The proofs don't cover reading the command line, the HTTP clients with their pages and retries, the
+state folder's files, or the wording of the log. They take Stet's word for its libraries, including
+which user names count as the same.
+
+### Proved of a real run
+Changing accounts:
+- An account is only disabled if the directory has answered for every chosen group and subgroup, all
+  of those answers are still fresh, and none has its user. Nobody named by `--keep` is disabled.
+- The state folder must also show that account as absent, with the same user, at least a lifetime
+  before this run began to ask the directory. That this came from the run just before is only
+  tested.
+- An absence is only saved if the directory has answered for all of those groups, the answers are
+  fresh, and none has the user. It keeps its old date, or is dated after the last answer. The old
+  absences are erased before the directory is asked anything.
+- A run never sends more disablings than its limit, and sends none if it counts more than that as
+  due. The counting is only tested.
+- An account is only enabled if it's listed as disabled, and a fresh answer has its user. The state
+  folder must show that the program disabled it, for the same user, less than `--enable-within`
+  before this run began to ask. That record is removed before the account is enabled.
+- Such a record is only added when the app confirms a disabling. An old one is only saved again if
+  the app lists the account as disabled, with the same user.
+- An account is only created for someone in a fresh answer.
+- These rules hold for stuck changes too, so none is made just because an earlier run wanted it.
+
+Reading the directory:
+- It's only asked about the chosen groups, and the subgroups that it names.
+- An answer's age counts from when it was asked for, and includes any time that the machine is
+  asleep. A kept answer is only reused while it's fresh, for the same group and in the same run.
+- A group's expansion has everyone that the answers put in it, at any depth, and nobody else.
+- An expansion looks up no group twice, so a cycle can't keep it going. Collecting its people and
+  finding its cycles always end. That its requests end is only tested.
+- A run that finishes has logged every cycle in each expansion's answers, with all of its groups.
+
+The log:
 - Each change is logged before it's sent. It's only logged as made if the app confirmed it, and only
   as failed if the error says that it had no effect.
 - A run that finishes has logged the outcome of each change. For each account that is out of step
   with the directory, and each person who has none, it has sent a change or logged "held back".
-- All of that holds whatever the state folder says is stuck, so no change is made just because an
-  earlier run wanted it.
 - Once a run has sent a change, it can only stop early because it can't write the log or save its
   state, unless it crashes or is killed.
 
-Proved, of any one dry run:
-- With `--dry-run`, the program never asks the app to create, disable or enable an account.
-- Any absence that it saves was in the state folder already, with the same user and date. So being
-  absent in a dry run never counts toward a disabling.
-- It doesn't save the stuck changes. It adds no account to those that the program may enable, and
-  keeps each one that the app lists as the program left it.
+### Proved of a dry run
+- It never asks the app to create, disable or enable an account.
+- It never adds an absence or changes the date of one, so being absent in a dry run never counts
+  toward a disabling. It may drop absences, and which ones is only tested.
+- It never adds to the accounts that the program may enable. It only forgets one that it judges to
+  be enabled, gone or with another user, and that judgment is only tested.
+- It never saves the stuck changes.
 
-The proofs stop at the HTTP clients, at the state folder's files, and at the wording of the
-log. They take Stet's word for its libraries, including which user names count as the same. They go
-by the accounts as the app listed them at the start of the run.
-
-Only tested:
+### Only tested
 - That the absences are those of the run just before, through kills, power cuts, disk failures,
   overlapping runs and renamed accounts, and that a run that comes too soon doesn't move their
   dates.
@@ -214,6 +220,7 @@ Only tested:
   needs more than half of the time that a run has for changes may still be cut off in every run.
 - That a dry run logs what the real run after it does, and that it ends the absences of the people
   it finds and keeps the rest. Generated histories are compared with real runs and a plain model.
+  But it overlooks the people in a group whose later page can't be read (see REVIEWS.md).
 - The wording of the log, the exit codes and the default lifetime.
 - The HTTP clients, against scripted servers. The built program is run on 100,000 people in 5,000
   groups, which takes about two seconds over loopback.
