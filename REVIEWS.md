@@ -70,3 +70,78 @@ Someone keeps or regains access:
   that share 100,000 people (26 s), and 100,000 absences with 1,000 `--keep` users (15 s).
 
 Not tried: https, changes of the clock, and a state folder that is full or can't be written.
+
+## 2027-01-07, second review, at 6fb9694
+This looked where the review above didn't. The code hasn't changed since, so that review's two bugs
+are still open. Everything below was seen with the released program, against scripted servers. Saved
+dates were moved to stand in for waits and for changes of the clock.
+
+### Bugs
+**1. An entitled person with a Turkish name is disabled if the two servers write it in different
+cases.**
+- Input: eng has `YILMAZ` throughout, and the app has an enabled account for `Yılmaz`, with a
+  dotless ı. The app answers 409 to creating `YILMAZ`. Make two runs, an hour apart.
+- Right answer: no change. NOTES.md says that "user names match whatever their case", and README.md
+  that names that "differ only in case are one person". `YILMAZ` is `Yılmaz` in capitals, in Turkish
+  and by Python's `upper()` too. If the owner would rather keep ı and i apart, both files need to
+  name the exception.
+- What it did: the second run logged `disabled "Yılmaz"` and "exists YILMAZ", and exited with 0. The
+  third left the account disabled, and also exited with 0. An app that accepts the creation ends up
+  with a second account, and the first is still disabled. The same happened for `Işık` and `ışık`,
+  and for `İpek` and `ipek`.
+
+**2. One cycle among many chosen groups turns a run of a second into one of two minutes.**
+- Input: 100,000 people, with names such as `first.last7@example.com`, are in 5,000 teams of 20, and
+  every team is on the command line. Each team holds the subgroup helpdesk, and staff holds every
+  team. bob has an account and has left. After one run, somebody puts staff in helpdesk.
+- Right answer: the next run takes about as long as the first, which took 1.3 s. Shared subgroups
+  and cycles are what SPEC.md is about, and there's just one more group to fetch. A dry run for
+  staff alone reads the same groups, and finds the same people and the cycle, in 1.2 s.
+- What it did: it took 128 s, or 181 s with Cyrillic user names, though it fetched each group once.
+  With 2,000 teams it took 40 s in place of 0.6 s. Those answers were right. But with
+  `--lifetime 1m` it logged "held back bob: the directory's answers expired first", dropped his
+  absence and exited with 1, so he keeps his account. The 26 s in the review above is a milder case.
+
+### For the owner to decide
+NOTES.md names or implies most of these, but each could hurt someone.
+
+Someone entitled loses access:
+- An old absence never lapses. bob was missed once and then found, and the state folder was restored
+  from a backup made between those runs. One partial answer, 30 days later, disabled him.
+- If the clock is 15 minutes slow for one run and is then put right, a run straight after it
+  disables people. So one sync can count twice.
+- An answer from an HTTP cache counts as fresh. Requests have no `Cache-Control`, and two answers
+  with `Age: 7200` disabled bob.
+
+Someone keeps or regains access, or doesn't get it:
+- If the app's list fails in every other run, no leaver is ever disabled, though the failed runs
+  never ask the directory. In six hourly runs, bob was "absent for the first time" three times.
+- One real run for the wrong group enables a leaver who is in that group, if the program disabled
+  them in the last week.
+- If a scheduler's time limit ends each run while one change hangs, the changes behind it wait for
+  ever, despite rule 9. Under `timeout 1`, three runs each tried to create bob, and none reached cy.
+
+The log misleads:
+- A long dry run that waits in a pager for a lifetime changes its answer partway. With
+  `--lifetime 3s` and a reader that waited 4 s, 2,373 of 4,950 creations were "would create", the
+  rest were held back as expired, and it exited with 1. The real run after it created all 4,950.
+- If the log's file fills in the middle of a line, the next run's first line is joined to it, as in
+  "about to createrun started at".
+
+### Also tried, with no bug found
+- https with a trusted, an untrusted and a wrongly named certificate, with 3,000 new connections in
+  one run, after a kill, and with the program reached through a link.
+- 1,470 real and dry runs in which one system call on the disk or the log failed, or failed from
+  then on, or the program was killed there. What was saved and the exit codes agreed with NOTES.md,
+  and the next run always finished.
+- A clock that was set back, by up to 200 years, and both sides of the end of `--enable-within`.
+- URLs with a trailing slash, a query or a password, plain http to other hosts, proxy settings, odd
+  paths for `--state`, repeated options, and a state folder that is replaced during a run.
+- Replies that are chunked, gzipped, not UTF-8, ended by closing the connection, or have a key
+  twice. Changes that are answered with 100, 204, 401, 408, 504 or a 201 that is cut short.
+- Odd account ids through disabling, saving and enabling. An id that is empty or has a NUL can't be
+  disabled, and the run exits with 1.
+- A page of exactly 1 GiB (5 s, about 3 GB) and one a byte longer, a group of 50,000 pages (8 s),
+  and 1,000,000 absences (4 s).
+
+Not tried: a second user, a real change of the clock, a machine that sleeps, and a power cut.
