@@ -412,6 +412,11 @@ test "a refused command line names what is wrong, and prints no log" {
       ("--state state --dry-run", "GROUP"),
       ("--dry-run eng", "--state"),
       ("--state state --dry-run --max-disable 101% eng", "--max-disable"),
+      ("--state state --keep YILMAZ --keep İpek eng", "DIRECTORY_URL"),
+      ("--state state --dry-run --keep Işık --keep ışık mühendislik", "DIRECTORY_URL"),
+      ("--state state --lifetime 1m t0 t1 t2 helpdesk staff t0", "DIRECTORY_URL"),
+      ("--state state --keep Yılmaz", "GROUP"),
+      ("--state state --lifetime soon --dry-run eng", "--lifetime"),
     )
     run = run_command(arguments)
     expect run.exit_code == 2 and run.stdout == "" and run.stderr.contains(named)
@@ -1068,6 +1073,64 @@ test "a dry run that can't end an absence says so, and exits with 3" {
     main_host().edit_disk(disk => disk.denied.push("state/absences.json"))
     expect run.wait_for_exit(10s) == 3 and run.stderr().contains("can't use the state folder")
     expect not run.stdout().contains("would")
+  })
+}
+
+// ## User names
+
+test "Turkish names match in any case, and other accents tell names apart" {
+  with_servers(() => {
+    set_up(
+      eng: ["YILMAZ", "Işık", "İpek", "ÇELİK", "jose"],
+      accounts: ["Yılmaz", "ışık", "ipek", "Çelik", "josé"],
+      hanging: [],
+    )
+    expect_run(next_hour(), 0, [held_first(`"josé"`), "created jose"])
+    expect_run(next_hour(), 0, [`disabled "josé"`])
+    expect enabled_users() == ["Yılmaz", "ışık", "ipek", "Çelik", "jose"]
+  })
+}
+
+test "--keep spares a Turkish name in another case, and two spellings get one account" {
+  with_servers(() => {
+    set_up(eng: ["ann", "ışık", "IŞIK"], accounts: ["ann", "Yılmaz"], hanging: [])
+    kept = `held back "Yılmaz": absent, but named by --keep`
+    expect_run(next_hour("--keep YILMAZ eng"), 0, [kept, `created "ışık"`])
+    expect_run(next_hour("--keep YILMAZ eng"), 0, [kept])
+  })
+}
+
+test "a state folder from when ı and İ were letters of their own keeps all that it has" {
+  with_servers(() => {
+    set_up(eng: ["İpek", "ışık", "ed", "di"], accounts: ["Yılmaz", "cy", "İpek"], hanging: [])
+    set_by_hand("İpek", is_enabled: false)
+    since = "2027-01-01T08:00:00.000Z"
+    write_file(
+      "state/absences.json",
+      `{"stet_version":3,"absences":{"id-Yılmaz":{"user":"Yılmaz","since":"`
+        + since
+        + `"},`
+        + `"id-cy":{"user":"cy","since":"`
+        + since
+        + `"}}}`,
+    )
+    write_file(
+      "state/disabled.json",
+      `{"accounts":{"id-İpek":{"user":"İpek","disabled_at":"` + since + `"}}}`,
+    )
+    write_file(
+      "state/stuck.json",
+      `{"changes":[{"create":"ışık"},{"enable":["id-İpek","i\u0307pek"]},{"create":"ed"},`
+        + `{"disable":["id-Yılmaz","yılmaz"]}]}`,
+    )
+    expect_run(next_hour("--enable-within 400d eng"), 0, [
+      "disabled cy",
+      "created di",
+      `created "ışık"`,
+      `enabled "İpek"`,
+      "created ed",
+      `disabled "Yılmaz"`,
+    ])
   })
 }
 
