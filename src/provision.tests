@@ -924,3 +924,61 @@ test "a dry run logs what the next real run does, and one that finds nobody save
     expect previewed == log.filter_map(line => as_previewed(line))
   }
 }
+
+// ## Generated spellings
+
+// Each row has the ways to write one letter, and no two rows are the same letter.
+table Letter  | spellings: Str {
+  i           | "i I ı İ i\u{307} I\u{307} ı\u{307} İ\u{307}"
+  i_acute     | "í Í i\u{301} ı\u{301} İ\u{301}"
+  i_dot_below | "ị Ị ı\u{323} İ\u{323} Ị\u{307}"
+  i_acute_dot | "í\u{307} Í\u{307} ı\u{301}\u{307}"
+  z           | "z Z"
+  z_dot       | "ż Ż z\u{307}"
+  sharp_s     | "ß ẞ ss SS"
+}
+
+type Name = List<Letter> where 1 <= it.size <= 3
+
+// Writes the name in one of its ways, which may differ at each call.
+fn spell(name: Name) -> Text {
+  letters = name.map(letter => Text(sim.one_of(letter.spellings.words().list())))
+  "{sim.one_of(["", " "])}{letters.join("")}"
+}
+
+test "two names are one person just if they have the same letters" (listed: Name, other: Name?) {
+  in_app = other else copy listed
+  set_group("eng", [spell(listed), spell(listed)])
+  set_accounts([spell(in_app)])
+  for _ in 0..2 { _ = run_after(1h) }
+  expect App.rows.map(row => row.is_enabled)
+    == if in_app == listed { [true] } else { [false, true] }
+}
+
+// The first word of each line that a run logs, after the app has spelled its one user anew.
+fn respelled_run(name: Name, kept_users: List<Text> = []) -> List<Text> {
+  App.rows[0].user = spell(name)
+  _ = tasks.sleep(1h)
+  var log = RunLog.start(Clock.now())
+  logged = Stdout.out.size
+  run(["eng"], Policy { lifetime: 5m, kept_users }, "state", edit log)
+  Stdout.out[logged..].utf8_lossy().lines().map(line => Text(line.cut(' ').0))
+}
+
+test "every rule knows a person, however their name is spelled each time" (name: Name) {
+  set_group("eng", [])
+  set_group("sales", [spell(name)])
+  set_accounts(["someone"])
+  expect respelled_run(name) == ["held"]
+  _ = preview_now(["sales"])
+  expect respelled_run(name) == ["held"]
+  expect respelled_run(name, kept_users: [spell(name)]) == ["held"]
+
+  App.disable.answer_next(:failed(error.new(403)))
+  expect respelled_run(name) == ["about", "failed"]
+  expect respelled_run(name, kept_users: [spell(name)]) == ["held"] and saved_stuck().size == 1
+  expect respelled_run(name) == ["about", "disabled"]
+
+  set_group("eng", [spell(name)])
+  expect respelled_run(name) == ["about", "enabled"]
+}
