@@ -127,8 +127,9 @@ raise the limit for one run if you don't want to wait.
 - An account that is renamed during a run goes by the user that it had when it was listed. So one
   that is due to be disabled still is, even if it has just been given to someone entitled.
 - User names that differ only in case are one person, and by Unicode's rules so are names such as
-  `weiß` and `weiss`. If they are really two people, the one who leaves keeps their account, the one
-  who joins gets none, and the log says nothing.
+  `weiß` and `weiss`. The program can't know a name's language, so i, I, ı and İ are one letter, and
+  `yilmaz` and `yılmaz` are one person too. If they are really two people, the one who leaves keeps
+  their account, the one who joins gets none, and the log says nothing.
 
 ## What it asks of the servers
 Each request has its server's token, as `Authorization: Bearer`.
@@ -150,8 +151,8 @@ subgroup doesn't exist, that counts as an empty answer. An answer is *fresh* unt
 `--lifetime` old.
 
 The proofs don't cover reading the command line, the HTTP clients with their pages and retries, the
-state folder's files, or the wording of the log. They take Stet's word for its libraries, including
-which user names count as the same.
+state folder's files, the wording of the log, or which user names count as the same. They take
+Stet's word for its libraries.
 
 ### Proved of a real run
 Changing accounts:
@@ -221,6 +222,7 @@ The log:
 - That a dry run logs what the real run after it does, and that it ends the absences of the people
   it finds and keeps the rest. Generated histories are compared with real runs and a plain model.
   But it overlooks the people in a group whose later page can't be read (see REVIEWS.md).
+- Which user names are one person. Generated spellings go through every rule that compares them.
 - The wording of the log, the exit codes and the default lifetime.
 - The HTTP clients, against scripted servers. The built program is run on 100,000 people in 5,000
   groups, which takes about two seconds over loopback.

@@ -5,3 +5,4 @@ limits src/main.stet
   may connect to $APP_URL with APP_TOKEN, $DIRECTORY_URL with DIRECTORY_TOKEN
   may edit $--state
   only src/state may use files
+  only src/names may use unicode.name_key

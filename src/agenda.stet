@@ -1,8 +1,8 @@
 // Lists what a run has to deal with, and puts it in order. It uses no ports.
-import unicode { name_key }
 import ./app { Account }
 import ./changes { Change, Stuck }
 import ./ledgers { Ledger }
+import ./names { name_key }
 import ./observation { Observation, Person }
 
 pub type Job =

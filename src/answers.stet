@@ -4,8 +4,8 @@
 // It keeps a group's direct members and not its whole expansion. So each answer has an age of its
 // own, and no half-expanded group from inside a cycle is ever kept.
 import lru
-import unicode { name_key }
 import ./directory { Members }
+import ./names { name_key }
 
 // `members` is none if the directory has no such group.
 pub data Answer { members: Frozen<Members>?, expires: MonotonicTime }

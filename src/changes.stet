@@ -1,7 +1,7 @@
 // Keeps track of the changes that were sent, and that the app refused or didn't confirm. It uses no
 // ports.
-import unicode { name_key }
 import ./app { Account }
+import ./names { name_key }
 
 // A user is given by their `name_key`.
 pub type Change = disable(id: Text, user: Text) | enable(id: Text, user: Text) | create(user: Text)
@@ -11,6 +11,15 @@ pub fn disabling(account: Account) -> Change { :disable(account.id, name_key(acc
 pub fn enabling(account: Account) -> Change { :enable(account.id, name_key(account.user)) }
 
 pub fn creation(user: Str) -> Change { :create(name_key(user)) }
+
+// An earlier version's keys told apart some names that are now one person.
+pub fn Change.with_current_key(self) -> Change {
+  match self {
+    :disable(id, user) => :disable(id, name_key(user))
+    :enable(id, user) => :enable(id, name_key(user))
+    :create(user) => :create(name_key(user))
+  }
+}
 
 // Tries are numbered and not dated, so that setting the clock can't change their order.
 pub type Stuck {

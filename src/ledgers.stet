@@ -1,6 +1,6 @@
 // Keeps track of the accounts that this program has disabled, and so may enable. It uses no ports.
-import unicode { name_key }
 import ./app { Account }
+import ./names { name_key }
 import ./observation { Observation }
 
 // `disabled_at` is when the app confirmed the disabling.

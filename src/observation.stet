@@ -1,5 +1,5 @@
 // Who was entitled to an account, as one run saw it in the expansions of all of its groups.
-import unicode { name_key }
+import ./names { name_key }
 
 // `expires` is when the last expansion that includes this person expires.
 pub data Person { user: Text, expires: MonotonicTime }

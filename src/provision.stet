@@ -2,7 +2,6 @@
 // only logs what that would take.
 import error
 import tasks
-import unicode { name_key }
 import ./agenda { Job }
 import ./answers { Answer, Cache }
 import ./app { Account, App }
@@ -10,6 +9,7 @@ import ./changes { Stuck }
 import ./directory { Directory }
 import ./expansion
 import ./ledgers { Entry, Ledger }
+import ./names { name_key }
 import ./observation { Observation, Person }
 import ./quotas { Quota }
 import ./run_log { Action, Event, RunLog }

@@ -3,8 +3,8 @@
 // If a found person's absence stayed, the next run would take it for the first of two in a row. A
 // real run prevents that by erasing every absence before it asks, but a dry run that was then
 // interrupted would start everyone's count again. So this waits until it has found someone.
-import unicode { name_key }
 import ./directory { Directory }
+import ./names { name_key }
 import ./state { State }
 import ./verdicts { Absences }
 

@@ -110,7 +110,7 @@ pub fn State.save_absences(self, absences: Absences) {
 pub fn State.read_stuck(self) -> Stuck {
   contents = read_if_saved(@stuck_file) else return Stuck.new([])
   saved = json.decode_saved<SavedStuck>(contents) catch e { fail Failure.damaged_stuck(e) }
-  Stuck.new(saved.changes)
+  Stuck.new(saved.changes.map(change => change.with_current_key()))
 }
 
 pub fn State.save_stuck(self, stuck: Stuck) {

@@ -1,6 +1,6 @@
 // Decides what happens to an account. It uses no ports.
-import unicode { name_key }
 import ./app { Account }
+import ./names { name_key }
 import ./observation { Observation }
 import ./quotas { Limit }
 
