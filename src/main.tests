@@ -25,6 +25,8 @@ shared type Servers {
   refused_users: List<Text> = [],
   // Each server's `next`, on every page.
   cursors: Map<Text, Text> = Map(),
+  // The directory's responses for these groups, in place of `groups`. A cursor is a position here.
+  pages: Map<Text, List<FakeResponse>> = Map(),
 }
 
 Servers is Peers {
@@ -38,6 +40,9 @@ Servers is Peers {
           body: "\{\"users\": [], \"groups\": [], \"accounts\": [], \"next\": \"{next}\"\}",
           delay_ms: 500,
         }
+      }
+      ["GET", "members"] if @pages.get(request.query["group"]) is some(pages) => {
+        pages[request.query.get("cursor")?.to_int() else 0]
       }
       ["GET", "members"] => {
         members = @groups.get(request.query["group"]) else return FakeResponse { status: 404 }
@@ -67,6 +72,12 @@ Servers is Peers {
 fn Servers.page(self, request: PeerRequest, take lists: json.Writer) -> FakeResponse {
   cursor = @cursors.get(request.peer) else return FakeResponse { body: lists.finish() }
   FakeResponse { body: lists.put("next", cursor).finish() }
+}
+
+// `next` is the position of the page after it.
+fn page_of(users: List<Text>, groups: List<Text> = [], next: Int? = none) -> FakeResponse {
+  lists = json.object().put("users", users).put("groups", groups)
+  FakeResponse { body: lists.put("next", next.map(at => Text("{at}"))).finish() }
 }
 
 fn no_response() -> FakeResponse { FakeResponse { status: 0, delay_ms: 60_000 } }
@@ -1049,6 +1060,37 @@ test "a killed dry run only starts the counts again if it has found an absent pe
 
     Peers.groups["eng"].users = ["ann"]
     expect_run(next_hour(), 0, lines)
+  })
+}
+
+test "a dry run ends the absence of someone on a first page, if the second can't be read" {
+  with_servers(() => {
+    miss_two_and_get_bob_back()
+    second_page = each(
+      FakeResponse { status: 503 },
+      FakeResponse { status: 404 },
+      FakeResponse { body: `{"users": [` },
+      page_of([], next: 1),
+    )
+    Peers.pages["eng"] = [page_of(["ann", "bob"], next: 1), second_page]
+    expect run_command("--state state --dry-run eng").exit_code == 3
+
+    Peers.pages["eng"] = [page_of(["ann"])]
+    expect_run(next_hour(), 0, [held_first("bob"), "disabled cy"])
+  })
+}
+
+test "a dry run that is killed while it waits for a page has ended the absences that it found" {
+  with_servers(() => {
+    miss_two_and_get_bob_back()
+    Peers.pages["eng"] = [page_of(["ann", "bob"], next: 1), no_response()]
+    run = start_command("--state state --dry-run eng")
+    wait(3s)
+    run.signal(:kill)
+    expect run.wait_for_exit(1s) is not none
+
+    Peers.pages["eng"] = [page_of(["ann"])]
+    expect_run(next_hour(), 0, [held_first("bob"), held_first("cy")])
   })
 }
 
