@@ -1094,6 +1094,61 @@ test "a dry run that is killed while it waits for a page has ended the absences 
   })
 }
 
+// What is wrong with the page that lists bob, and what comes after it.
+type Flaw = admits_partial | lacks_groups | bad_cursor
+type Sequel = last_page | down | missing | broken | same_cursor | silence | kill
+type PagesBefore = Int where 0 <= it <= 2
+
+data Sighting {
+  is_dry_run: Bool,
+  is_in_subgroup: Bool,
+  pages_before: PagesBefore,
+  flaw: Flaw?,
+  sequel: Sequel,
+}
+
+fn Sighting.pages(self) -> List<FakeResponse> {
+  next = @pages_before + 1
+  with_bob = match @flaw {
+    none => page_of(["BOB"], next: next)
+    some(:admits_partial) => FakeResponse { ..page_of(["BOB"], next: next), status: 206 }
+    some(:lacks_groups) => FakeResponse { body: `{"users": ["BOB"]}` }
+    some(:bad_cursor) => FakeResponse { body: `{"users": ["BOB"], "groups": [], "next": []}` }
+  }
+
+  after = match @sequel {
+    :last_page => page_of([])
+    :down => FakeResponse { status: 503 }
+    :missing => FakeResponse { status: 404 }
+    :broken => FakeResponse { body: "\{" }
+    :same_cursor => page_of([], next: next)
+    :silence | :kill => no_response()
+  }
+
+  List.filled_by(@pages_before, at => page_of(["ann"], next: at + 1)) + [with_bob, after]
+}
+
+test "nobody is disabled whom any page of any run listed between their absences" (
+  sighting: Sighting,
+) {
+  with_servers(() => {
+    miss_two_and_get_bob_back()
+    Peers.groups["eng"] = Members { users: ["ann"], groups: ["ops"] }
+    Peers.groups["ops"] = Members {}
+    Peers.pages[if sighting.is_in_subgroup { "ops" } else { "eng" }] = sighting.pages()
+    mode = if sighting.is_dry_run { "--dry-run eng" } else { "eng" }
+    run = start_command("--state state --lifetime 20s {mode}")
+    wait(10s)
+    if sighting.sequel is :kill and run.exit_code() is none { run.signal(:kill) }
+    expect run.wait_for_exit(1m) is not none
+
+    Peers.pages = Map()
+    log = events(next_hour())
+    expect log.has(held_first("bob"))
+    if sighting.is_dry_run and sighting.sequel is not :kill { expect log.has("disabled cy") }
+  })
+}
+
 test "a dry run ends an absence even on a full disk" {
   with_servers(() => {
     miss_two_and_get_bob_back()
