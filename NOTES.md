@@ -1,14 +1,9 @@
 # Notes
 
-## Open questions
-- Should a dry run that finds an absent person start their count again? Dry runs mustn't disturb the
-  hourly runs, but the absences on either side of one that found the person aren't consecutive. For
-  now rule 1 wins, whichever groups the dry run was given. So a dry run between every two real runs,
-  for a group that has someone who left the real runs' groups, keeps their account enabled.
-
 ## Rules that must always hold
 1. Nobody loses their account until two runs in a row have read the whole directory afresh and not
-   found them. A run that finds them in between, even a dry one, breaks the row.
+   found them. A run that finds them in between, on any page of any group, breaks the row. That
+   includes a dry run, whichever groups it was given.
 2. Nobody loses their account while a current expansion of any group includes them.
 3. Nothing that the directory said is used after its lifetime.
 4. Expansion always finishes, with everyone in the group at any depth and nobody else.
@@ -73,8 +68,10 @@
   run stops. One that can't write its first line leaves the state as it was.
 - A request is tried up to three times, for up to 30 s each. One page of a list may be up to 1 GiB.
 - A dry run adds nothing to the state, and leaves the stuck changes alone. It only drops the
-  absences of the people that it finds in an answer, even if it then stops, and the accounts that it
+  absences of the people that it finds on a page, even if it then stops, and the accounts that it
   lists as no longer the program's to enable.
+- A page that can't be used, such as a 206 or one with no `groups`, still ends the absences of its
+  `users`. An error's body, or one that isn't whole JSON, lists nobody.
 - A dry run that is killed or can't save, after it has found an absent person and before it has
   finished with the directory, may start every account's count again. If it can't write to the state
   at all, that person's absence stays. One that can't save exits with 3.

@@ -91,8 +91,8 @@ run whose changes all succeed, so it's 4 if the limit would hold an account back
 You can make dry runs between the hourly ones. They start nobody's count, and they leave the dates
 of absences, the order of stuck changes and the accounts that they would enable as they were. But
 what a dry run sees still protects people:
-- If it finds someone whom the last run missed, in any group that it was given, their count starts
-  again. If it's then killed before it has read the rest of the directory, everyone's does.
+- If it finds someone whom the last run missed, on any page of any group that it reads, their count
+  starts again. If it's then killed before it has read the rest of the directory, everyone's does.
 - If it lists an account that the program disabled as enabled, gone or with another user, the
   program will no longer enable that account.
 
@@ -221,7 +221,7 @@ The log:
   needs more than half of the time that a run has for changes may still be cut off in every run.
 - That a dry run logs what the real run after it does, and that it ends the absences of the people
   it finds and keeps the rest. Generated histories are compared with real runs and a plain model.
-  But it overlooks the people in a group whose later page can't be read (see REVIEWS.md).
+  Generated runs list someone on any page, and then fail, hang or are killed.
 - Which user names are one person. Generated spellings go through every rule that compares them.
 - The wording of the log, the exit codes and the default lifetime.
 - The HTTP clients, against scripted servers. The built program is run on 100,000 people in 5,000

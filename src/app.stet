@@ -30,7 +30,8 @@ pub HttpApp is App {
   fn accounts(self) -> App.accounts {
     // An account can be on two pages if the list changes while it's read.
     var by_id = Map<Text, Account>()
-    service.read_pages<Page>(@api, "/accounts", page => {
+    service.read_pages(cursor => {
+      page = service.parse_page<Page>(service.get_page(@api, "/accounts", cursor))
       for account in page.accounts { by_id[account.id] = account }
       page.next
     }) catch e {

@@ -10,10 +10,17 @@ with fake_net, Http = client.new_pool(quiet: true)
 const first_page = `{"users": ["ann"], "groups": ["ops"], "next": "p 2"}`
 const last_page = `{"users": ["bob"], "groups": [], "next": null, "other": 1}`
 
-fn ask(group: Str, replies: [List<Step>]) -> Exchange<Directory.members> {
-  scripted.exchange(replies, () => {
-    with Directory = HttpDirectory { api: scripted.api() } { Directory.members(group) }
-  })
+type Outcome = found(Members) | missing | failed(error.Error)
+
+fn read_from(api: web.Client, group: Str) -> Outcome {
+  with Directory = HttpDirectory { api } {
+    members = read_members(group) catch e { return :failed(e) }
+    :found(members else return :missing)
+  }
+}
+
+fn ask(group: Str, replies: [List<Step>]) -> Exchange<Outcome> {
+  scripted.exchange(replies, () => read_from(scripted.api(), group))
 }
 
 test "pages are joined, and a busy directory is asked again" {
@@ -42,7 +49,7 @@ test "only a 404 or a 410 means that there's no such group" {
 test "a directory that can't be reached doesn't mean that the group is missing" {
   Net.connect.answer_next(:refused(each(NotConnected.all)))
   api = web.Client { site: web.site("http://peer:80") }
-  with Directory = HttpDirectory { api } { expect Directory.members("eng") is :failed(_) }
+  expect read_from(api, "eng") is :failed(_)
 }
 
 test "an answer that is plainly partial is a failure" {

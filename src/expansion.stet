@@ -158,29 +158,23 @@ fn look_up(group: Str, edit cache: Cache) -> Answer {
 // Asks the directory, and keeps its answer.
 fn fetch(group: Str, edit cache: Cache) -> Answer {
   // The answer is just what the directory said about this group, and a failure is never one.
-  claim Directory.members.calls.size <= 1
+  claim directory.read_members.calls.size <= 1
   claim if succeeds {
-    last Directory.members(group) returned said and match result.members {
-      some(members) => said is :found(found) and found == members
-      none => said is :missing
+    last directory.read_members(group) returned said and match result.members {
+      some(members) => said is some(found) and found == members
+      none => said is none
     }
   }
 
   // It expires one lifetime after a reading of the clock from before the directory was asked.
-  claim before read_clock { Directory.members never called }
+  claim before read_clock { Directory.page never called }
   claim if succeeds {
     last read_clock returned asked_at and result.expires == asked_at + (old cache).lifetime
   }
 
   now = read_clock()
-  match Directory.members(group) {
-    :found(members) => cache.keep(group, members, asked_at: now)
-    :missing => cache.keep(group, none, asked_at: now)
-    :failed(reason) => fail Failure.unreadable(group, reason)
-    :timed_out | :canceled | :malformed => {
-      fail Failure.unreadable(group, error.other("there was no answer"))
-    }
-  }
+  members = directory.read_members(group) catch reason { fail Failure.unreadable(group, reason) }
+  cache.keep(group, members, asked_at: now)
 }
 
 // ## Terms for the claims

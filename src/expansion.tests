@@ -1,5 +1,6 @@
 import sim
 import unix { FakeProcess, Process }
+import ./directory { Page }
 import ./fakes { FakeDirectory, Slow }
 
 with Process = FakeProcess.new()
@@ -19,7 +20,7 @@ test "a shared subgroup is fetched once, and its age carries over" {
   _ = tasks.sleep(4m)
   ops = expand("ops", edit cache)
   expect eng.users.keys() == ["ann", "cy"] and ops.users.keys() == ["bob", "cy"]
-  expect Directory.members.calls.map(call => call.args.group) == ["eng", "oncall", "ops"]
+  expect Directory.page.calls.map(call => call.args.group) == ["eng", "oncall", "ops"]
   expect ops.expires == read_clock() + 1m
 }
 
@@ -50,8 +51,8 @@ test "a missing subgroup is empty, but a missing group can't be expanded" {
 
 test "a subgroup that can't be read isn't taken as empty, and isn't kept" {
   var cache = Cache.new(5m)
-  Directory.members.answer_next(:found(Members { groups: ["oncall"] }))
-  Directory.members.answer_next(each(:failed(error.other("down")), :timed_out, :malformed))
+  Directory.page.answer_next(:found(Page { members: Members { groups: ["oncall"] } }))
+  Directory.page.answer_next(each(:failed(error.other("down"), []), :timed_out, :malformed))
   expect expand("eng", edit cache) fails :unreadable("oncall", _)
   expect expand("eng", edit cache).users.keys() == ["cy"]
 }
@@ -59,9 +60,9 @@ test "a subgroup that can't be read isn't taken as empty, and isn't kept" {
 type EndlessDirectory {}
 
 EndlessDirectory is Directory {
-  fn members(self, group: Str) -> Directory.members {
+  fn page(self, group: Str, _cursor: Text?) -> Directory.page {
     _ = tasks.sleep(1s)
-    :found(Members { groups: ["{group}+"] })
+    :found(Page { members: Members { groups: ["{group}+"] } })
   }
 }
 

@@ -1,13 +1,13 @@
 // Providers that tests use in place of the real servers.
 import tasks
 import ./app { Account, App }
-import ./directory { Directory, Members }
+import ./directory { Directory, Members, Page }
 
 pub shared data FakeDirectory { groups: Map<Text, Members> = Map() }
 
 pub FakeDirectory is Directory {
-  fn members(self, group: Str) -> Directory.members {
-    :found(@groups.get(group) else return :missing)
+  fn page(self, group: Str, _cursor: Text?) -> Directory.page {
+    :found(Page { members: @groups.get(group) else return :missing })
   }
 }
 
@@ -38,9 +38,9 @@ pub FakeApp is App {
 pub data Slow { delay: Duration }
 
 pub Slow is Directory {
-  fn members(self, group: Str) -> Directory.members {
+  fn page(self, group: Str, cursor: Text?) -> Directory.page {
     _ = tasks.sleep(@delay)
-    Directory.members(group)
+    Directory.page(group, cursor)
   }
 }
 

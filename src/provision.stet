@@ -194,7 +194,7 @@ pub fn run(groups: Groups, policy: Policy, state_folder: Path, edit log: RunLog)
   }
 
   // The last run's absences are off the disk before this one can learn that they have ended.
-  claim before Directory.members(_) { state.State.take_absences returned _ }
+  claim before Directory.page(_, _) { state.State.take_absences returned _ }
 
   // Each change is logged just before it's sent.
   claim before App.disable(account) {

@@ -1,7 +1,7 @@
 import sim
 import system { FakeDisk, FakeStdout }
 import unix { FakeProcess, Process }
-import ./directory { Members }
+import ./directory { Members, Page }
 import ./fakes { FakeApp, FakeDirectory, Slow }
 
 with Directory = FakeDirectory {}, App = FakeApp {}, Process = FakeProcess.new()
@@ -55,7 +55,7 @@ test "missing accounts are created, and each cycle is logged once" {
     "created bob",
   ]
   expect enabled_users() == ["ANN", "bob"]
-  expect Directory.members.calls.size == 3
+  expect Directory.page.calls.size == 3
 }
 
 test "an account is created with the directory's spelling" {
@@ -215,8 +215,8 @@ test "an observation that outlasts the lifetime counts against nobody" {
 data Dozing { time: Duration }
 
 Dozing is Directory {
-  fn members(self, group: Str) -> Directory.members {
-    answer = Directory.members(group)
+  fn page(self, group: Str, cursor: Text?) -> Directory.page {
+    answer = Directory.page(group, cursor)
     Process.time_asleep += @time
     answer
   }
@@ -519,10 +519,10 @@ fn play(visit: Visit, is_dry_run: Bool = false) -> Bool {
   set_group("ops", visit.ops.map(person => person.name), ["eng"])
   match visit.trouble {
     none => {}
-    some(:directory_down) => Directory.members.answer_next(:timed_out)
+    some(:directory_down) => Directory.page.answer_next(:timed_out)
     some(:subgroup_down) => {
-      Directory.members.answer_next(:found(Directory.groups["eng"]))
-      Directory.members.answer_next(:failed(error.other("down")))
+      Directory.page.answer_next(:found(Page { members: Directory.groups["eng"] }))
+      Directory.page.answer_next(:failed(error.other("down"), []))
     }
     some(:app_down) => App.accounts.answer_next(:malformed)
   }
@@ -539,9 +539,9 @@ fn was_freshly_absent(user: Str, runs_back: Int) -> Bool {
   at = starts.size - runs_back
   start = starts.get(at) else return false
   end = starts.get(at + 1) else Int.max_value()
-  fetched = Directory.members.calls.filter(call => start < call.start_index < end)
+  fetched = Directory.page.calls.filter(call => start < call.start_index < end)
   fetched.map(call => call.args.group) == ["eng", "ops"]
-    and fetched.all(call => call.result is some(:found(members)) and not members.users.has(user))
+    and fetched.all(call => call.result is some(:found(page)) and not page.members.users.has(user))
 }
 
 test "two fresh observations of absence come before every disabling" (history: List<Visit>) {
@@ -843,7 +843,7 @@ test "the order of changes agrees with a plain model" (history: List<Hour>) {
 
     set_group("eng", eng)
     if hour.trouble is :directory_down {
-      Directory.members.answer_next(:timed_out)
+      Directory.page.answer_next(:timed_out)
       expect run_after(1h) fails expansion.Failure.unreadable("eng", _)
       model.absent_before.clear()
       continue

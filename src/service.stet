@@ -10,24 +10,23 @@ pub fn with_retries(api: web.Client) -> web.Client {
   web.Client { ..api, timeout: 30s, retry: web.Retry { max_attempts: 3 } }
 }
 
-// Reads every page of a list. `add` takes a page's items, and returns the cursor of the next page,
-// which is none or empty after the last. Only a 404 or a 410 for the first page fails as
-// `:missing`.
-pub fn read_pages<Page: Json + Owned>(api: web.Client, path: Url, add: fn(take Page) -> Text?) {
-  var next = add(read_page<Page>(api, path)), used = Set<Text>()
+// Goes through every page of a list. `read_page` takes a page's cursor, which is none for the
+// first, and returns that of the next, which is none or empty after the last.
+pub fn read_pages(read_page: fn(Text?) -> Text? fails error.Error) {
+  var next = read_page(none), used = Set<Text>()
   while next is some(cursor) and not cursor.is_empty() {
     if not used.add(cursor) { fail error.other("its pages go round in a circle") }
-    page = read_page<Page>(api, path.add_query_param("cursor", cursor)) catch e {
-      fail error.other("page {used.size + 1}: {e}")
-    }
-
-    next = add(page)
+    next = read_page(cursor) catch e { fail error.other("page {used.size + 1}: {e}") }
   }
 }
 
-fn read_page<Page: Json + Owned>(api: web.Client, path: Url) -> Page {
-  response = api.request(path, web.Request { max_body: max_page_bytes, decompress: true })
+// Fails as `:missing` for a 404 or a 410.
+pub fn get_page(api: web.Client, path: Url, cursor: Text?) -> web.Response {
+  url = if cursor is some(text) { path.add_query_param("cursor", text) } else { path }
+  api.request(url, web.Request { max_body: max_page_bytes, decompress: true })
+}
 
+pub fn parse_page<Page: Json + Owned>(response: web.Response) -> Page {
   // A 206, for one, admits that the list isn't whole.
   if response.status != 200 {
     fail error.other("it answered {response.status} and not 200")

@@ -20,7 +20,8 @@ table Next | field: Str       | query: Str? {
 // Returns the numbers of the pages, or none if the list can't be read.
 fn read_numbers() -> List<Int>? {
   var numbers = List<Int>()
-  read_pages<NumberedPage>(scripted.api(), "/list", page => {
+  read_pages(cursor => {
+    page = parse_page<NumberedPage>(get_page(scripted.api(), "/list", cursor))
     numbers.push(page.number)
     page.next
   }) catch _ {

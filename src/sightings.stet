@@ -8,7 +8,8 @@ import ./names { name_key }
 import ./state { State }
 import ./verdicts { Absences }
 
-// Passes the directory's answers on, and looks in them for the people who were absent.
+// Passes the directory's pages on, and looks in each for the people who were absent. It can't wait
+// for a whole group, since the next page may never come.
 pub type Lookout {
   folder: State,
   // The `name_key` of each absent user who hasn't been found.
@@ -22,10 +23,12 @@ pub fn Lookout.new(take folder: State, earlier: Absences) -> Lookout {
 }
 
 pub Lookout is Directory {
-  fn members(edit self, group: Str) -> Directory.members {
-    answer = Directory.members(group)
-    if answer is :found(members) {
-      for user in members.users { @notice(user) }
+  fn page(edit self, group: Str, cursor: Text?) -> Directory.page {
+    answer = Directory.page(group, cursor)
+    match answer {
+      :found(page) => for user in page.members.users { @notice(user) }
+      :failed(_, listed) => for user in listed { @notice(user) }
+      :missing | :timed_out | :canceled | :malformed => {}
     }
 
     answer
@@ -36,7 +39,7 @@ fn Lookout.notice(edit self, user: Str) {
   if not @missing.swap_remove(name_key(user)) or @has_found { return }
   @has_found = true
 
-  // Saving after each answer would be too slow when thousands are back, so all are erased until
+  // Saving after each page would be too slow when thousands are back, so all are erased until
   // the end. If that fails, `finish` tries the disk again, and reports its failure.
   @folder.remove_absences() catch _ {}
 }
