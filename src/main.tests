@@ -1173,6 +1173,66 @@ test "a dry run that can't end an absence says so, and exits with 3" {
   })
 }
 
+// ## Answers from a cache
+
+fn aged(take response: FakeResponse, age: Str) -> FakeResponse {
+  response.headers.push(("Age", age))
+  response
+}
+
+// Makes a real run and a dry one, and checks that each stops and gives this reason.
+fn expect_unreadable(arguments: Str, group: Str, reason: Str) {
+  since = checkpoint()
+  for mode in ["", "--dry-run "] {
+    run = run_command("--state state {mode}{arguments}")
+    last_line = run.stdout.lines().last() else panic("there's no log")
+    expect run.exit_code == 3
+    expect last_line.starts_with(
+      "run stopped with no account changed: can't read the group {group}: "
+    )
+    expect last_line.contains(reason)
+  }
+
+  expect since.outgoing_calls("POST").is_empty() and since.outgoing_calls("PATCH").is_empty()
+}
+
+test "an answer that is a lifetime old can't be read, on whichever page" {
+  with_servers(() => {
+    set_up(eng: [], accounts: ["ann", "bob"], hanging: [])
+    (age, at) = (each("7200", "600"), each(0, 1))
+    var pages: List<FakeResponse> = [page_of(["ann"], next: 1), page_of(["di"])]
+    pages[at] = aged(pages[at], age)
+    Peers.pages["eng"] = pages
+    expect_unreadable("eng", "eng", "Age is {age} s")
+  })
+}
+
+test "an Age that is under the lifetime, or isn't a whole number, is ignored" {
+  with_servers(() => {
+    set_up(eng: [], accounts: ["ann", "bob"], hanging: [])
+    age = each("599", "0", "soon", "", "7200.5", "-7200", "+7200", "7200s")
+    Peers.pages["eng"] = [aged(page_of(["ann", "di"]), age)]
+    expect_run(next_hour(), 0, [held_first("bob"), "created di"])
+  })
+}
+
+test "a subgroup's old 404 isn't taken as empty" {
+  with_servers(() => {
+    Peers.pages["ops"] = [aged(FakeResponse { status: 404 }, "7200")]
+    expect_unreadable("eng", "ops", "Age is 7200 s")
+  })
+}
+
+test "every request to the directory asks for no cached answer" {
+  with_servers(() => {
+    Peers.pages["ops"] = [page_of(["bob"], next: 1), FakeResponse { status: 503 }]
+    since = checkpoint()
+    expect next_hour().exit_code == 3
+    expect since.outgoing_calls("GET /members").map(call => call.header("cache-control"))
+      == List.filled(5, Text("no-cache"))
+  })
+}
+
 // ## User names
 
 test "Turkish names match in any case, and other accents tell names apart" {
