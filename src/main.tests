@@ -1223,6 +1223,68 @@ test "a subgroup's old 404 isn't taken as empty" {
   })
 }
 
+type LifetimeMs = Int where 1000 <= it <= 3_000_000
+
+table Status | code: Int {
+  ok         | 200
+  partial    | 206
+  not_found  | 404
+  gone       | 410
+  broken     | 500
+}
+
+// One of the directory's answers, in a run that has a change of each kind to make.
+data Cached {
+  lifetime_ms: LifetimeMs,
+  // How many seconds its Age is beyond the least that is too old. With none, it has 30 digits.
+  excess: u32?,
+  status: Status,
+  is_subgroup: Bool,
+  is_later_page: Bool,
+  has_second_age: Bool,
+}
+
+test "no answer that is a lifetime old leads to a change or an absence" (cached: Cached) {
+  with_servers(() => {
+    have_disabled(["ed"])
+    Peers.accounts.push(account_of("bob"))
+    _ = next_hour()
+    wait(1h)
+
+    least = cached.lifetime_ms.ceil_div(1000)
+    age = if cached.excess is some(excess) { "{least + excess}" } else { "9".repeat(30) }
+    var old_page = FakeResponse { ..page_of(["di", "ed"]), status: cached.status.code }
+    if cached.has_second_age { old_page = aged(old_page, "0") }
+    var pages: List<FakeResponse> = if cached.is_later_page { [page_of([], next: 1)] } else { [] }
+    pages.push(aged(old_page, age))
+
+    group = if cached.is_subgroup { "ops" } else { "eng" }
+    Peers.groups["eng"] = Members { users: ["di", "ed"], groups: ["ops"] }
+    Peers.pages[group] = pages
+    expect_unreadable("--lifetime {cached.lifetime_ms}ms eng", group, "Age is {age} s")
+
+    // A second younger, it counts, and nobody has been absent before.
+    Peers.pages[group] = [aged(page_of(["di", "ed"]), "{least - 1}")]
+    expect_run(next_hour("--lifetime {cached.lifetime_ms}ms eng"), 0, [
+      held_first("ann"),
+      held_first("bob"),
+      "enabled ed",
+      "created di",
+    ])
+  })
+}
+
+test "an old answer still ends the absence of someone that a dry run finds in it" {
+  with_servers(() => {
+    miss_two_and_get_bob_back()
+    Peers.pages["eng"] = [aged(page_of(["ann", "bob"]), "600")]
+    expect run_command("--state state --dry-run eng").exit_code == 3
+
+    Peers.pages["eng"] = [page_of(["ann"])]
+    expect_run(next_hour(), 0, [held_first("bob"), "disabled cy"])
+  })
+}
+
 test "every request to the directory asks for no cached answer" {
   with_servers(() => {
     Peers.pages["ops"] = [page_of(["bob"], next: 1), FakeResponse { status: 503 }]
