@@ -1,11 +1,17 @@
 # Notes
 
+## Open questions
+- Should an answer whose `Age` is a lifetime or more end the absences of the people that it lists to
+  a dry run? Rule 3 says not to use it, but the directory may have listed them since their absence,
+  and then rule 1 protects them. For now it does end them, since that can only put off a disabling.
+
 ## Rules that must always hold
 1. Nobody loses their account until two runs in a row have read the whole directory afresh and not
    found them. A run that finds them in between, on any page of any group, breaks the row. That
    includes a dry run, whichever groups it was given.
 2. Nobody loses their account while a current expansion of any group includes them.
-3. Nothing that the directory said is used after its lifetime.
+3. Nothing that the directory said is used after its lifetime. An answer whose `Age` is a lifetime
+   or more never counts as an absence, or leads to a change.
 4. Expansion always finishes, with everyone in the group at any depth and nobody else.
 5. Every group that is in a cycle is named in the log.
 6. Only people in the chosen groups get an account.
@@ -30,6 +36,8 @@
 - The time between runs goes by the machine's date, so setting that forward shortens it.
 - If any group or subgroup can't be read, the run changes nothing. A chosen group that doesn't exist
   counts as unreadable, but a subgroup that doesn't exist is logged and taken as empty.
+- An answer with several `Age` headers is too old if any of them is. If a request is tried again,
+  only the last try's `Age` counts.
 - A group that takes longer than the lifetime to expand counts as unreadable, and so does a list of
   accounts that takes that long to read.
 - If any of a run's expansions has expired by the time that the last is done, nobody counts as absent.

@@ -126,13 +126,18 @@ raise the limit for one run if you don't want to wait.
   have to be enabled by hand, as do any that an earlier version of the program disabled.
 - An account that is renamed during a run goes by the user that it had when it was listed. So one
   that is due to be disabled still is, even if it has just been given to someone entitled.
+- A cache in front of the directory goes unnoticed if it ignores `no-cache` and sends no `Age`. An
+  `Age` that is under the lifetime, or isn't a whole number, is ignored. So an answer may be up to
+  two lifetimes old when it's used, and one that a cache gives to two runs may count twice.
 - User names that differ only in case are one person, and by Unicode's rules so are names such as
   `weiß` and `weiss`. The program can't know a name's language, so i, I, ı and İ are one letter, and
   `yilmaz` and `yılmaz` are one person too. If they are really two people, the one who leaves keeps
   their account, the one who joins gets none, and the log says nothing.
 
 ## What it asks of the servers
-Each request has its server's token, as `Authorization: Bearer`.
+Each request has its server's token, as `Authorization: Bearer`. Those to the directory also have
+`Cache-Control: no-cache`. If an answer, even a 404, still has an `Age` of the lifetime or more, its
+group can't be read, so the run stops and logs that age.
 
 | Server | Request | Answer |
 |-|-|-|
@@ -222,6 +227,8 @@ The log:
 - That a dry run logs what the real run after it does, and that it ends the absences of the people
   it finds and keeps the rest. Generated histories are compared with real runs and a plain model.
   Generated runs list someone on any page, and then fail, hang or are killed.
+- That an answer whose `Age` is a lifetime or more stops the run. Generated ages, statuses and pages
+  are tried.
 - Which user names are one person. Generated spellings go through every rule that compares them.
 - The wording of the log, the exit codes and the default lifetime.
 - The HTTP clients, against scripted servers. The built program is run on 100,000 people in 5,000

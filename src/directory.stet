@@ -40,11 +40,12 @@ pub fn read_members(group: Str) -> Members? {
   if is_missing { none } else { members }
 }
 
-pub type HttpDirectory { api: web.Client }
+// It refuses an answer that a cache has held for `lifetime` or longer.
+pub type HttpDirectory { api: web.Client, lifetime: Duration }
 
-pub fn HttpDirectory.from_env() -> HttpDirectory {
+pub fn HttpDirectory.from_env(lifetime: Duration) -> HttpDirectory {
   api = web.from_env(url: "DIRECTORY_URL", bearer: "DIRECTORY_TOKEN")
-  HttpDirectory { api: service.with_retries(api) }
+  HttpDirectory { api: service.with_retries(api), lifetime }
 }
 
 // The lists have no defaults, so that some other JSON can't pass for an empty group.
@@ -53,11 +54,25 @@ data Listed is Json { users: List<Text> }
 
 pub HttpDirectory is Directory {
   fn page(self, group: Str, cursor: Text?) -> Directory.page {
-    // The name goes in the query, since a path can't hold every name.
-    response = service.get_page(@api, "/members?group={group}", cursor) catch e {
-      return if e.cause is :missing and cursor is none { :missing } else { :failed(e, []) }
+    // With `truncate_body`, a 404 whose body breaks off still shows its Age.
+    call = web.Request {
+      ..service.page_request(),
+      headers: [("cache-control", "no-cache")],
+      truncate_body: true,
     }
 
+    // The name goes in the query, since a path can't hold every name.
+    sent = @api.send(service.page_url("/members?group={group}", cursor), call)
+    if sent is :response(answer) {
+      if answer.headers.all("age").first_where(age => is_too_old(age, @lifetime)) is some(age) {
+        reason = error.other("its answer's Age is {age} s, which is the lifetime or more")
+        return :failed(reason, listed_users(answer))
+      }
+
+      if answer.status is 404 | 410 and cursor is none { return :missing }
+    }
+
+    response = sent.require_success(call) catch e { return :failed(e, []) }
     Body { users, groups, next } = service.parse_page<Body>(response) catch e {
       return :failed(e, listed_users(response))
     }
@@ -66,7 +81,15 @@ pub HttpDirectory is Directory {
   }
 }
 
+// Whether an Age header has a whole number of seconds, which is the lifetime or more.
+fn is_too_old(age: Str, lifetime: Duration) -> Bool {
+  if age.is_empty() or not age.bytes.all(byte => byte.is_digit()) { return false }
+  seconds = age.to_int() else return true  // It's too large for an Int.
+  Duration.from_seconds(seconds) >= lifetime
+}
+
 // The users that can be made out in a page that can't be used.
 fn listed_users(response: web.Response) -> List<Text> {
+  if not response.ok() { return [] }
   (response.parse_json<Listed>().users) catch _ { [] }
 }

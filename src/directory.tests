@@ -13,7 +13,7 @@ const last_page = `{"users": ["bob"], "groups": [], "next": null, "other": 1}`
 type Outcome = found(Members) | missing | failed(error.Error)
 
 fn read_from(api: web.Client, group: Str) -> Outcome {
-  with Directory = HttpDirectory { api } {
+  with Directory = HttpDirectory { api, lifetime: 10m } {
     members = read_members(group) catch e { return :failed(e) }
     :found(members else return :missing)
   }
@@ -68,6 +68,13 @@ test "an answer that breaks off is a failure" {
   start = test_peers.send(10, "HTTP/1.1 200 OK\r\ncontent-length: 999\r\n\r\n{last_page}")
   cut_off: List<Step> = [start, Step { action: :close }]
   expect ask("eng", [cut_off, cut_off, cut_off]).result is :failed(_)
+}
+
+test "a 404 whose body breaks off still goes by its Age" {
+  (age, is_refused) = each(("599", false), ("600", true))
+  start = test_peers.send(10, "HTTP/1.1 404 Not Found\r\nage: {age}\r\ncontent-length: 9\r\n\r\nno")
+  outcome = ask("eng", [[start, Step { action: :close }]]).result
+  expect if is_refused { outcome is :failed(_) } else { outcome is :missing }
 }
 
 test "pages that lead back to themselves are a failure" {

@@ -74,7 +74,10 @@ const exit_over_limit: u8 = 4
 
 fn main() -> u8 {
   options = cli.read<Options>("provisioner") catch e { return cli.report(e) }
-  (directory_client, app_client) = (HttpDirectory.from_env(), HttpApp.from_env()) catch e {
+  (directory_client, app_client) = (
+    HttpDirectory.from_env(options.lifetime),
+    HttpApp.from_env(),
+  ) catch e {
     return io.report(exit_bad_setting, "provisioner: {e}")
   }
 

@@ -20,10 +20,14 @@ pub fn read_pages(read_page: fn(Text?) -> Text? fails error.Error) {
   }
 }
 
-// Fails as `:missing` for a 404 or a 410.
+pub fn page_url(path: Url, cursor: Text?) -> Url {
+  if cursor is some(text) { path.add_query_param("cursor", text) } else { path }
+}
+
+pub fn page_request() -> web.Request { web.Request { max_body: max_page_bytes, decompress: true } }
+
 pub fn get_page(api: web.Client, path: Url, cursor: Text?) -> web.Response {
-  url = if cursor is some(text) { path.add_query_param("cursor", text) } else { path }
-  api.request(url, web.Request { max_body: max_page_bytes, decompress: true })
+  api.request(page_url(path, cursor), page_request())
 }
 
 pub fn parse_page<Page: Json + Owned>(response: web.Response) -> Page {
