@@ -1,4 +1,5 @@
 // These tests run the real main against fakes of both servers, on a simulated machine.
+import file_details
 import json
 import tasks
 import server/scenarios {
@@ -1146,6 +1147,32 @@ test "nobody is disabled whom any page of any run listed between their absences"
     log = events(next_hour())
     expect log.has(held_first("bob"))
     if sighting.is_dry_run and sighting.sequel is not :kill { expect log.has("disabled cy") }
+  })
+}
+
+// Gives a state file to the hourly runs' user, who keeps it private.
+fn make_private(file: Path) {
+  main_host().run_function(() => {
+    file_details.chown(file, 1234, 5678)
+    file_details.chmod(file, 0o600)
+  })
+}
+
+fn is_private(file: Path) -> Bool {
+  details = main_host().run_function(() => file_details.metadata(file, follow: true))
+  details is some(found) and (found.user, found.group, found.mode) == (1234, 5678, 0o600)
+}
+
+test "a dry run that ends an absence keeps the file's owner, group and mode" {
+  with_servers(() => {
+    miss_two_and_get_bob_back()
+    make_private("state/absences.json")
+    (groups, exit_code) = each(("eng", 0), ("eng nope", 3))
+    expect run_command("--state state --dry-run {groups}").exit_code == exit_code
+    expect is_private("state/absences.json")
+
+    Peers.groups["eng"].users = ["ann"]
+    expect_run(next_hour(), 0, [held_first("bob"), "disabled cy"])
   })
 }
 
