@@ -1,3 +1,5 @@
+import file_details
+import io
 import sim
 import system { FakeDisk, FakeStdout }
 import unix { FakeProcess, Process }
@@ -981,4 +983,55 @@ test "every rule knows a person, however their name is spelled each time" (name:
 
   set_group("eng", [spell(name)])
   expect respelled_run(name) == ["about", "enabled"]
+}
+
+// ## The state folder's permissions
+
+const state_files: List<Text> = ["absences.json", "disabled.json", "stuck.json"]
+
+fn permissions(name: Str) -> (Int, Int, Int) {
+  details = file_details.metadata("state/{name}", follow: true) else panic("{name} is missing")
+  (details.user, details.group, details.mode)
+}
+
+type DiskTrouble = sound | full | one_failure | failures | power_cut
+
+test "whatever a run meets, the state's files keep their owner, group and mode" {
+  // The run has an absence to end, an account to forget and a stuck change to drop.
+  disable_everyone(["ann"])
+  App.rows.extend(["bob", "cy"].map(user => Account { id: "id-{user}", user, is_enabled: true }))
+  set_group("eng", ["di"])
+  App.create.answer_next(:timed_out)
+  _ = run_after(1h)
+  App.rows[0].is_enabled = true
+  set_group("eng", ["ann", "bob"])
+  for name in state_files {
+    file_details.chown("state/{name}", 1234, 5678)
+    file_details.chmod("state/{name}", 0o640)
+  }
+
+  if each(false, true) { App.rows[0].is_enabled = false }  // Then the absences are saved first.
+  match each(DiskTrouble.all) {
+    :sound => {}
+    :full => Fs.free_bytes = 0
+    :one_failure => Fs.failing_changes = [each(0..30)]
+    :failures => Fs.failing_changes = [each(0..30)] + List.filled(each(1, 30), 0)
+    :power_cut => Disk.power_loss_after = each(0..30)
+  }
+
+  groups: Groups = each<List<Text>>(["eng"], ["eng", "typo"])
+  _ = (if each(false, true) { preview_now(groups) } else { run_after(1h, groups) }) catch _ { [] }
+
+  Fs.failing_changes = []
+  Fs.free_bytes = 1 << 20
+  Disk.power_loss_after = -1
+  Disk.restart(0)
+
+  // An unfinished save's file is hidden.
+  for name in io.list_names("state") {
+    if not name.starts_with(".") { expect permissions(name) == (1234, 5678, 0o640) }
+  }
+
+  _ = run_after(1h)
+  for name in state_files { expect permissions(name) == (1234, 5678, 0o640) }
 }
