@@ -83,6 +83,10 @@
 - A dry run that is killed or can't save, after it has found an absent person and before it has
   finished with the directory, may start every account's count again. If it can't write to the state
   at all, that person's absence stays. One that can't save exits with 3.
+- Every run keeps the owner, group and mode of the state's files, unless the system refuses to set
+  them, as when a user other than root saves someone else's file.
+- A dry run that can't save may leave absences.json under the name absences.erased, whose contents
+  never count. The next save of the absences moves it back.
 - A dry run with nothing to drop saves nothing, so it doesn't show whether a real run could save. It
   does create the state folder.
 - A dry run keeps other runs out until it has read the directory, but not while it logs its changes.

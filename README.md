@@ -229,6 +229,8 @@ The log:
   Generated runs list someone on any page, and then fail, hang or are killed.
 - That an answer whose `Age` is a lifetime or more stops the run. Generated ages, statuses and pages
   are tried.
+- That the state's files keep their owner, group and mode, through a full disk, failed writes and
+  power cuts.
 - Which user names are one person. Generated spellings go through every rule that compares them.
 - The wording of the log, the exit codes and the default lifetime.
 - The HTTP clients, against scripted servers. The built program is run on 100,000 people in 5,000

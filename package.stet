@@ -6,3 +6,4 @@ limits src/main.stet
   may edit $--state
   only src/state may use files
   only src/names may use unicode.name_key
+  nobody may use io.remove

@@ -324,7 +324,7 @@ pub fn preview(groups: Groups, policy: Policy, state_folder: Path, edit log: Run
   claim never uses files except [
     files.read,
     state.open,
-    state.State.remove_absences,
+    state.State.erase_absences,
     state.State.save_absences,
     state.State.save_ledger,
   ]

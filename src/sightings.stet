@@ -41,7 +41,7 @@ fn Lookout.notice(edit self, user: Str) {
 
   // Saving after each page would be too slow when thousands are back, so all are erased until
   // the end. If that fails, `finish` tries the disk again, and reports its failure.
-  @folder.remove_absences() catch _ {}
+  @folder.erase_absences() catch _ {}
 }
 
 // Saves the absences that are left, and lets other runs in. Call it even if the run has failed.

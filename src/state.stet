@@ -59,13 +59,21 @@ pub Failure is Shown {
 }
 
 // Other runs are kept out for as long as this value lasts.
-pub type State { absences_file: Path, stuck_file: Path, ledger_file: Path, lock: io.Lock }
+pub type State {
+  absences_file: Path,
+  // Where that file waits if it couldn't be erased in place. Only its owner, group and mode count.
+  erased_file: Path,
+  stuck_file: Path,
+  ledger_file: Path,
+  lock: io.Lock,
+}
 
 pub fn open(folder: Path) -> State {
   {
     io.make_folders(folder)
     State {
       absences_file: "{folder}/absences.json",
+      erased_file: "{folder}/absences.erased",
       stuck_file: "{folder}/stuck.json",
       ledger_file: "{folder}/disabled.json",
       lock: io.lock("{folder}/", wait: 0s),
@@ -96,13 +104,34 @@ pub fn State.read_absences(self) -> Absences? {
   saved.absences
 }
 
-// Unlike a save, this works on a full disk.
-pub fn State.remove_absences(self) {
-  io.remove(@absences_file) catch e { fail Failure.unusable(e) }
+// Unlike a save, this works on a full disk. It never removes the file, since a new one wouldn't
+// have its owner, group and mode.
+pub fn State.erase_absences(self) {
+  @save_absences(Map()) catch _ {
+    @move_absences_aside() catch e { fail Failure.unusable(e) }
+  }
+}
+
+fn State.move_absences_aside(self) {
+  io.rename(@absences_file, @erased_file, durable: false)  // Its contents needn't be synced.
+  io.sync_parent(@erased_file)
+
+  // This makes room for the next save.
+  io.open_to_write(@erased_file, create: false).resize(0)
 }
 
 pub fn State.save_absences(self, absences: Absences) {
-  io.save(@absences_file, json.encode(Saved { absences })) catch e { fail Failure.unusable(e) }
+  contents = json.encode(Saved { absences })
+  {
+    if io.exists(@erased_file) {
+      io.save(@erased_file, contents)
+      io.rename(@erased_file, @absences_file)
+    } else {
+      io.save(@absences_file, contents)
+    }
+  } catch e {
+    fail Failure.unusable(e)
+  }
 }
 
 // Unlike the absences, these stay on the disk, since an old list can only affect the order, and

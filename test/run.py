@@ -118,6 +118,11 @@ def users_in(log, prefix):
     return sorted(line.removeprefix(prefix).split(":")[0] for line in log if line.startswith(prefix))
 
 
+def permissions(path):
+    details = os.stat(path)
+    return details.st_uid, details.st_gid, details.st_mode
+
+
 def changes_sent(result):
     log = result.stdout.splitlines()
     return [line.removeprefix("about to ") for line in log if line.startswith("about to ")]
@@ -209,7 +214,13 @@ assert enabled_users() == sorted(people + leavers)
 
 # Everyone is missed once, and a dry run then finds all but the leavers, a team at a time.
 assert run("nobody").returncode == 0
+os.umask(0o022)
+os.chmod("state/absences.json", 0o600)
+with contextlib.suppress(OSError):  # Only root may give a file away.
+    os.chown("state/absences.json", 1234, 5678)
+private = permissions("state/absences.json")
 assert run("--dry-run", *departments).returncode == 0
+assert permissions("state/absences.json") == private
 with open("state/absences.json") as file:
     absences = json.load(file)["absences"]
 assert sorted(absence["user"] for absence in absences.values()) == sorted(leavers)
