@@ -1380,6 +1380,23 @@ test "a state folder from when ı and İ were letters of their own keeps all tha
   })
 }
 
+test "a blank name in the directory gets no account" {
+  with_servers(() => {
+    set_up(eng: ["ann", "", "   ", "di"], accounts: ["ann"], hanging: [])
+    expect_dry_run("eng", 0, ["would create di"])
+    expect_run(next_hour(), 0, ["created di"])
+    expect enabled_users() == ["ann", "di"]
+  })
+}
+
+test "an account with a blank name is absent like any other" {
+  with_servers(() => {
+    set_up(eng: ["ann", "", "   "], accounts: ["ann", ""], hanging: [])
+    expect_run(next_hour(), 0, [held_first(`""`)])
+    expect_run(next_hour(), 0, [`disabled ""`])
+  })
+}
+
 // ## Failures of the machine and the network
 
 test "whatever fails, a run that saw someone breaks their series of absences" {
