@@ -1397,6 +1397,43 @@ test "an account with a blank name is absent like any other" {
   })
 }
 
+table Space   | text: Str {
+  plain       | " "
+  tab         | "\t"
+  newline     | "\n"
+  no_break    | "\u{a0}"
+  ideographic | "\u{3000}"
+}
+
+fn blank(spaces: [Space]) -> Text { spaces.map(space => space.text).join("") }
+
+test "a blank name never starts, keeps or restores an account, or ends an absence" (
+  listed: List<Space>,
+  in_app: List<Space>,
+  is_in_subgroup: Bool,
+) {
+  with_servers(() => {
+    set_up(eng: ["ann"], accounts: ["ann"], hanging: [])
+    Peers.groups["eng"].groups = ["ops"]
+    Peers.groups["ops"] = Members {}
+    group = if is_in_subgroup { "ops" } else { "eng" }
+    pages: List<FakeResponse> = [page_of(["ann"], next: 1), page_of([blank(listed)])]
+    Peers.pages[group] = pages
+    expect_run(next_hour(), 0, [])
+
+    Peers.accounts.push(Account { id: "7", user: blank(in_app), is_enabled: true })
+    expect next_hour().exit_code == 0
+    for (status, exit_code) in [(206, 3), (200, 0)] {
+      Peers.pages[group][1].status = status
+      expect run_command("--state state --dry-run eng").exit_code == exit_code
+    }
+
+    for _ in 0..2 {
+      expect next_hour().exit_code == 0 and enabled_users() == ["ann"]
+    }
+  })
+}
+
 // ## Failures of the machine and the network
 
 test "whatever fails, a run that saw someone breaks their series of absences" {
