@@ -62,6 +62,8 @@
 - A damaged absences.json, stuck.json or disabled.json stops every run until it's removed.
 - User names match whatever their case, Unicode composition or surrounding spaces, and i, I, ı and İ
   are one letter. Other accents tell names apart. Group names are passed on as they are.
+- A user name from the directory that is empty, or only whitespace such as spaces and tabs, counts
+  as not listed. An account with such a name is absent like any other.
 - Cycles that share a group are logged as one, with the names sorted.
 - One change that fails doesn't stop the others in its run, unless it uses up the lifetime.
 - A change stays stuck through runs that hold it back, for lack of time or any other reason. A run

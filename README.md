@@ -231,7 +231,8 @@ The log:
   are tried.
 - That the state's files keep their owner, group and mode, through a full disk, failed writes and
   power cuts.
-- Which user names are one person. Generated spellings go through every rule that compares them.
+- Which user names are one person, and that a blank one in the directory is nobody. Generated
+  spellings go through every rule that compares them.
 - The wording of the log, the exit codes and the default lifetime.
 - The HTTP clients, against scripted servers. The built program is run on 100,000 people in 5,000
   groups, which takes about two seconds over loopback.

@@ -2,6 +2,7 @@
 import error
 import json { Json }
 import web
+import ./names
 import ./service
 
 // A group's direct members: people by their user names, and other groups by their names.
@@ -77,7 +78,7 @@ pub HttpDirectory is Directory {
       return :failed(e, listed_users(response))
     }
 
-    :found(Page { members: Members { users, groups }, next })
+    :found(Page { members: Members { users: without_blanks(users), groups }, next })
   }
 }
 
@@ -91,5 +92,10 @@ fn is_too_old(age: Str, lifetime: Duration) -> Bool {
 // The users that can be made out in a page that can't be used.
 fn listed_users(response: web.Response) -> List<Text> {
   if not response.ok() { return [] }
-  (response.parse_json<Listed>().users) catch _ { [] }
+  without_blanks(response.parse_json<Listed>().users) catch _ { [] }
+}
+
+fn without_blanks(take users: List<Text>) -> List<Text> {
+  users.retain(user => not names.is_blank(user))
+  users
 }

@@ -1,4 +1,4 @@
-// Says which user names are the same person.
+// Says which user names are the same person, and which are nobody.
 import unicode
 
 const dot_above = '\u{307}'
@@ -10,6 +10,9 @@ pub fn name_key(name: Str) -> Text {
   key = unicode.name_key(name)
   if key.contains("ı") or key.contains("\u{307}") { with_plain_i(key) } else { key }
 }
+
+// A name that is empty, or only spaces, is nobody.
+pub fn is_blank(name: Str) -> Bool { unicode.trim(name).is_empty() }
 
 fn with_plain_i(key: Str) -> Text {
   var plain = "", is_on_i = false
