@@ -389,6 +389,18 @@ test "a misspelled group costs nobody their account" {
   })
 }
 
+test "a chosen group has to exist, even if it was met as a subgroup first" {
+  with_servers(() => {
+    Peers.groups["eng"] = Members { users: ["ann"], groups: ["nope"] }
+    run = next_hour("eng nope")
+    expect run.exit_code == 3
+      and events(run) == [
+        "missing subgroup nope: taken as empty",
+        "run stopped with no account changed: the directory has no group nope",
+      ]
+  })
+}
+
 test "a wrong command line or setting is refused before any call" {
   with_servers(() => {
     since = checkpoint()

@@ -102,10 +102,12 @@ command = [os.environ["PROGRAM"], "--state", "state"]
 environment = {**os.environ, **settings}
 
 
-def run(*arguments, stdout=subprocess.PIPE):
+def run(*arguments, stdout=subprocess.PIPE, timeout=None):
     fetches.clear()
     started = time.monotonic()
-    result = subprocess.run([*command, *arguments], env=environment, stdout=stdout, text=True)
+    result = subprocess.run(
+        [*command, *arguments], env=environment, stdout=stdout, text=True, timeout=timeout
+    )
     print(f"exit code {result.returncode} after {time.monotonic() - started:.1f} s")
     return result
 
@@ -126,6 +128,17 @@ def permissions(path):
 def changes_sent(result):
     log = result.stdout.splitlines()
     return [line.removeprefix("about to ") for line in log if line.startswith("about to ")]
+
+
+# This stands in for an hour's wait.
+def backdate_absences():
+    with open("state/absences.json") as file:
+        saved = json.load(file)
+    an_hour_ago = time.strftime("%Y-%m-%dT%H:%M:%SZ", time.gmtime(time.time() - 3600))
+    for absence in saved["absences"].values():
+        absence["since"] = an_hour_ago
+    with open("state/absences.json", "w") as file:
+        json.dump(saved, file)
 
 
 # Nothing is changed if the log can't be written.
@@ -149,14 +162,7 @@ assert users_in(log, "created ") == sorted(joiners)
 assert users_in(log, "held back ") == sorted(leavers)
 assert enabled_users() == sorted(people + leavers)
 
-# Backdating the absences stands in for an hour's wait.
-with open("state/absences.json") as file:
-    saved = json.load(file)
-an_hour_ago = time.strftime("%Y-%m-%dT%H:%M:%SZ", time.gmtime(time.time() - 3600))
-for absence in saved["absences"].values():
-    absence["since"] = an_hour_ago
-with open("state/absences.json", "w") as file:
-    json.dump(saved, file)
+backdate_absences()
 
 # A dry run whose long preview nobody is reading doesn't keep other runs out.
 groups["nobody"] = ([], [])
@@ -232,3 +238,23 @@ hanging_users.add("bob")
 assert changes_sent(run("--lifetime", "3s", "eng")) == ["create bob"]
 assert changes_sent(run("--lifetime", "3s", "eng")) == ["create cy", "create bob"]
 assert enabled_users() == ["cy"]
+
+# Every team is chosen and holds helpdesk, and then helpdesk comes to hold them all.
+hanging_users.clear()
+staff = [f"first.last{i}@example.com" for i in range(PEOPLE)]
+chosen = [f"t{i}" for i in range(TEAMS)]
+accounts[:] = [{"id": str(i), "user": user, "enabled": True} for i, user in enumerate(staff + ["bob"])]
+groups = {team: (staff[i::TEAMS], ["helpdesk"]) for i, team in enumerate(chosen)}
+groups |= {"helpdesk": ([], []), "staff": ([], chosen)}
+assert users_in(run("--lifetime", "1m", *chosen).stdout.splitlines(), "held back ") == ["bob"]
+
+backdate_absences()
+groups["helpdesk"] = ([], ["staff"])
+tangled = run("--lifetime", "1m", *chosen, timeout=30)
+assert tangled.returncode == 0 and fetches == {group: 1 for group in groups}
+assert tangled.stdout.splitlines()[1:] == [
+    "cycle: " + " ".join(sorted(groups)),
+    "about to disable bob",
+    "disabled bob",
+    "run finished",
+]
