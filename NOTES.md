@@ -40,6 +40,10 @@
   only the last try's `Age` counts.
 - A group that takes longer than the lifetime to expand counts as unreadable, and so does a list of
   accounts that takes that long to read.
+- A run's time grows with the size of the directory, and not with how many chosen groups share each
+  subgroup, as long as it fits in one lifetime.
+- A group that shares a subgroup with an earlier one is expanded once more, with a new lifetime to
+  do it in, if the earlier answers expire while it's being read.
 - If any of a run's expansions has expired by the time that the last is done, nobody counts as absent.
 - There's no limit on the time between two runs in a row.
 - Within the limit on disablings, a partial answer in two runs in a row can't be told from a real

@@ -2,6 +2,7 @@
 import error
 import tasks
 import ./answers { Answer, Cache }
+import ./coverage { Coverage }
 import ./cycles { is_round_trip, names_all }
 import ./directory { Directory, Members }
 import ./timing { read_clock }
@@ -12,8 +13,11 @@ pub data Expansion {
   cycles: List<List<Text>>,
   // Subgroups that the directory lists but doesn't have. They count as empty.
   missing_groups: List<Text>,
-  // When the oldest answer that went into it expires.
+  // When the oldest answer that went into it expires, or any that it may have left out.
   expires: MonotonicTime,
+  // The answers for the groups that it went through, and whether it met a covered group too.
+  answers: Map<Text, Answer>,
+  has_left_out: Bool,
 }
 
 pub type Failure = no_such_group(Text) | unreadable(Text, error.Error) | too_slow(Text)
@@ -30,7 +34,9 @@ pub Failure is Shown {
 
 // Fails unless the directory answers for every subgroup. It gives up after one lifetime, when the
 // result would have expired anyway, so it finishes even if the directory's answers never end.
-pub fn expand(root: Str, edit cache: Cache) -> Expansion {
+//
+// It leaves out the people, subgroups and cycles of the groups that are `covered`.
+pub fn expand(root: Str, covered: Coverage, edit cache: Cache) -> Expansion {
   // It has the people of the group and of every subgroup, and expires with the oldest answer.
   claim if succeeds {
     look_up(root) returned _ and every look_up returned answer {
@@ -62,7 +68,7 @@ pub fn expand(root: Str, edit cache: Cache) -> Expansion {
   }
 
   // It only looks up, and only fetches, groups that an answer has named.
-  claim before look_up(group, _) {
+  claim before look_up(group, _, _) {
     group == root or any look_up returned answer { answer.has_subgroup(group) }
   }
 
@@ -75,20 +81,21 @@ pub fn expand(root: Str, edit cache: Cache) -> Expansion {
   }
 
   // It looks none up twice, so it needs no more lookups than the directory has groups.
-  claim before look_up(group, _) { look_up(group) never called }
+  claim before look_up(group, _, _) { look_up(group) never called }
 
   // Each answer came from the directory, or was in the cache for that same group.
   claim if succeeds { uses_true_answers(old cache, cache) }
 
   tasks.limit_waits(cache.lifetime, () => {
-    expand_without_limit(root, edit cache) catch e {
+    expand_without_limit(root, covered, edit cache) catch e {
       fail if tasks.is_canceled() { Failure.too_slow(root) } else { e }
     }
   })
 }
 
-fn expand_without_limit(root: Str, edit cache: Cache) -> Expansion {
+fn expand_without_limit(root: Str, covered: Coverage, edit cache: Cache) -> Expansion {
   var walk = Walk.new(root), missing_groups = List<Text>(), expires = MonotonicTime.distant_future()
+  var answers = Map<Text, Answer>(), has_left_out = false
   spec var turns = 0
   while walk.next_group() is some(group) {
     // Every turn makes a lookup, so the loop can't spin between them.
@@ -120,7 +127,8 @@ fn expand_without_limit(root: Str, edit cache: Cache) -> Expansion {
     invariant uses_true_answers(old cache, cache)
 
     spec turns += 1
-    answer = look_up(group, edit cache)
+    answer = look_up(group, covered, edit cache)
+    if covered.answers.has(group) { has_left_out = true } else { answers[group] = answer }
     expires = min(expires, answer.expires)
     if answer.members is none {
       // A misspelled name would otherwise cost everyone their account.
@@ -131,10 +139,17 @@ fn expand_without_limit(root: Str, edit cache: Cache) -> Expansion {
     walk.record(answer.members else Frozen.of(Members {}))
   }
 
-  Expansion { users: walk.users(), cycles: walk.cycles(), missing_groups, expires }
+  Expansion {
+    users: walk.users(),
+    cycles: walk.cycles(),
+    missing_groups,
+    expires,
+    answers,
+    has_left_out,
+  }
 }
 
-fn look_up(group: Str, edit cache: Cache) -> Answer {
+fn look_up(group: Str, covered: Coverage, edit cache: Cache) -> Answer {
   // A kept answer is only used if it's still fresh, by a new reading of the clock.
   claim if succeeds and fetch never called { last read_clock returned now and now < result.expires }
 
@@ -152,7 +167,7 @@ fn look_up(group: Str, edit cache: Cache) -> Answer {
     }
   }
 
-  cache.get(group, read_clock()) else fetch(group, edit cache)
+  covered.stand_in(group) else cache.get(group, read_clock()) else fetch(group, edit cache)
 }
 
 // Asks the directory, and keeps its answer.

@@ -13,6 +13,7 @@ import ./names { name_key }
 import ./observation { Observation, Person }
 import ./quotas { Quota }
 import ./run_log { Action, Event, RunLog }
+import ./schedule { Schedule }
 import ./sightings { Lookout }
 import ./state
 import ./timing { read_clock, read_date }
@@ -162,7 +163,7 @@ pub fn run(groups: Groups, policy: Policy, state_folder: Path, edit log: RunLog)
   }
 
   // Only the chosen groups count.
-  claim before expansion.expand(group, _) { groups.has(group) }
+  claim before expansion.expand(group, _, _) { groups.has(group) }
 
   // The same rules hold of what the directory said in this run, whatever the cache and the walks
   // made of it. The claims of `fetch` tie each answer to one call of the directory, and its time.
@@ -453,8 +454,9 @@ fn observe(groups: Groups, lifetime: Duration, edit log: RunLog) -> Observation 
 
   var cache = Cache.new(lifetime), seen = Observation.new(read_date())
   var cycles = Set<List<Text>>(), missing_groups = Set<Text>()
-  for at, group in groups {
-    invariant every done in groups[..at] { expansion.expand(done) returned _ }
+  var schedule = Schedule.new(groups)
+  while schedule.next_group(read_clock()) is some(group) {
+    invariant every done in groups.first_items(schedule.done) { expansion.expand(done) returned _ }
     invariant every expansion.expand returned expanded {
       seen.expires <= expanded.expires
         and every user in expanded.users { seen.people.has(name_key(user)) }
@@ -466,7 +468,9 @@ fn observe(groups: Groups, lifetime: Duration, edit log: RunLog) -> Observation 
       }
     }
 
-    invariant cache.lifetime == lifetime and has_fetched_all(groups[..at]) and matches_answers(seen)
+    invariant cache.lifetime == lifetime
+      and has_fetched_all(groups.first_items(schedule.done))
+      and matches_answers(seen)
     invariant every kept: Text, answer: Answer {
       if cache.holds(kept, answer) { expansion.was_fetched(kept, answer) }
     }
@@ -474,7 +478,8 @@ fn observe(groups: Groups, lifetime: Duration, edit log: RunLog) -> Observation 
     invariant has_logged_cycles() and every cycle in cycles { has_logged_cycle(cycle) }
     invariant has_ended_at(seen.ended)
 
-    expanded = expansion.expand(group, edit cache)
+    expanded = expansion.expand(group, schedule.covered, edit cache)
+    schedule.record(expanded, read_clock())
     seen.add(expanded.users, expanded.expires, ended: read_date())
     for done, cycle in expanded.cycles {
       invariant every known in cycles { has_logged_cycle(known) }
