@@ -83,8 +83,38 @@ pub fn expand(root: Str, covered: Coverage, edit cache: Cache) -> Expansion {
   // It looks none up twice, so it needs no more lookups than the directory has groups.
   claim before look_up(group, _, _) { look_up(group) never called }
 
-  // Each answer came from the directory, or was in the cache for that same group.
-  claim if succeeds { uses_true_answers(old cache, cache) }
+  // Each answer came from the directory, was in the cache for that same group, or stands in for a
+  // covered one.
+  claim if succeeds { uses_true_answers(covered, old cache, cache) }
+
+  // The answers that it returns are the directory's own, and its people are theirs.
+  claim if succeeds {
+    every group, answer in result.answers {
+      was_fetched(group, answer) or (old cache).holds(group, answer)
+    }
+  }
+
+  claim if succeeds {
+    every user in result.users {
+      any _, answer in result.answers { answer.has_user(user) and result.expires <= answer.expires }
+    }
+  }
+
+  // They have all that it fetched, and all that isn't covered.
+  claim if succeeds {
+    every fetch(group) returned answer { identical(result.answers.get(group), some(answer)) }
+  }
+
+  claim if succeeds {
+    every _, answer in result.answers {
+      result.expires <= answer.expires
+        and if answer.members is some(members) {
+          every user in members.users { result.users.has(user) }
+        }
+    }
+  }
+
+  claim if succeeds { covered.is_continued_by(result.answers) }
 
   tasks.limit_waits(cache.lifetime, () => {
     expand_without_limit(root, covered, edit cache) catch e {
@@ -124,8 +154,31 @@ fn expand_without_limit(root: Str, covered: Coverage, edit cache: Cache) -> Expa
       }
     }
 
-    invariant uses_true_answers(old cache, cache)
+    invariant uses_true_answers(covered, old cache, cache)
+    invariant every known, answer in answers {
+      was_fetched(known, answer) or (old cache).holds(known, answer)
+    }
 
+    invariant every known, answer in answers {
+      not covered.answers.has(known)
+        and expires <= answer.expires
+        and if answer.members is some(members) { walk.members.has(members) }
+    }
+
+    invariant every known, _ in answers { walk.groups[..walk.members.size].has(known) }
+    invariant every at in 0..walk.members.size {
+      covered.answers.has(walk.groups[at]) or answers.has(walk.groups[at])
+    }
+
+    invariant every members in walk.members {
+      every user in members.users {
+        any _, answer in answers { answer.has_user(user) }
+      }
+    }
+
+    invariant every fetch(fetched) returned answer { identical(answers.get(fetched), some(answer)) }
+
+    prove not answers.has(group)
     spec turns += 1
     answer = look_up(group, covered, edit cache)
     if covered.answers.has(group) { has_left_out = true } else { answers[group] = answer }
@@ -151,12 +204,20 @@ fn expand_without_limit(root: Str, covered: Coverage, edit cache: Cache) -> Expa
 
 fn look_up(group: Str, covered: Coverage, edit cache: Cache) -> Answer {
   // A kept answer is only used if it's still fresh, by a new reading of the clock.
-  claim if succeeds and fetch never called { last read_clock returned now and now < result.expires }
+  claim if succeeds and fetch never called and not covered.answers.has(group) {
+    last read_clock returned now and now < result.expires
+  }
 
-  // The answer, and all that the cache holds afterward, was either just fetched or already there.
+  // It only has a stand-in for a covered group.
+  claim if succeeds and covered.answers.has(group) {
+    covered.is_stand_in(group, result) and fetch never called
+  }
+
+  // Any other answer, and all that the cache holds afterward, was either just fetched or already
+  // there.
   claim if succeeds {
-    (was_fetched(group, result) or (old cache).holds(group, result))
-      and every fetch returned answer { identical(answer, result) }
+    (covered.answers.has(group) or was_fetched(group, result) or (old cache).holds(group, result))
+      and every fetch(asked) returned answer { asked == group and identical(answer, result) }
   }
 
   claim if succeeds {
@@ -206,10 +267,12 @@ pub spec fn was_fetched(group: Text, answer: Answer) -> Bool {
 }
 
 // Relates the lookups and fetches so far to what the cache held before them, and holds after them.
-spec fn uses_true_answers(before: Cache, after: Cache) -> Bool {
+spec fn uses_true_answers(covered: Coverage, before: Cache, after: Cache) -> Bool {
   after.lifetime == before.lifetime
     and (not any look_up(group) returned answer {
-      not was_fetched(group, answer) and not before.holds(group, answer)
+      not was_fetched(group, answer)
+        and not before.holds(group, answer)
+        and not covered.is_stand_in(group, answer)
     })
     and (not any fetch returned answer {
       not any look_up returned used { identical(used, answer) }

@@ -440,6 +440,20 @@ fn observe(groups: Groups, lifetime: Duration, edit log: RunLog) -> Observation 
   claim if succeeds { has_fetched_all(groups) and matches_answers(result) }
   claim before expansion.fetch(group, _) { is_chosen_or_named(group, groups) }
 
+  claim if succeeds {
+    every expansion.expand returned expanded {
+      result.expires <= expanded.expires
+        and every user in expanded.users { result.people.has(name_key(user)) }
+    }
+  }
+
+  // An expansion only leaves out groups whose answers came in this run, and are still fresh.
+  claim before expansion.expand(_, covered, _) {
+    every group, answer in covered.answers {
+      expansion.was_fetched(group, answer) and last read_clock returned now and now < answer.expires
+    }
+  }
+
   // Its start is read from the clock before the directory is asked anything.
   claim before Observation.new(started) {
     expansion.fetch never called and last read_date returned now and started == now
@@ -456,7 +470,12 @@ fn observe(groups: Groups, lifetime: Duration, edit log: RunLog) -> Observation 
   var cycles = Set<List<Text>>(), missing_groups = Set<Text>()
   var schedule = Schedule.new(groups)
   while schedule.next_group(read_clock()) is some(group) {
-    invariant every done in groups.first_items(schedule.done) { expansion.expand(done) returned _ }
+    invariant schedule.chosen == groups
+    invariant every done in groups[..min(schedule.done, groups.size)] {
+      expansion.expand(done) returned _
+    }
+
+    invariant every kept, answer in schedule.covered.answers { expansion.was_fetched(kept, answer) }
     invariant every expansion.expand returned expanded {
       seen.expires <= expanded.expires
         and every user in expanded.users { seen.people.has(name_key(user)) }
@@ -469,8 +488,8 @@ fn observe(groups: Groups, lifetime: Duration, edit log: RunLog) -> Observation 
     }
 
     invariant cache.lifetime == lifetime
-      and has_fetched_all(groups.first_items(schedule.done))
-      and matches_answers(seen)
+    invariant has_fetched_all(groups[..min(schedule.done, groups.size)])
+    invariant matches_answers(seen)
     invariant every kept: Text, answer: Answer {
       if cache.holds(kept, answer) { expansion.was_fetched(kept, answer) }
     }
@@ -479,6 +498,19 @@ fn observe(groups: Groups, lifetime: Duration, edit log: RunLog) -> Observation 
     invariant has_ended_at(seen.ended)
 
     expanded = expansion.expand(group, schedule.covered, edit cache)
+    prove every kept, answer in expanded.answers { expansion.was_fetched(kept, answer) }
+    prove every _, answer in expanded.answers {
+      if answer.members is some(members) {
+        every subgroup in members.groups { expansion.fetch(subgroup) returned _ }
+      }
+    }
+
+    prove every user in expanded.users {
+      any expansion.fetch returned answer {
+        answer.has_user(user) and expanded.expires <= answer.expires
+      }
+    }
+
     schedule.record(expanded, read_clock())
     seen.add(expanded.users, expanded.expires, ended: read_date())
     for done, cycle in expanded.cycles {
@@ -530,6 +562,15 @@ fn make_changes(
     after RunLog.add returned _ { read_clock returned _ }
   }
 
+  claim before App.enable(account) { not account.is_enabled and accounts.has(account) }
+  claim before App.enable(account) {
+    last RunLog.add(_, event) returned _
+      and event is :about_to(user, :enable)
+      and user == account.user
+  }
+
+  claim if succeeds { has_logged_creations() and has_logged_disablings() }
+  claim if succeeds { has_logged_enablings() }
   claim every id, entry in ledger { (old ledger).get(id) == entry or was_disabled(id, entry) }
 
   jobs = agenda.in_order(agenda.find_jobs(accounts, seen, to_enable), stuck)

@@ -18,6 +18,7 @@ pub type Schedule {
   answers: Map<Text, Answer>,
   has_left_out: Bool,
 }
+  claim every group in @second_round { @chosen.has(group) }
 
 pub fn Schedule.new(take chosen: List<Text>) -> Schedule {
   Schedule {
@@ -32,12 +33,26 @@ pub fn Schedule.new(take chosen: List<Text>) -> Schedule {
 
 // Returns the group to expand, with `covered` left out, or none after the last.
 pub fn Schedule.next_group(edit self, now: MonotonicTime) -> Text? {
+  // Each chosen group has its turn, and no other group does.
+  claim if @done < @chosen.size { result == @chosen[@done] }
+  claim if result is some(group) { @chosen.has(group) }
+  claim @chosen == old @chosen and @done == old @done
+
+  // Nothing is left out after its lifetime.
+  claim @covered.answers.is_empty() or identical(@covered, old @covered) and now < @covered.expires
+
   if now >= @covered.expires { @covered = Coverage.new() }
   @chosen.get(@done) else @second_round.get(@done - @chosen.size)
 }
 
 // Records the expansion of the group that `next_group` returned.
 pub fn Schedule.record(edit self, expanded: Expansion, now: MonotonicTime) {
+  claim @chosen == old @chosen and old @done <= @done <= old @done + 1
+  claim every group, answer in @covered.answers {
+    identical(expanded.answers.get(group), some(answer))
+      or identical((old @covered.answers).get(group), some(answer))
+  }
+
   for group, answer in expanded.answers { @answers[group] = answer }
 
   // What it left out has expired in the meantime, so it gets one more turn with nothing left out.
@@ -61,6 +76,8 @@ fn longest_lasting_first(
   answers: Map<Text, Answer>,
   now: MonotonicTime,
 ) -> List<Text> {
+  claim every group in result { groups.has(group) }
+
   expires = expiry_times(answers)
   groups.filter(group => now < expires[group]).sorted_by(group => now - expires[group])
 }
