@@ -183,10 +183,14 @@ Reading the directory:
 - It's only asked about the chosen groups, and the subgroups that it names.
 - An answer's age counts from when it was asked for, and includes any time that the machine is
   asleep. A kept answer is only reused while it's fresh, for the same group and in the same run.
-- A group's expansion has everyone that the answers put in it, at any depth, and nobody else.
+- The expansions have everyone that the answers put in the chosen groups, at any depth, and nobody
+  else. One only leaves out a group that this run has already gone through, with all that it holds,
+  and whose answers are still fresh as it begins. It then expires no later than they do.
 - An expansion looks up no group twice, so a cycle can't keep it going. Collecting its people and
-  finding its cycles always end. That its requests end is only tested.
+  finding its cycles always end. That its requests end, and that a run makes only so many
+  expansions, is only tested.
 - A run that finishes has logged every cycle in each expansion's answers, with all of its groups.
+  No cycle is split between an expansion and the groups that it leaves out.
 
 The log:
 - Each change is logged before it's sent. It's only logged as made if the app confirmed it, and only
@@ -219,6 +223,9 @@ The log:
   lifetime if a server is slow, or keeps inventing pages or subgroups.
 - That a cycle names no other groups. That's compared with a plain model on every directory of four
   groups, and on generated larger ones.
+- That a run's work grows with the size of the directory, however its groups are shared, and that
+  sharing doesn't shorten anyone's time. Generated directories are compared with a plain model that
+  expands each chosen group by itself.
 - That the changes that are due do get made, and aren't just held back. Generated histories are
   compared with a plain model.
 - Which changes are stuck, the order in which they're tried, and that they never keep another
@@ -235,4 +242,4 @@ The log:
   spellings go through every rule that compares them.
 - The wording of the log, the exit codes and the default lifetime.
 - The HTTP clients, against scripted servers. The built program is run on 100,000 people in 5,000
-  groups, which takes about two seconds over loopback.
+  groups, which takes about two seconds over loopback, even if all are chosen and form one cycle.

@@ -1,10 +1,17 @@
 // The groups that earlier expansions have gone through, and that the next can leave out.
 import ./answers { Answer }
+import ./cycles { is_round_trip }
 import ./directory { Members }
 
 // `expires` is when the oldest of the answers does.
 pub type Coverage { pub readonly answers: Map<Text, Answer>, pub readonly expires: MonotonicTime }
   claim every _, answer in @answers { @expires <= answer.expires }
+  // All that a covered group holds is covered too.
+  claim every _, answer in @answers {
+    if answer.members is some(members) {
+      every subgroup in members.groups { @answers.has(subgroup) }
+    }
+  }
 
 pub fn Coverage.new() -> Coverage {
   Coverage { answers: Map(), expires: MonotonicTime.distant_future() }
@@ -12,14 +19,55 @@ pub fn Coverage.new() -> Coverage {
 
 // Adds the answers of an expansion that left these groups out.
 pub fn Coverage.add(edit self, answers: Map<Text, Answer>) {
+  proved require @is_continued_by(answers)
+  claim every group: Text {
+    @answers.has(group) == (answers.has(group) or (old @answers).has(group))
+  }
+
+  // So no cycle is split between two expansions.
+  claim every path: List<Text> {
+    if is_round_trip(path) and follows(@answers, path) {
+      follows(old @answers, path) or follows(answers, path)
+    }
+  }
+
   claim every group, answer in @answers {
     identical(answers.get(group), some(answer))
       or identical((old @answers).get(group), some(answer))
   }
 
+  spec before = @answers
   for group, answer in answers {
+    invariant every kept, own in before { identical(@answers.get(kept), some(own)) }
+    invariant every kept, own in @answers {
+      before.has(kept) or identical(answers.get(kept), some(own))
+    }
+
     @answers[group] = answer
     @expires = min(@expires, answer.expires)
+  }
+
+  // No link leads from the old groups to the new, so a round trip stays on one side.
+  prove every path: List<Text> {
+    if is_round_trip(path) and follows(@answers, path) {
+      follows(before, path) or follows(answers, path)
+    }
+  } by {
+    prove every i in 1..path.size {
+      if before.has(path[i - 1]) { before.has(path[i]) }
+    }
+
+    cycles.round_trip_is_level(path.map(group => if before.has(group) { 0 } else { 1 }))
+    prove every i in 0..path.size { before.has(path[i]) == before.has(path[0]) }
+    prove every i in 1..path.size {
+      identical(
+        @answers.get(path[i - 1]),
+        if before.has(path[0]) { before.get(path[i - 1]) } else { answers.get(path[i - 1]) },
+      )
+    }
+
+    prove if before.has(path[0]) { follows(before, path) }
+    prove if not before.has(path[0]) { follows(answers, path) }
   }
 }
 
@@ -50,5 +98,12 @@ pub spec fn Coverage.is_continued_by(self, answers: Map<Text, Answer>) -> Bool {
       and if answer.members is some(members) {
         every subgroup in members.groups { answers.has(subgroup) or @answers.has(subgroup) }
       }
+  }
+}
+
+// Whether each group on the path holds the next, according to these answers.
+pub spec fn follows(answers: Map<Text, Answer>, path: [Text]) -> Bool {
+  every i in 1..path.size {
+    answers.get(path[i - 1]) is some(answer) and answer.has_subgroup(path[i])
   }
 }

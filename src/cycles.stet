@@ -153,7 +153,7 @@ fn rank_nodes(size: Size, edges: [(Int, Int)]) -> List<Int> {
 }
 
 // Ranks that never rise, and end where they began, are all the same.
-proof fn round_trip_is_level(ranks: [Int]) {
+pub proof fn round_trip_is_level(ranks: [Int]) {
   require ranks.size > 0 and ranks[0] == ranks[ranks.size - 1]
   require every i in 1..ranks.size { ranks[i] <= ranks[i - 1] }
   claim every rank in ranks { rank == ranks[0] }

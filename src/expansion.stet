@@ -42,9 +42,16 @@ pub fn expand(root: Str, covered: Coverage, edit cache: Cache) -> Expansion {
     look_up(root) returned _ and every look_up returned answer {
       result.expires <= answer.expires
         and if answer.members is some(members) {
-          (every user in members.users { result.users.has(user) })
-            and every subgroup in members.groups { look_up(subgroup) returned _ }
+          every user in members.users { result.users.has(user) }
         }
+    }
+  }
+
+  claim if succeeds {
+    every look_up returned answer {
+      if answer.members is some(members) {
+        every subgroup in members.groups { look_up(subgroup) returned _ }
+      }
     }
   }
 
@@ -64,6 +71,14 @@ pub fn expand(root: Str, covered: Coverage, edit cache: Cache) -> Expansion {
   claim if succeeds {
     every path: List<Text> {
       if is_round_trip(path) and follows_answers(path) { names_all(result.cycles, path) }
+    }
+  }
+
+  claim if succeeds {
+    every path: List<Text> {
+      if is_round_trip(path) and coverage.follows(result.answers, path) {
+        names_all(result.cycles, path)
+      }
     }
   }
 
@@ -165,7 +180,12 @@ fn expand_without_limit(root: Str, covered: Coverage, edit cache: Cache) -> Expa
         and if answer.members is some(members) { walk.members.has(members) }
     }
 
-    invariant every known, _ in answers { walk.groups[..walk.members.size].has(known) }
+    invariant every known, answer in answers {
+      any at in 0..walk.members.size {
+        walk.groups[at] == known and walk.members[at] == (answer.members else Members {})
+      }
+    }
+
     invariant every at in 0..walk.members.size {
       covered.answers.has(walk.groups[at]) or answers.has(walk.groups[at])
     }

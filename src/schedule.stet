@@ -47,6 +47,7 @@ pub fn Schedule.next_group(edit self, now: MonotonicTime) -> Text? {
 
 // Records the expansion of the group that `next_group` returned.
 pub fn Schedule.record(edit self, expanded: Expansion, now: MonotonicTime) {
+  proved require @covered.is_continued_by(expanded.answers)
   claim @chosen == old @chosen and old @done <= @done <= old @done + 1
   claim every group, answer in @covered.answers {
     identical(expanded.answers.get(group), some(answer))
