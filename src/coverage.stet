@@ -53,21 +53,13 @@ pub fn Coverage.add(edit self, answers: Map<Text, Answer>) {
       follows(before, path) or follows(answers, path)
     }
   } by {
-    prove every i in 1..path.size {
-      if before.has(path[i - 1]) { before.has(path[i]) }
-    }
-
     cycles.round_trip_is_level(path.map(group => if before.has(group) { 0 } else { 1 }))
-    prove every i in 0..path.size { before.has(path[i]) == before.has(path[0]) }
     prove every i in 1..path.size {
       identical(
         @answers.get(path[i - 1]),
         if before.has(path[0]) { before.get(path[i - 1]) } else { answers.get(path[i - 1]) },
       )
     }
-
-    prove if before.has(path[0]) { follows(before, path) }
-    prove if not before.has(path[0]) { follows(answers, path) }
   }
 }
 

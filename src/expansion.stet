@@ -212,6 +212,12 @@ fn expand_without_limit(root: Str, covered: Coverage, edit cache: Cache) -> Expa
     walk.record(answer.members else Frozen.of(Members {}))
   }
 
+  // The walk has read every group that it met.
+  prove every group in walk.groups { look_up(group) returned _ }
+  prove every members in walk.members {
+    every subgroup in members.groups { walk.groups.has(subgroup) }
+  }
+
   Expansion {
     users: walk.users(),
     cycles: walk.cycles(),
