@@ -36,5 +36,9 @@ pub fn parse_page<Page: Json + Owned>(response: web.Response) -> Page {
     fail error.other("it answered {response.status} and not 200")
   }
 
+  if response.truncated {
+    fail error.other("the response was too large, at over 1 GiB")
+  }
+
   response.parse_json<Page>()
 }

@@ -243,7 +243,9 @@ assert enabled_users() == ["cy"]
 hanging_users.clear()
 staff = [f"first.last{i}@example.com" for i in range(PEOPLE)]
 chosen = [f"t{i}" for i in range(TEAMS)]
-accounts[:] = [{"id": str(i), "user": user, "enabled": True} for i, user in enumerate(staff + ["bob"])]
+accounts[:] = [
+    {"id": str(i), "user": user, "enabled": True} for i, user in enumerate(staff + ["bob"])
+]
 groups = {team: (staff[i::TEAMS], ["helpdesk"]) for i, team in enumerate(chosen)}
 groups |= {"helpdesk": ([], []), "staff": ([], chosen)}
 assert users_in(run("--lifetime", "1m", *chosen).stdout.splitlines(), "held back ") == ["bob"]
