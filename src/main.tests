@@ -4,7 +4,7 @@ import json
 import tasks
 import server/scenarios {
   Behavior, CommandResult, FakeResponse, PeerRequest, Peers, checkpoint, main_host, peer_address,
-  run_command, set_peer, set_peer_behavior, start_command, wait, write_file,
+  read_file, run_command, set_peer, set_peer_behavior, start_command, wait, write_file,
 }
 import ./app { Account }
 import ./directory { Members }
@@ -401,6 +401,20 @@ test "a chosen group has to exist, even if it was met as a subgroup first" {
   })
 }
 
+test "a missing subgroup's people are held back, then disabled, and enabled when it's back" {
+  with_servers(() => {
+    set_up(eng: ["ann"], accounts: ["ann", "bob"], hanging: [])
+    Peers.groups["eng"].groups = ["ops"]
+    _ = Peers.groups.swap_remove("ops")
+    missing = "missing subgroup ops: taken as empty"
+    expect_run(next_hour(), 0, [missing, held_first("bob")])
+    expect_run(next_hour(), 0, [missing, "disabled bob"])
+
+    Peers.groups["ops"] = Members { users: ["bob"] }
+    expect_run(next_hour(), 0, ["enabled bob"])
+  })
+}
+
 test "a wrong command line or setting is refused before any call" {
   with_servers(() => {
     since = checkpoint()
@@ -441,6 +455,13 @@ test "a refused command line names what is wrong, and prints no log" {
       ("--state state --lifetime 1m t0 t1 t2 helpdesk staff t0", "DIRECTORY_URL"),
       ("--state state --keep Yılmaz", "GROUP"),
       ("--state state --lifetime soon --dry-run eng", "--lifetime"),
+      ("--state state --dryrun eng", "--dry-run"),
+      ("--state state --dry-run=false eng", "--dry-run"),
+      ("--state state eng --keep", "--keep"),
+      ("--state state --max-disable=-1 eng", "--max-disable"),
+      ("--state state --lifetime 10 eng", "--lifetime"),
+      ("--state '' eng", "--state"),
+      ("eng support --state state --lifetime 1h30m --max-disable 0%", "DIRECTORY_URL"),
     )
     run = run_command(arguments)
     expect run.exit_code == 2 and run.stdout == "" and run.stderr.contains(named)
@@ -892,6 +913,56 @@ test "a dry run logs what the real run after it does" {
       "enabled ed",
       "created di",
     ])
+  })
+}
+
+test "a dry run logs stuck changes of each kind in the order in which a real run makes them" {
+  with_servers(() => {
+    have_disabled(["ed"])
+    Peers.accounts.push(account_of("bob"))
+    expect_run(next_hour(), 0, [held_first("bob")])
+
+    Peers.groups["eng"].users = ["ann", "ed", "di"]
+    Peers.refusal = FakeResponse { status: 403 }
+    run = next_hour()
+    expect run.exit_code == 1
+    expect events(run).map(line => Text(line.cut(':').0)) == [
+      "about to disable bob",
+      "failed to disable bob",
+      "about to enable ed",
+      "failed to enable ed",
+      "about to create di",
+      "failed to create di",
+      "run finished",
+    ]
+
+    Peers.refusal = none
+    wait(1h)
+    expect_dry_run("eng", 0, ["would disable bob", "would enable ed", "would create di"])
+    expect_run(next_hour(), 0, ["disabled bob", "enabled ed", "created di"])
+  })
+}
+
+test "a dry run names a damaged file, asks the servers nothing and leaves the file as it is" {
+  with_servers(() => {
+    (name, loss, line) = each<(Text, Text, Text)>(
+      ("absences.json", "start the count again", held_first("bob")),
+      ("stuck.json", "forget which changes are stuck", "disabled bob"),
+      ("disabled.json", "forget which accounts may be enabled", "disabled bob"),
+    )
+    set_up(eng: ["ann"], accounts: ["ann", "bob"], hanging: [])
+    expect_run(next_hour(), 0, [held_first("bob")])
+    write_file("state/{name}", "\{")
+
+    wait(1h)
+    since = checkpoint()
+    run = run_command("--state state --dry-run eng")
+    expect run.exit_code == 3
+    expect run.stdout.contains("changed: {name} is damaged, so remove it to {loss}: ")
+    expect since.outgoing_calls("GET").is_empty() and read_file("state/{name}") == "\{"
+
+    main_host().edit_disk(disk => _ = disk.files.swap_remove("state/{name}"))
+    expect_run(next_hour(), 0, [line])
   })
 }
 
@@ -1355,6 +1426,19 @@ test "--keep spares a Turkish name in another case, and two spellings get one ac
     kept = `held back "Yılmaz": absent, but named by --keep`
     expect_run(next_hour("--keep YILMAZ eng"), 0, [kept, `created "ışık"`])
     expect_run(next_hour("--keep YILMAZ eng"), 0, [kept])
+  })
+}
+
+test "two accounts of one person each count toward the limit, and both are enabled again" {
+  with_servers(() => {
+    set_up(eng: ["ann"], accounts: ["ann", "bob", "Bob"], hanging: [])
+    expect_run(next_hour(), 0, [held_first("bob"), held_first("Bob")])
+    held = [held_over("bob"), held_over("Bob")]
+    expect_run(next_hour("--max-disable 1 eng"), 4, [too_many(2, 1)] + held)
+    expect_run(next_hour("--max-disable 2 eng"), 0, ["disabled bob", "disabled Bob"])
+
+    Peers.groups["eng"].users.push("BOB")
+    expect_run(next_hour(), 0, ["enabled bob", "enabled Bob"])
   })
 }
 
