@@ -11,12 +11,14 @@ import ./directory { Directory, HttpDirectory }
 import ./provision
 import ./quotas { Limit }
 import ./run_log { RunLog }
+import ./saving
+import ./survey { Groups }
 import ./verdicts { Policy }
 
 // Brings the app's accounts into line with the directory's groups. Run it every hour, with
 // DIRECTORY_URL, DIRECTORY_TOKEN, APP_URL and APP_TOKEN set.
 data Options {
-  groups: provision.Groups,  // the groups whose people get an account
+  groups: Groups,  // the groups whose people get an account
   state: cli.File,  // where a run leaves what it found for the next, one folder for each app
   lifetime: Lifetime = 10m,  // how long an answer from the directory may be used
   keep: List<Text>,  // never disable this user's account
@@ -59,7 +61,7 @@ claim before provision.preview(groups, policy, _, _) {
   }
 }
 
-spec fn is_chosen(groups: provision.Groups, policy: Policy, options: Options) -> Bool {
+spec fn is_chosen(groups: Groups, policy: Policy, options: Options) -> Bool {
   groups == options.groups
     and policy.lifetime == options.lifetime
     and policy.kept_users == options.keep
@@ -101,12 +103,7 @@ fn main() -> u8 {
 }
 
 // Makes a run between the log's first and last lines, and returns the exit code.
-fn logged_run(
-  groups: provision.Groups,
-  policy: Policy,
-  state_folder: Path,
-  is_dry_run: Bool,
-) -> u8 {
+fn logged_run(groups: Groups, policy: Policy, state_folder: Path, is_dry_run: Bool) -> u8 {
   var log = RunLog.start(Clock.now(), is_dry_run)
   {
     if is_dry_run {
@@ -116,7 +113,7 @@ fn logged_run(
     }
   } catch e {
     if e is run_log.Lost(lost) { fail lost }
-    if e is provision.NotSaved(_) {
+    if e is saving.NotSaved(_) {
       log.add(:stopped_after_changes("{e}")) catch run_log.Lost {} {}
       return io.report(exit_unfinished, "provisioner: {e}")
     }

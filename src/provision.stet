@@ -3,7 +3,6 @@
 import error
 import tasks
 import ./agenda { Job }
-import ./answers { Answer, Cache }
 import ./app { Account, App }
 import ./changes { Stuck }
 import ./directory { Directory }
@@ -13,9 +12,10 @@ import ./names { name_key }
 import ./observation { Observation, Person }
 import ./quotas { Quota }
 import ./run_log { Action, Event, RunLog }
-import ./schedule { Schedule }
+import ./saving
 import ./sightings { Lookout }
 import ./state
+import ./survey { Groups }
 import ./timing { read_clock, read_date }
 import ./verdicts { Absences, Policy }
 
@@ -25,24 +25,7 @@ pub AccountsUnreadable is Shown {
   fn text(self) -> LogLine { "can't list the app's accounts: {@reason}" }
 }
 
-// What the run has done is lost to the next, so this isn't like the state's other failures.
-pub type NotSaved = stuck(state.Failure) | ledger(state.Failure) | both(state.Failure)
-
-pub NotSaved is Shown {
-  fn text(self) -> LogLine {
-    match self {
-      :stuck(reason) => "can't save which changes are stuck: {reason}"
-      :ledger(reason) => "can't save which accounts it may enable: {reason}"
-      :both(reason) =>
-        "can't save which changes are stuck, or which accounts it may enable: {reason}"
-    }
-  }
-}
-
-// With no groups, everyone would be absent.
-pub type Groups = List<Text> where it.size > 0
-
-// If this fails with anything but `run_log.Lost` or `NotSaved`, no account has been changed.
+// If this fails with anything but `run_log.Lost` or `saving.NotSaved`, no account has been changed.
 pub fn run(groups: Groups, policy: Policy, state_folder: Path, edit log: RunLog) {
   // An account is only disabled once every group has been expanded, and none included its user.
   claim before App.disable(account) {
@@ -64,7 +47,7 @@ pub fn run(groups: Groups, policy: Policy, state_folder: Path, edit log: RunLog)
     any state.State.take_absences returned earlier {
       earlier.get(account.id) is some(absence)
         and name_key(absence.user) == name_key(account.user)
-        and any observe returned seen { seen.started - absence.since >= policy.lifetime }
+        and any survey.observe returned seen { seen.started - absence.since >= policy.lifetime }
     }
   }
 
@@ -72,7 +55,7 @@ pub fn run(groups: Groups, policy: Policy, state_folder: Path, edit log: RunLog)
   claim before state.State.save_absences(_, absences) {
     every id, absence in absences {
       any state.State.take_absences returned earlier {
-        has_ended_at(absence.since)
+        survey.has_ended_at(absence.since)
           or earlier.get(id) is some(first) and absence.since == first.since
       }
     }
@@ -130,7 +113,7 @@ pub fn run(groups: Groups, policy: Policy, state_folder: Path, edit log: RunLog)
     any state.State.read_ledger returned saved {
       saved.get(account.id) is some(entry)
         and name_key(entry.user) == name_key(account.user)
-        and any observe returned seen {
+        and any survey.observe returned seen {
           0s <= seen.started - entry.disabled_at < policy.enable_within
         }
     }
@@ -179,7 +162,7 @@ pub fn run(groups: Groups, policy: Policy, state_folder: Path, edit log: RunLog)
   }
 
   claim before expansion.fetch(_, cache) { cache.lifetime == policy.lifetime }
-  claim before expansion.fetch(group, _) { is_chosen_or_named(group, groups) }
+  claim before expansion.fetch(group, _) { survey.is_chosen_or_named(group, groups) }
 
   // The clock is read again for each change, after anything that the log made it wait for.
   claim before App.disable(_) {
@@ -245,18 +228,18 @@ pub fn run(groups: Groups, policy: Policy, state_folder: Path, edit log: RunLog)
   // It has dealt with each account that is out of step, and with each person who has none.
   claim if succeeds {
     any list_accounts returned accounts {
-      any observe returned seen {
+      any survey.observe returned seen {
         has_dealt_with_accounts(accounts, seen) and has_dealt_with_people(accounts, seen)
       }
     }
   }
 
   // It has logged each cycle of each expansion.
-  claim if succeeds { has_logged_cycles() }
+  claim if succeeds { survey.has_logged_cycles() }
 
   // Once it has sent a change, it can't fail in a way that says that nothing was changed.
   claim if App.disable called or App.enable called or App.create called {
-    succeeds or fails run_log.Lost or fails NotSaved
+    succeeds or fails run_log.Lost or fails saving.NotSaved
   }
 
   folder = state.open(state_folder)
@@ -267,7 +250,7 @@ pub fn run(groups: Groups, policy: Policy, state_folder: Path, edit log: RunLog)
   // The accounts come first, so that listing them doesn't use up the answers' lifetime.
   accounts = list_accounts(policy.lifetime)
   var ledger = forget_changed(folder, last_ledger, accounts)
-  seen = observe(groups, policy.lifetime, edit log)
+  seen = survey.observe(groups, policy.lifetime, edit log)
   prove every key, person in seen.people {
     any expansion.fetch returned answer { person.expires <= answer.expires and answer.has_key(key) }
   }
@@ -279,7 +262,7 @@ pub fn run(groups: Groups, policy: Policy, state_folder: Path, edit log: RunLog)
 
   folder.save_absences(verdicts.absences(accounts, seen, earlier, read_clock()))
   to_enable = ledgers.due(ledger, seen, policy.enable_within)
-  on_disk = set_aside(folder, ledger, to_enable)
+  on_disk = saving.set_aside(folder, ledger, to_enable)
   prove App.disable.calls.size == 0
   make_changes(
     accounts,
@@ -292,11 +275,11 @@ pub fn run(groups: Groups, policy: Policy, state_folder: Path, edit log: RunLog)
     edit stuck,
     edit log,
   ) catch lost {
-    save_outcomes(folder, ledger, on_disk, stuck)
+    saving.save_outcomes(folder, ledger, on_disk, stuck)
     fail lost
   }
 
-  save_outcomes(folder, ledger, on_disk, stuck)
+  saving.save_outcomes(folder, ledger, on_disk, stuck)
 }
 
 // A dry run, which logs what `run` would do now.
@@ -338,7 +321,9 @@ pub fn preview(groups: Groups, policy: Policy, state_folder: Path, edit log: Run
   accounts = list_accounts(policy.lifetime)
   var ledger = forget_changed(folder, last_ledger, accounts)
   var lookout = Lookout.new(folder, earlier)
-  seen = with Directory = edit lookout { observe(groups, policy.lifetime, edit log) } catch e {
+  seen = with Directory = edit lookout {
+    survey.observe(groups, policy.lifetime, edit log)
+  } catch e {
     lookout.finish(earlier)
     fail e
   }
@@ -373,51 +358,6 @@ fn forget_changed(folder: state.State, ledger: Ledger, accounts: [Account]) -> L
   kept
 }
 
-// Takes the accounts that are about to be enabled off the disk, and returns what is left there.
-//
-// A run may enable an account, and then be killed before it can save. If the account were still in
-// the ledger, and someone then disabled it by hand, the next run would undo that.
-fn set_aside(folder: state.State, ledger: Ledger, to_enable: Ledger) -> Ledger {
-  claim if succeeds and not to_enable.is_empty() {
-    last state.State.save_ledger(_, left) returned _
-      and every id, _ in left { not to_enable.has(id) }
-  }
-
-  if to_enable.is_empty() { return ledger }
-
-  rest = ledgers.without(ledger, to_enable)
-  folder.save_ledger(rest) catch reason {
-    // A save can fail after it has replaced the file, and a run that stops here must forget
-    // nothing.
-    is_intact = (folder.read_ledger() == ledger) catch _ { false }
-    if not is_intact {
-      folder.save_ledger(ledger) catch again { fail NotSaved.ledger(again) }
-    }
-
-    fail reason
-  }
-
-  rest
-}
-
-// Each file is saved even if the other can't be.
-fn save_outcomes(folder: state.State, ledger: Ledger, on_disk: Ledger, stuck: Stuck) {
-  if ledger != on_disk {
-    folder.save_ledger(ledger) catch reason {
-      save_tries(folder, stuck) catch _ { fail NotSaved.both(reason) }
-      fail NotSaved.ledger(reason)
-    }
-  }
-
-  save_tries(folder, stuck)
-}
-
-fn save_tries(folder: state.State, stuck: Stuck) {
-  if stuck.has_sent {
-    folder.save_stuck(stuck) catch reason { fail NotSaved.stuck(reason) }
-  }
-}
-
 // It gives up after one lifetime, since other runs are locked out for as long as it goes on.
 fn list_accounts(lifetime: Duration) -> List<Account> {
   claim if succeeds {
@@ -432,100 +372,6 @@ fn list_accounts(lifetime: Duration) -> List<Account> {
     :failed(reason) => fail AccountsUnreadable { reason }
     :timed_out | :canceled | :malformed => fail AccountsUnreadable { reason: no_answer() }
   })
-}
-
-// The cache is new in each run, so that no two observations share an answer.
-fn observe(groups: Groups, lifetime: Duration, edit log: RunLog) -> Observation {
-  claim if succeeds { has_logged_cycles() }
-  claim if succeeds { has_fetched_all(groups) and matches_answers(result) }
-  claim before expansion.fetch(group, _) { is_chosen_or_named(group, groups) }
-
-  claim if succeeds {
-    every expansion.expand returned expanded {
-      result.expires <= expanded.expires
-        and every user in expanded.users { result.people.has(name_key(user)) }
-    }
-  }
-
-  // An expansion only leaves out groups whose answers came in this run, and are still fresh.
-  claim before expansion.expand(_, covered, _) {
-    every group, answer in covered.answers {
-      expansion.was_fetched(group, answer) and last read_clock returned now and now < answer.expires
-    }
-  }
-
-  // Its start is read from the clock before the directory is asked anything.
-  claim before Observation.new(started) {
-    expansion.fetch never called and last read_date returned now and started == now
-  }
-
-  claim if succeeds {
-    any Observation.new(started) returned _ { result.started == started }
-  }
-
-  // Its end is read from the clock after the directory's last answer.
-  claim if succeeds { has_ended_at(result.ended) }
-
-  var cache = Cache.new(lifetime), seen = Observation.new(read_date())
-  var cycles = Set<List<Text>>(), missing_groups = Set<Text>()
-  var schedule = Schedule.new(groups)
-  while schedule.next_group(read_clock()) is some(group) {
-    invariant schedule.chosen == groups
-    invariant every done in groups[..min(schedule.done, groups.size)] {
-      expansion.expand(done) returned _
-    }
-
-    invariant every kept, answer in schedule.covered.answers { expansion.was_fetched(kept, answer) }
-    invariant every expansion.expand returned expanded {
-      seen.expires <= expanded.expires
-        and every user in expanded.users { seen.people.has(name_key(user)) }
-    }
-
-    invariant every _, person in seen.people {
-      any expansion.expand returned expanded {
-        expanded.users.has(person.user) and expanded.expires == person.expires
-      }
-    }
-
-    invariant cache.lifetime == lifetime
-    invariant has_fetched_all(groups[..min(schedule.done, groups.size)])
-    invariant matches_answers(seen)
-    invariant every kept: Text, answer: Answer {
-      if cache.holds(kept, answer) { expansion.was_fetched(kept, answer) }
-    }
-
-    invariant has_logged_cycles() and every cycle in cycles { has_logged_cycle(cycle) }
-    invariant has_ended_at(seen.ended)
-
-    expanded = expansion.expand(group, schedule.covered, edit cache)
-    prove every kept, answer in expanded.answers { expansion.was_fetched(kept, answer) }
-    prove every _, answer in expanded.answers {
-      if answer.members is some(members) {
-        every subgroup in members.groups { expansion.fetch(subgroup) returned _ }
-      }
-    }
-
-    prove every user in expanded.users {
-      any expansion.fetch returned answer {
-        answer.has_user(user) and expanded.expires <= answer.expires
-      }
-    }
-
-    schedule.record(expanded, read_clock())
-    seen.add(expanded.users, expanded.expires, ended: read_date())
-    for done, cycle in expanded.cycles {
-      invariant every known in cycles { has_logged_cycle(known) }
-      invariant every known in expanded.cycles[..done] { has_logged_cycle(known) }
-
-      if cycles.add(cycle) { log.add(:cycle(cycle)) }
-    }
-
-    for missing in expanded.missing_groups {
-      if missing_groups.add(missing) { log.add(:missing_group(missing)) }
-    }
-  }
-
-  seen
 }
 
 // In a dry run it logs each change that it would send, so the two can't decide differently.
@@ -711,52 +557,14 @@ fn no_answer() -> error.Error { error.other("there was no answer") }
 
 // ## Terms for the claims
 
-// The directory has answered for each of these groups, and for every subgroup that it has named.
-spec fn has_fetched_all(groups: [Text]) -> Bool {
-  (every group in groups {
-    any expansion.fetch(asked) returned answer { asked == group and answer.members is not none }
-  })
-    and not any expansion.fetch returned answer {
-      answer.members is some(members)
-        and any subgroup in members.groups { expansion.fetch(subgroup) never returned _ }
-    }
-}
-
-spec fn is_chosen_or_named(group: Text, groups: [Text]) -> Bool {
-  groups.has(group) or any expansion.fetch returned answer { answer.has_subgroup(group) }
-}
-
-// This date was read from the clock after every answer that the directory has given.
-spec fn has_ended_at(date: Moment) -> Bool {
-  (after expansion.fetch returned _ { read_date returned _ })
-    and last read_date returned now
-    and date == now
-}
-
 spec fn is_freshly_absent(user: Str, groups: [Text]) -> Bool {
-  has_fetched_all(groups)
+  survey.has_fetched_all(groups)
     and last read_clock returned now
     and every expansion.fetch returned answer {
       now < answer.expires
         and if answer.members is some(members) {
           every member in members.users { name_key(member) != name_key(user) }
         }
-    }
-}
-
-// The observation has the people of the directory's answers and no others, and doesn't outlast
-// them.
-spec fn matches_answers(seen: Observation) -> Bool {
-  (every expansion.fetch returned answer {
-    seen.expires <= answer.expires
-      and if answer.members is some(members) {
-        every user in members.users { seen.people.has(name_key(user)) }
-      }
-  })
-    and every _, person in seen.people {
-      any expansion.fetch returned answer {
-        answer.has_user(person.user) and person.expires <= answer.expires
-      }
     }
 }
 
@@ -810,16 +618,6 @@ spec fn has_logged_enablings() -> Bool {
           and name == account.user
       }
     }
-  }
-}
-
-spec fn has_logged_cycle(cycle: [Text]) -> Bool {
-  any RunLog.add(_, event) returned _ { event is :cycle(groups) and groups == cycle }
-}
-
-spec fn has_logged_cycles() -> Bool {
-  not any expansion.expand returned expanded {
-    any cycle in expanded.cycles { not has_logged_cycle(cycle) }
   }
 }
 

@@ -482,7 +482,7 @@ test "a full disk that leaves the ledger as it was is like any other failure of 
   folder = state.open("state")
   ledger = folder.read_ledger()
   Fs.free_bytes = 0
-  expect set_aside(folder, ledger, to_enable: ledger) fails state.Failure.unusable(_)
+  expect saving.set_aside(folder, ledger, to_enable: ledger) fails state.Failure.unusable(_)
   expect folder.read_ledger() == ledger
 }
 
@@ -495,7 +495,7 @@ test "whichever writes fail, a run only forgets an account if it says that it co
     _ = run_after(1h)
     false
   } catch e {
-    e is NotSaved(:ledger(_) | :both(_))
+    e is saving.NotSaved(:ledger(_) | :both(_))
   }
 
   Fs.failing_changes = []
@@ -932,7 +932,7 @@ test "a dry run logs what the next real run does, and one that finds nobody save
 fn observe_now(groups: Groups) -> (Observation, List<Text>) {
   var log = RunLog.start(Clock.now())
   logged = Stdout.out.size
-  seen = observe(groups, 5m, edit log)
+  seen = survey.observe(groups, 5m, edit log)
   (seen, Stdout.out[logged..].utf8_lossy().lines().map(line => Text(line)))
 }
 

@@ -1,0 +1,156 @@
+// Reads the directory for one run: it expands the chosen groups, and logs the cycles and the
+// missing subgroups that it meets.
+import ./answers { Answer, Cache }
+import ./expansion
+import ./names { name_key }
+import ./observation { Observation }
+import ./run_log { RunLog }
+import ./schedule { Schedule }
+import ./timing { read_clock, read_date }
+
+// With no groups, everyone would be absent.
+pub type Groups = List<Text> where it.size > 0
+
+// The cache is new in each run, so that no two observations share an answer.
+pub fn observe(groups: Groups, lifetime: Duration, edit log: RunLog) -> Observation {
+  claim if succeeds { has_logged_cycles() }
+  claim if succeeds { has_fetched_all(groups) and matches_answers(result) }
+  claim before expansion.fetch(group, _) { is_chosen_or_named(group, groups) }
+
+  claim if succeeds {
+    every expansion.expand returned expanded {
+      result.expires <= expanded.expires
+        and every user in expanded.users { result.people.has(name_key(user)) }
+    }
+  }
+
+  // An expansion only leaves out groups whose answers came in this run, and are still fresh.
+  claim before expansion.expand(_, covered, _) {
+    every group, answer in covered.answers {
+      expansion.was_fetched(group, answer) and last read_clock returned now and now < answer.expires
+    }
+  }
+
+  // Its start is read from the clock before the directory is asked anything.
+  claim before Observation.new(started) {
+    expansion.fetch never called and last read_date returned now and started == now
+  }
+
+  claim if succeeds {
+    any Observation.new(started) returned _ { result.started == started }
+  }
+
+  // Its end is read from the clock after the directory's last answer.
+  claim if succeeds { has_ended_at(result.ended) }
+
+  var cache = Cache.new(lifetime), seen = Observation.new(read_date())
+  var cycles = Set<List<Text>>(), missing_groups = Set<Text>()
+  var schedule = Schedule.new(groups)
+  while schedule.next_group(read_clock()) is some(group) {
+    invariant schedule.chosen == groups
+    invariant every done in groups[..min(schedule.done, groups.size)] {
+      expansion.expand(done) returned _
+    }
+
+    invariant every kept, answer in schedule.covered.answers { expansion.was_fetched(kept, answer) }
+    invariant every expansion.expand returned expanded {
+      seen.expires <= expanded.expires
+        and every user in expanded.users { seen.people.has(name_key(user)) }
+    }
+
+    invariant every _, person in seen.people {
+      any expansion.expand returned expanded {
+        expanded.users.has(person.user) and expanded.expires == person.expires
+      }
+    }
+
+    invariant cache.lifetime == lifetime
+    invariant has_fetched_all(groups[..min(schedule.done, groups.size)])
+    invariant matches_answers(seen)
+    invariant every kept: Text, answer: Answer {
+      if cache.holds(kept, answer) { expansion.was_fetched(kept, answer) }
+    }
+
+    invariant has_logged_cycles() and every cycle in cycles { has_logged_cycle(cycle) }
+    invariant has_ended_at(seen.ended)
+
+    expanded = expansion.expand(group, schedule.covered, edit cache)
+    prove every kept, answer in expanded.answers { expansion.was_fetched(kept, answer) }
+    prove every _, answer in expanded.answers {
+      if answer.members is some(members) {
+        every subgroup in members.groups { expansion.fetch(subgroup) returned _ }
+      }
+    }
+
+    prove every user in expanded.users {
+      any expansion.fetch returned answer {
+        answer.has_user(user) and expanded.expires <= answer.expires
+      }
+    }
+
+    schedule.record(expanded, read_clock())
+    seen.add(expanded.users, expanded.expires, ended: read_date())
+    for done, cycle in expanded.cycles {
+      invariant every known in cycles { has_logged_cycle(known) }
+      invariant every known in expanded.cycles[..done] { has_logged_cycle(known) }
+
+      if cycles.add(cycle) { log.add(:cycle(cycle)) }
+    }
+
+    for missing in expanded.missing_groups {
+      if missing_groups.add(missing) { log.add(:missing_group(missing)) }
+    }
+  }
+
+  seen
+}
+
+// ## Terms for the claims
+
+// The directory has answered for each of these groups, and for every subgroup that it has named.
+pub spec fn has_fetched_all(groups: [Text]) -> Bool {
+  (every group in groups {
+    any expansion.fetch(asked) returned answer { asked == group and answer.members is not none }
+  })
+    and not any expansion.fetch returned answer {
+      answer.members is some(members)
+        and any subgroup in members.groups { expansion.fetch(subgroup) never returned _ }
+    }
+}
+
+pub spec fn is_chosen_or_named(group: Text, groups: [Text]) -> Bool {
+  groups.has(group) or any expansion.fetch returned answer { answer.has_subgroup(group) }
+}
+
+// This date was read from the clock after every answer that the directory has given.
+pub spec fn has_ended_at(date: Moment) -> Bool {
+  (after expansion.fetch returned _ { read_date returned _ })
+    and last read_date returned now
+    and date == now
+}
+
+// The observation has the people of the directory's answers and no others, and doesn't outlast
+// them.
+spec fn matches_answers(seen: Observation) -> Bool {
+  (every expansion.fetch returned answer {
+    seen.expires <= answer.expires
+      and if answer.members is some(members) {
+        every user in members.users { seen.people.has(name_key(user)) }
+      }
+  })
+    and every _, person in seen.people {
+      any expansion.fetch returned answer {
+        answer.has_user(person.user) and person.expires <= answer.expires
+      }
+    }
+}
+
+spec fn has_logged_cycle(cycle: [Text]) -> Bool {
+  any RunLog.add(_, event) returned _ { event is :cycle(groups) and groups == cycle }
+}
+
+pub spec fn has_logged_cycles() -> Bool {
+  not any expansion.expand returned expanded {
+    any cycle in expanded.cycles { not has_logged_cycle(cycle) }
+  }
+}
