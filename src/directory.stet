@@ -35,7 +35,7 @@ pub fn read_members(group: Str) -> Members? {
       none
     }
     :failed(reason, _) => fail reason
-    :missing | :timed_out | :canceled | :malformed => fail error.other("there was no answer")
+    :missing | :timed_out | :canceled | :malformed => fail service.no_answer()
   })
 
   if is_missing { none } else { members }

@@ -10,20 +10,16 @@ import ./expansion
 import ./ledgers { Entry, Ledger }
 import ./names { name_key }
 import ./observation { Observation, Person }
+import ./opening
 import ./quotas { Quota }
 import ./run_log { Action, Event, RunLog }
 import ./saving
+import ./service { no_answer }
 import ./sightings { Lookout }
 import ./state
 import ./survey { Groups }
 import ./timing { read_clock, read_date }
 import ./verdicts { Absences, Policy }
-
-pub data AccountsUnreadable { reason: error.Error }
-
-pub AccountsUnreadable is Shown {
-  fn text(self) -> LogLine { "can't list the app's accounts: {@reason}" }
-}
 
 // If this fails with anything but `run_log.Lost` or `saving.NotSaved`, no account has been changed.
 pub fn run(groups: Groups, policy: Policy, state_folder: Path, edit log: RunLog) {
@@ -63,7 +59,7 @@ pub fn run(groups: Groups, policy: Policy, state_folder: Path, edit log: RunLog)
 
   // It's an account as the app listed it, so the user in these claims is the one that it had.
   claim before App.disable(account) {
-    any list_accounts returned accounts { accounts.has(account) }
+    any opening.list_accounts returned accounts { accounts.has(account) }
   }
 
   // The users that it's told to keep are spared.
@@ -76,7 +72,7 @@ pub fn run(groups: Groups, policy: Policy, state_folder: Path, edit log: RunLog)
     every id, absence in absences {
       (every group in groups { expansion.expand(group) returned _ })
         and last read_clock returned now
-        and any list_accounts returned accounts {
+        and any opening.list_accounts returned accounts {
           any account in accounts {
             account.id == id
               and account.user == absence.user
@@ -98,11 +94,13 @@ pub fn run(groups: Groups, policy: Policy, state_folder: Path, edit log: RunLog)
 
   // A run never sends more disablings than its limit, and none if it counted too many as due.
   claim before App.disable(_) {
-    any list_accounts returned accounts { is_allowed(App.disable.calls.size + 1, policy, accounts) }
+    any opening.list_accounts returned accounts {
+      is_allowed(App.disable.calls.size + 1, policy, accounts)
+    }
   }
 
   claim before App.disable(_) {
-    any list_accounts returned accounts {
+    any opening.list_accounts returned accounts {
       any count_due returned due { is_allowed(due, policy, accounts) }
     }
   }
@@ -120,7 +118,7 @@ pub fn run(groups: Groups, policy: Policy, state_folder: Path, edit log: RunLog)
   }
 
   claim before App.enable(account) {
-    not account.is_enabled and any list_accounts returned accounts { accounts.has(account) }
+    not account.is_enabled and any opening.list_accounts returned accounts { accounts.has(account) }
   }
 
   // One of the directory's answers has its user, and hasn't expired.
@@ -141,7 +139,7 @@ pub fn run(groups: Groups, policy: Policy, state_folder: Path, edit log: RunLog)
     every id, entry in left {
       was_disabled(id, entry)
         or (any state.State.read_ledger returned saved { saved.get(id) == entry })
-          and any list_accounts returned accounts { ledgers.is_listed(id, entry, accounts) }
+          and any opening.list_accounts returned accounts { ledgers.is_listed(id, entry, accounts) }
     }
   }
 
@@ -227,7 +225,7 @@ pub fn run(groups: Groups, policy: Policy, state_folder: Path, edit log: RunLog)
 
   // It has dealt with each account that is out of step, and with each person who has none.
   claim if succeeds {
-    any list_accounts returned accounts {
+    any opening.list_accounts returned accounts {
       any survey.observe returned seen {
         has_dealt_with_accounts(accounts, seen) and has_dealt_with_people(accounts, seen)
       }
@@ -243,43 +241,38 @@ pub fn run(groups: Groups, policy: Policy, state_folder: Path, edit log: RunLog)
   }
 
   folder = state.open(state_folder)
-  var stuck = folder.read_stuck()
-  last_ledger = folder.read_ledger()
-  earlier = folder.take_absences()
-
-  // The accounts come first, so that listing them doesn't use up the answers' lifetime.
-  accounts = list_accounts(policy.lifetime)
-  var ledger = forget_changed(folder, last_ledger, accounts)
+  var start = opening.read(folder, policy.lifetime, () => folder.take_absences())
   seen = survey.observe(groups, policy.lifetime, edit log)
   prove every key, person in seen.people {
     any expansion.fetch returned answer { person.expires <= answer.expires and answer.has_key(key) }
   }
 
   // Answers that have expired can't show that a change is no longer called for.
-  if seen.is_fresh(read_clock()) and stuck.keep_only(agenda.called_for(accounts, seen, ledger)) {
-    folder.save_stuck(stuck)
+  if seen.is_fresh(read_clock())
+      and start.stuck.keep_only(agenda.called_for(start.accounts, seen, start.ledger)) {
+    folder.save_stuck(start.stuck)
   }
 
-  folder.save_absences(verdicts.absences(accounts, seen, earlier, read_clock()))
-  to_enable = ledgers.due(ledger, seen, policy.enable_within)
-  on_disk = saving.set_aside(folder, ledger, to_enable)
+  folder.save_absences(verdicts.absences(start.accounts, seen, start.earlier, read_clock()))
+  to_enable = ledgers.due(start.ledger, seen, policy.enable_within)
+  on_disk = saving.set_aside(folder, start.ledger, to_enable)
   prove App.disable.calls.size == 0
   make_changes(
-    accounts,
+    start.accounts,
     seen,
-    earlier,
+    start.earlier,
     to_enable,
     policy,
     is_dry_run: false,
-    edit ledger,
-    edit stuck,
+    edit start.ledger,
+    edit start.stuck,
     edit log,
   ) catch lost {
-    saving.save_outcomes(folder, ledger, on_disk, stuck)
+    saving.save_outcomes(folder, start.ledger, on_disk, start.stuck)
     fail lost
   }
 
-  saving.save_outcomes(folder, ledger, on_disk, stuck)
+  saving.save_outcomes(folder, start.ledger, on_disk, start.stuck)
 }
 
 // A dry run, which logs what `run` would do now.
@@ -297,7 +290,7 @@ pub fn preview(groups: Groups, policy: Policy, state_folder: Path, edit log: Run
 
   claim before state.State.save_ledger(_, left) {
     any state.State.read_ledger returned saved {
-      any list_accounts returned accounts {
+      any opening.list_accounts returned accounts {
         (every id, entry in left { saved.get(id) == entry }) and every account in accounts {
           if ledgers.is_ours(account, saved) { left.has(account.id) }
         }
@@ -314,64 +307,29 @@ pub fn preview(groups: Groups, policy: Policy, state_folder: Path, edit log: Run
   ]
 
   folder = state.open(state_folder)
-  var stuck = folder.read_stuck()
-  last_ledger = folder.read_ledger()
-  earlier = folder.read_absences() else Map()
-
-  accounts = list_accounts(policy.lifetime)
-  var ledger = forget_changed(folder, last_ledger, accounts)
-  var lookout = Lookout.new(folder, earlier)
+  var start = opening.read(folder, policy.lifetime, () => folder.read_absences() else Map())
+  var lookout = Lookout.new(folder, start.earlier)
   seen = with Directory = edit lookout {
     survey.observe(groups, policy.lifetime, edit log)
   } catch e {
-    lookout.finish(earlier)
+    lookout.finish(start.earlier)
     fail e
   }
 
   // A long preview may wait in a pager, and mustn't keep the hourly runs out while it does.
-  lookout.finish(earlier)
-  to_enable = ledgers.due(ledger, seen, policy.enable_within)
+  lookout.finish(start.earlier)
+  to_enable = ledgers.due(start.ledger, seen, policy.enable_within)
   make_changes(
-    accounts,
+    start.accounts,
     seen,
-    earlier,
+    start.earlier,
     to_enable,
     policy,
     is_dry_run: true,
-    edit ledger,
-    edit stuck,
+    edit start.ledger,
+    edit start.stuck,
     edit log,
   )
-}
-
-// Returns the accounts that are still the program's. That's saved at once, since the directory may
-// turn out to be unreadable.
-fn forget_changed(folder: state.State, ledger: Ledger, accounts: [Account]) -> Ledger {
-  claim if succeeds {
-    every id, entry in result {
-      ledger.get(id) == entry and ledgers.is_listed(id, entry, accounts)
-    }
-  }
-
-  kept = ledgers.still_ours(ledger, accounts)
-  if kept.size < ledger.size { folder.save_ledger(kept) }
-  kept
-}
-
-// It gives up after one lifetime, since other runs are locked out for as long as it goes on.
-fn list_accounts(lifetime: Duration) -> List<Account> {
-  claim if succeeds {
-    last App.accounts returned :listed(accounts) and result == accounts
-  }
-
-  tasks.limit_waits(lifetime, () => match App.accounts() {
-    :listed(accounts) => accounts
-    _ if tasks.is_canceled() => {
-      fail AccountsUnreadable { reason: error.other("it took longer than the lifetime") }
-    }
-    :failed(reason) => fail AccountsUnreadable { reason }
-    :timed_out | :canceled | :malformed => fail AccountsUnreadable { reason: no_answer() }
-  })
 }
 
 // In a dry run it logs each change that it would send, so the two can't decide differently.
@@ -552,8 +510,6 @@ fn failed_change(user: Str, action: Action, reason: error.Error) -> Event {
     :unconfirmed(user, action, reason)
   }
 }
-
-fn no_answer() -> error.Error { error.other("there was no answer") }
 
 // ## Terms for the claims
 

@@ -399,7 +399,7 @@ test "an account is forgotten once it's listed as changed, even if the directory
 test "an account isn't forgotten for its age, or by a run that can't list the accounts" {
   disable_everyone(["bob"])
   App.accounts.answer_next(:timed_out)
-  expect run_after(1h) fails AccountsUnreadable { .. }
+  expect run_after(1h) fails opening.AccountsUnreadable { .. }
   _ = run_after(10_000h)
   expect saved_ledger() == ["id-bob"]
 }

@@ -42,3 +42,5 @@ pub fn parse_page<Page: Json + Owned>(response: web.Response) -> Page {
 
   response.parse_json<Page>()
 }
+
+pub fn no_answer() -> error.Error { error.other("there was no answer") }
