@@ -8,6 +8,7 @@ import cli
 import io
 import ./app { App, HttpApp }
 import ./directory { Directory, HttpDirectory }
+import ./dry_run
 import ./provision
 import ./quotas { Limit }
 import ./run_log { RunLog }
@@ -40,9 +41,9 @@ Options is cli.Cli {
 
 type Lifetime = Duration where it > 0s, "must be more than 0s"
 
-// So the claims of `provision.run` cover every change that the program makes, since a preview
+// So the claims of `provision.run` cover every change that the program makes, since a dry run
 // makes none.
-claim never uses App except [provision.run, provision.preview]
+claim never uses App except [provision.run, dry_run.run]
 
 // Each line of the log is checked as it's written. The command line library only prints help.
 claim never uses Console except [RunLog.add, cli.read, cli.report]
@@ -55,7 +56,7 @@ claim before provision.run(groups, policy, _, _) {
   }
 }
 
-claim before provision.preview(groups, policy, _, _) {
+claim before dry_run.run(groups, policy, _, _) {
   any cli.read<Options>(_, _, _, _, _) returned options {
     options.dry_run and is_chosen(groups, policy, options)
   }
@@ -107,7 +108,7 @@ fn logged_run(groups: Groups, policy: Policy, state_folder: Path, is_dry_run: Bo
   var log = RunLog.start(Clock.now(), is_dry_run)
   {
     if is_dry_run {
-      provision.preview(groups, policy, state_folder, edit log)
+      dry_run.run(groups, policy, state_folder, edit log)
     } else {
       provision.run(groups, policy, state_folder, edit log)
     }

@@ -11,7 +11,7 @@ import ./verdicts { Absences }
 pub data Opening {
   stuck: Stuck,
   // The absences that the last run left.
-  earlier: Absences,
+  earlier: Frozen<Absences>,
   accounts: List<Account>,
   // The accounts that are still the program's to enable.
   ledger: Ledger,
@@ -35,7 +35,7 @@ pub fn read(
 ) -> Opening {
   stuck = folder.read_stuck()
   last_ledger = folder.read_ledger()
-  earlier = get_absences()
+  earlier = Frozen.of(get_absences())
   accounts = list_accounts(lifetime)
   ledger = forget_changed(folder, last_ledger, accounts)
   Opening { stuck, earlier, accounts, ledger }

@@ -1,5 +1,4 @@
-// One run: it reads the accounts and the directory, and brings the accounts into line. A dry run
-// only logs what that would take.
+// A real run: it reads the accounts and the directory, and brings the accounts into line.
 import error
 import tasks
 import ./agenda { Job }
@@ -11,15 +10,14 @@ import ./ledgers { Entry, Ledger }
 import ./names { name_key }
 import ./observation { Observation, Person }
 import ./opening
-import ./quotas { Quota }
+import ./plans { Plan }
 import ./run_log { Action, Event, RunLog }
 import ./saving
 import ./service { no_answer }
-import ./sightings { Lookout }
 import ./state
 import ./survey { Groups }
 import ./timing { read_clock, read_date }
-import ./verdicts { Absences, Policy }
+import ./verdicts { Policy }
 
 // If this fails with anything but `run_log.Lost` or `saving.NotSaved`, no account has been changed.
 pub fn run(groups: Groups, policy: Policy, state_folder: Path, edit log: RunLog) {
@@ -101,7 +99,7 @@ pub fn run(groups: Groups, policy: Policy, state_folder: Path, edit log: RunLog)
 
   claim before App.disable(_) {
     any opening.list_accounts returned accounts {
-      any count_due returned due { is_allowed(due, policy, accounts) }
+      any plans.count_due returned due { is_allowed(due, policy, accounts) }
     }
   }
 
@@ -256,18 +254,10 @@ pub fn run(groups: Groups, policy: Policy, state_folder: Path, edit log: RunLog)
   folder.save_absences(verdicts.absences(start.accounts, seen, start.earlier, read_clock()))
   to_enable = ledgers.due(start.ledger, seen, policy.enable_within)
   on_disk = saving.set_aside(folder, start.ledger, to_enable)
-  prove App.disable.calls.size == 0
-  make_changes(
-    start.accounts,
-    seen,
-    start.earlier,
-    to_enable,
-    policy,
-    is_dry_run: false,
-    edit start.ledger,
-    edit start.stuck,
-    edit log,
-  ) catch lost {
+  {
+    plan = Plan.begin(start, seen, to_enable, policy, edit log)
+    make_changes(plan, edit start.ledger, edit start.stuck, edit log)
+  } catch lost {
     saving.save_outcomes(folder, start.ledger, on_disk, start.stuck)
     fail lost
   }
@@ -275,170 +265,37 @@ pub fn run(groups: Groups, policy: Policy, state_folder: Path, edit log: RunLog)
   saving.save_outcomes(folder, start.ledger, on_disk, start.stuck)
 }
 
-// A dry run, which logs what `run` would do now.
-pub fn preview(groups: Groups, policy: Policy, state_folder: Path, edit log: RunLog) {
-  claim App.disable never called and App.enable never called and App.create never called
-
-  // It never adds an absence, or changes one, and it saves nothing else but a smaller ledger.
-  claim before state.State.save_absences(_, left) {
-    every id, absence in left {
-      any state.State.read_absences returned saved {
-        saved is some(earlier) and earlier.get(id) == absence
-      }
-    }
-  }
-
-  claim before state.State.save_ledger(_, left) {
-    any state.State.read_ledger returned saved {
-      any opening.list_accounts returned accounts {
-        (every id, entry in left { saved.get(id) == entry }) and every account in accounts {
-          if ledgers.is_ours(account, saved) { left.has(account.id) }
-        }
-      }
-    }
-  }
-
-  claim never uses files except [
-    files.read,
-    state.open,
-    state.State.erase_absences,
-    state.State.save_absences,
-    state.State.save_ledger,
-  ]
-
-  folder = state.open(state_folder)
-  var start = opening.read(folder, policy.lifetime, () => folder.read_absences() else Map())
-  var lookout = Lookout.new(folder, start.earlier)
-  seen = with Directory = edit lookout {
-    survey.observe(groups, policy.lifetime, edit log)
-  } catch e {
-    lookout.finish(start.earlier)
-    fail e
-  }
-
-  // A long preview may wait in a pager, and mustn't keep the hourly runs out while it does.
-  lookout.finish(start.earlier)
-  to_enable = ledgers.due(start.ledger, seen, policy.enable_within)
-  make_changes(
-    start.accounts,
-    seen,
-    start.earlier,
-    to_enable,
-    policy,
-    is_dry_run: true,
-    edit start.ledger,
-    edit start.stuck,
-    edit log,
-  )
-}
-
-// In a dry run it logs each change that it would send, so the two can't decide differently.
-fn make_changes(
-  accounts: [Account],
-  seen: Observation,
-  earlier: Absences,
-  to_enable: Ledger,
-  policy: Policy,
-  is_dry_run: Bool,
-  edit ledger: Ledger,
-  edit stuck: Stuck,
-  edit log: RunLog,
-) {
-  claim if is_dry_run {
-    App.disable never called and App.enable never called and App.create never called
-  }
-
-  claim if succeeds and not is_dry_run { has_dealt_with_accounts(accounts, seen) }
-  claim if succeeds and not is_dry_run { has_dealt_with_people(accounts, seen) }
-  claim before App.disable(_) { is_allowed(App.disable.calls.size + 1, policy, accounts) }
-  claim before App.disable(_) {
-    any count_due returned due { is_allowed(due, policy, accounts) }
-  }
-
-  claim before App.enable(account) {
-    ledgers.is_ours(account, to_enable)
-      and last read_clock returned now
-      and seen.people.get(name_key(account.user)) is some(person)
-      and now < person.expires
-  }
-
-  claim before App.enable(_) {
-    after RunLog.add returned _ { read_clock returned _ }
-  }
-
-  claim before App.enable(account) { not account.is_enabled and accounts.has(account) }
-  claim before App.enable(account) {
-    last RunLog.add(_, event) returned _
-      and event is :about_to(user, :enable)
-      and user == account.user
+// Sends each of the plan's orders.
+fn make_changes(take plan: Plan, edit ledger: Ledger, edit stuck: Stuck, edit log: RunLog) {
+  claim if succeeds {
+    has_dealt_with((old plan).jobs[(old plan).done..], (old plan).seen)
   }
 
   claim if succeeds { has_logged_creations() and has_logged_disablings() }
   claim if succeeds { has_logged_enablings() }
   claim every id, entry in ledger { (old ledger).get(id) == entry or was_disabled(id, entry) }
 
-  jobs = agenda.in_order(agenda.find_jobs(accounts, seen, to_enable), stuck)
-  limit = quotas.most_disablings(policy.max_disable, accounts.count(account => account.is_enabled))
-  var quota = Quota.new(limit, due: count_due(jobs, seen, earlier, policy, stuck, read_clock()))
-  if quota.is_exceeded() { log.add(:too_many(quota.due, limit)) }
-
-  for at, job in jobs {
-    invariant is_dry_run or has_dealt_with(jobs[..at], seen)
-    invariant is_dry_run or quota.sent == App.disable.calls.size
+  while plan.next_order(edit log) is some(order) {
     invariant every id, entry in ledger { (old ledger).get(id) == entry or was_disabled(id, entry) }
 
-    match job {
-      :account(account) => match verdicts.judge(account, seen, earlier, policy, read_clock()) {
-        :leave => {}
-        :hold(hold) => log.add(:held(account.user, hold))
-        :disable if not quota.has_room() => log.add(:held(account.user, :over_limit))
-        :disable if is_dry_run => {
-          quota.spend()
-          log.add(:would(account.user, :disable))
-        }
-        :disable => disable(account, seen.expires, edit quota, edit ledger, edit stuck, edit log)
-      }
-      :returner(account, person) if read_clock() >= person.expires =>
-        log.add(:held(account.user, :expired))
-      :returner(account, _) if is_dry_run => log.add(:would(account.user, :enable))
-      :returner(account, person) =>
-        enable(account, person.expires, edit ledger, edit stuck, edit log)
-      :person(person) if read_clock() >= person.expires => log.add(:held(person.user, :expired))
-      :person(person) if is_dry_run => log.add(:would(person.user, :create))
-      :person(person) => create(person, edit stuck, edit log)
+    match order.request {
+      :disable(account) => disable(account, order.expires, edit ledger, edit stuck, edit log)
+      :enable(account) => enable(account, order.expires, edit ledger, edit stuck, edit log)
+      :create(user) => create(Person { user, expires: order.expires }, edit stuck, edit log)
     }
   }
-}
-
-// Stuck disablings are left out, so that they can't block the others for ever.
-fn count_due(
-  jobs: [Job],
-  seen: Observation,
-  earlier: Absences,
-  policy: Policy,
-  stuck: Stuck,
-  now: MonotonicTime,
-) -> Size {
-  jobs.count(job => {
-    job is :account(account)
-      and verdicts.judge(account, seen, earlier, policy, now) is :disable
-      and stuck.last_try(changes.disabling(account)) is none
-  })
 }
 
 fn disable(
   account: Account,
   expires: MonotonicTime,
-  edit quota: Quota,
   edit ledger: Ledger,
   edit stuck: Stuck,
   edit log: RunLog,
 ) {
-  claim quota.sent == old quota.sent + App.disable.calls.size
   claim App.disable.calls.size <= 1
 
   time_given = announce(account.user, :disable, expires, edit log) else return
-  quota.spend()
   outcome = tasks.limit_waits(time_given, () => App.disable(account))
   is_made = outcome is :disabled
   if is_made {

@@ -4,7 +4,9 @@ import sim
 import system { FakeDisk, FakeStdout }
 import unix { FakeProcess, Process }
 import ./directory { Members, Page }
+import ./dry_run
 import ./fakes { FakeApp, FakeDirectory, Slow }
+import ./quotas
 
 with Directory = FakeDirectory {}, App = FakeApp {}, Process = FakeProcess.new()
 with Fs, Disk, FileInfo, FileControl = FakeDisk.new(), Stdout = FakeStdout.new()
@@ -37,7 +39,7 @@ fn run_after(
 fn preview_now(groups: Groups = ["eng"], max_disable: quotas.Limit? = none) -> List<Text> {
   var log = RunLog.start(Clock.now(), is_dry_run: true)
   logged = Stdout.out.size
-  preview(groups, Policy { lifetime: 5m, max_disable }, "state", edit log)
+  dry_run.run(groups, Policy { lifetime: 5m, max_disable }, "state", edit log)
   Stdout.out[logged..].utf8_lossy().lines().map(line => Text(line))
 }
 
@@ -257,16 +259,54 @@ test "no change is made once the log can't be written" {
   expect App.create never called
 }
 
-test "a change whose answers expire while it's being logged isn't sent" {
-  set_accounts(["ann"])
+// The machine goes to sleep for a lifetime while a change's "about to" line is being written.
+data DozingLog {}
+
+DozingLog is Stdout {
+  forward write, flush
+
+  fn write_unbuffered(self, line: [u8], more_ms: Int) -> Stdout.write_unbuffered {
+    if line.starts_with("about to ") { Process.time_asleep += 5m }
+    Stdout.write_unbuffered(line, more_ms)
+  }
+}
+
+// Makes the next hour's run with such a log, and a limit of one disabling.
+fn run_dozing() -> RunLog {
+  _ = tasks.sleep(1h)
   var log = RunLog.start(Clock.now())
-  var stuck = Stuck.new([]), quota = Quota.new(limit: 1, due: 1), ledger: Ledger = Map()
-  disable(copy App.rows[0], expires: read_clock(), edit quota, edit ledger, edit stuck, edit log)
-  enable(copy App.rows[0], expires: read_clock(), edit ledger, edit stuck, edit log)
-  create(Person { user: "bob", expires: read_clock() }, edit stuck, edit log)
-  expect stuck.list().is_empty() and quota.sent == 0
-  expect App.disable never called and App.enable never called and App.create never called
-  expect log.unfinished == 3
+  policy = Policy { lifetime: 5m, max_disable: :count(1) }
+  with Stdout = DozingLog {} { run(["eng"], policy, "state", edit log) }
+  log
+}
+
+test "a change whose answers expire while it's being logged isn't sent, and isn't stuck" {
+  disable_everyone(["ann"])
+  App.rows.push(Account { id: "id-bob", user: "bob", is_enabled: true })
+  _ = run_after(1h)
+  (eng, action, user) = each<(List<Text>, Text, Text)>(
+    ([], "disable", "bob"),
+    (["ann", "bob"], "enable", "ann"),
+    (["bob", "cy"], "create", "cy"),
+  )
+  set_group("eng", eng)
+  expect run_dozing().unfinished == 1
+  expect Stdout.out.ends_with(
+    "about to {action} {user}\nheld back {user}: the directory's answers expired first\n"
+  )
+  expect saved_stuck().is_empty()
+  expect App.disable.calls.size == 1 and App.enable never called and App.create never called
+}
+
+test "a disabling that expires while it's being logged doesn't put the next over the limit" {
+  set_group("eng", [])
+  set_accounts(["ann", "bob"])
+  _ = run_after(1h)
+  for _ in 0..2 { App.disable.answer_next(:timed_out) }
+  _ = run_after(1h)  // Both are now stuck, so they don't count as due.
+
+  log = run_dozing()
+  expect log.unfinished == 2 and log.over_limit == 0
 }
 
 test "a name can't forge a line of the log" {

@@ -32,17 +32,18 @@ pub fn most_disablings(limit: Limit?, enabled_accounts: Size) -> Size {
   }
 }
 
-// What one run has used of its limit. `due` leaves out the stuck disablings.
-pub type Quota { pub readonly limit: Size, pub readonly due: Size, pub readonly sent: Size }
+// What one run has used of its limit. `due` leaves out the stuck disablings, and `used` counts
+// those that the run has decided to make.
+pub type Quota { pub readonly limit: Size, pub readonly due: Size, pub readonly used: Size }
 
-pub fn Quota.new(limit: Size, due: Size) -> Quota { Quota { limit, due, sent: 0 } }
+pub fn Quota.new(limit: Size, due: Size) -> Quota { Quota { limit, due, used: 0 } }
 
 pub fn Quota.is_exceeded(self) -> Bool { @due > @limit }
 
 // Stuck disablings are tried last, so they only get the room that the others have left.
-pub fn Quota.has_room(self) -> Bool { not @is_exceeded() and @sent < @limit }
+pub fn Quota.has_room(self) -> Bool { not @is_exceeded() and @used < @limit }
 
-pub fn Quota.spend(edit self) { @sent += 1 }
+pub fn Quota.spend(edit self) { @used += 1 }
 
 test "a limit is a whole number, or a whole percentage up to 100%" {
   expect Limit.read("0") == :count(0) and Limit.read("2500") == :count(2500)
