@@ -1,22 +1,18 @@
 // A real run: it reads the accounts and the directory, and brings the accounts into line.
-import error
-import tasks
-import ./agenda { Job }
+import ./agenda
 import ./app { Account, App }
-import ./changes { Stuck }
 import ./directory { Directory }
 import ./expansion
-import ./ledgers { Entry, Ledger }
+import ./ledgers
 import ./names { name_key }
-import ./observation { Observation, Person }
 import ./opening
 import ./plans { Plan }
-import ./run_log { Action, Event, RunLog }
+import ./run_log { RunLog }
 import ./saving
-import ./service { no_answer }
+import ./sending
 import ./state
 import ./survey { Groups }
-import ./timing { read_clock, read_date }
+import ./timing { read_clock }
 import ./verdicts { Policy }
 
 // If this fails with anything but `run_log.Lost` or `saving.NotSaved`, no account has been changed.
@@ -135,7 +131,7 @@ pub fn run(groups: Groups, policy: Policy, state_folder: Path, edit log: RunLog)
   // that the app lists as the program left them.
   claim before state.State.save_ledger(_, left) {
     every id, entry in left {
-      was_disabled(id, entry)
+      sending.was_disabled(id, entry)
         or (any state.State.read_ledger returned saved { saved.get(id) == entry })
           and any opening.list_accounts returned accounts { ledgers.is_listed(id, entry, accounts) }
     }
@@ -200,15 +196,15 @@ pub fn run(groups: Groups, policy: Policy, state_folder: Path, edit log: RunLog)
       :exists(user) => last App.create(user) returned :exists
       :disabled(user) => last App.disable(account) returned :disabled and account.user == user
       :enabled(user) => last App.enable(account) returned :enabled and account.user == user
-      :refused(user, :create, _) => {
+      :failed(user, :create, _) => {
         last App.create(user) returned :failed(reason) and reason.had_no_effect()
       }
-      :refused(user, :disable, _) => {
+      :failed(user, :disable, _) => {
         last App.disable(account) returned :failed(reason)
           and reason.had_no_effect()
           and account.user == user
       }
-      :refused(user, :enable, _) => {
+      :failed(user, :enable, _) => {
         last App.enable(account) returned :failed(reason)
           and reason.had_no_effect()
           and account.user == user
@@ -218,14 +214,18 @@ pub fn run(groups: Groups, policy: Policy, state_folder: Path, edit log: RunLog)
   }
 
   // A run that finishes has logged the outcome of each change.
-  claim if succeeds { has_logged_creations() and has_logged_disablings() }
-  claim if succeeds { has_logged_enablings() }
+  claim if succeeds {
+    sending.has_logged_creations() and sending.has_logged_disablings()
+  }
+
+  claim if succeeds { sending.has_logged_enablings() }
 
   // It has dealt with each account that is out of step, and with each person who has none.
   claim if succeeds {
     any opening.list_accounts returned accounts {
       any survey.observe returned seen {
-        has_dealt_with_accounts(accounts, seen) and has_dealt_with_people(accounts, seen)
+        sending.has_dealt_with_accounts(accounts, seen)
+          and sending.has_dealt_with_people(accounts, seen)
       }
     }
   }
@@ -256,116 +256,13 @@ pub fn run(groups: Groups, policy: Policy, state_folder: Path, edit log: RunLog)
   on_disk = saving.set_aside(folder, start.ledger, to_enable)
   {
     plan = Plan.begin(start, seen, to_enable, policy, edit log)
-    make_changes(plan, edit start.ledger, edit start.stuck, edit log)
+    sending.make_changes(plan, edit start.ledger, edit start.stuck, edit log)
   } catch lost {
     saving.save_outcomes(folder, start.ledger, on_disk, start.stuck)
     fail lost
   }
 
   saving.save_outcomes(folder, start.ledger, on_disk, start.stuck)
-}
-
-// Sends each of the plan's orders.
-fn make_changes(take plan: Plan, edit ledger: Ledger, edit stuck: Stuck, edit log: RunLog) {
-  claim if succeeds {
-    has_dealt_with((old plan).jobs[(old plan).done..], (old plan).seen)
-  }
-
-  claim if succeeds { has_logged_creations() and has_logged_disablings() }
-  claim if succeeds { has_logged_enablings() }
-  claim every id, entry in ledger { (old ledger).get(id) == entry or was_disabled(id, entry) }
-
-  while plan.next_order(edit log) is some(order) {
-    invariant every id, entry in ledger { (old ledger).get(id) == entry or was_disabled(id, entry) }
-
-    match order.request {
-      :disable(account) => disable(account, order.expires, edit ledger, edit stuck, edit log)
-      :enable(account) => enable(account, order.expires, edit ledger, edit stuck, edit log)
-      :create(user) => create(Person { user, expires: order.expires }, edit stuck, edit log)
-    }
-  }
-}
-
-fn disable(
-  account: Account,
-  expires: MonotonicTime,
-  edit ledger: Ledger,
-  edit stuck: Stuck,
-  edit log: RunLog,
-) {
-  claim App.disable.calls.size <= 1
-
-  time_given = announce(account.user, :disable, expires, edit log) else return
-  outcome = tasks.limit_waits(time_given, () => App.disable(account))
-  is_made = outcome is :disabled
-  if is_made {
-    ledger[account.id] = Entry { user: account.user, disabled_at: read_date() }
-  }
-
-  time_left = expires - read_clock()
-  stuck.record(changes.disabling(account), is_made, time_given, time_left)
-  log.add(match outcome {
-    :disabled => :disabled(account.user)
-    :failed(reason) => failed_change(account.user, :disable, reason)
-    :timed_out | :canceled | :malformed => :unconfirmed(account.user, :disable, no_answer())
-  })
-}
-
-fn enable(
-  account: Account,
-  expires: MonotonicTime,
-  edit ledger: Ledger,
-  edit stuck: Stuck,
-  edit log: RunLog,
-) {
-  time_given = announce(account.user, :enable, expires, edit log) else return
-  outcome = tasks.limit_waits(time_given, () => App.enable(account))
-  is_made = outcome is :enabled
-  if is_made { ledger.swap_remove(account.id) }
-  time_left = expires - read_clock()
-  stuck.record(changes.enabling(account), is_made, time_given, time_left)
-  log.add(match outcome {
-    :enabled => :enabled(account.user)
-    :failed(reason) => failed_change(account.user, :enable, reason)
-    :timed_out | :canceled | :malformed => :unconfirmed(account.user, :enable, no_answer())
-  })
-}
-
-fn create(person: Person, edit stuck: Stuck, edit log: RunLog) {
-  time_given = announce(person.user, :create, person.expires, edit log) else return
-  outcome = tasks.limit_waits(time_given, () => App.create(person.user))
-  is_made = outcome is :created | :exists
-  time_left = person.expires - read_clock()
-  stuck.record(changes.creation(person.user), is_made, time_given, time_left)
-  log.add(match outcome {
-    :created => :created(person.user)
-    :exists => :exists(person.user)
-    :failed(reason) => failed_change(person.user, :create, reason)
-    :timed_out | :canceled | :malformed => :unconfirmed(person.user, :create, no_answer())
-  })
-}
-
-// Logs a change before it's sent, so that a run that is killed leaves a trace of it. Returns the
-// time that is left for the change and its retries, or none if a slow log has used that up.
-fn announce(user: Str, action: Action, expires: MonotonicTime, edit log: RunLog) -> Duration? {
-  claim if succeeds and result is some(time_left) {
-    last read_clock returned now and time_left == expires - now
-  }
-
-  log.add(:about_to(user, action))
-  now = read_clock()
-  if now < expires { return expires - now }
-
-  log.add(:held(user, :expired))
-  none
-}
-
-fn failed_change(user: Str, action: Action, reason: error.Error) -> Event {
-  if reason.had_no_effect() {
-    :refused(user, action, reason)
-  } else {
-    :unconfirmed(user, action, reason)
-  }
 }
 
 // ## Terms for the claims
@@ -389,77 +286,5 @@ spec fn is_allowed(disablings: Int, policy: Policy, accounts: [Account]) -> Bool
     some(:count(count)) => disablings <= count
     some(:percent(percent)) => disablings * 100 <= enabled * percent
     none => disablings <= 10 or disablings * 10 <= enabled
-  }
-}
-
-// The app has confirmed the disabling of this account, with this user.
-spec fn was_disabled(id: Text, entry: Entry) -> Bool {
-  any App.disable(account) returned :disabled { account.id == id and account.user == entry.user }
-}
-
-spec fn has_logged_creations() -> Bool {
-  after App.create(user) returned outcome {
-    any RunLog.add(_, event) returned _ {
-      match outcome {
-        :created => event is :created(name) and name == user
-        :exists => event is :exists(name) and name == user
-        else =>
-          event is :refused(name, :create, _) | :unconfirmed(name, :create, _) and name == user
-      }
-    }
-  }
-}
-
-spec fn has_logged_disablings() -> Bool {
-  after App.disable(account) returned outcome {
-    any RunLog.add(_, event) returned _ {
-      match outcome {
-        :disabled => event is :disabled(name) and name == account.user
-        else => event is :refused(name, :disable, _) | :unconfirmed(name, :disable, _)
-          and name == account.user
-      }
-    }
-  }
-}
-
-spec fn has_logged_enablings() -> Bool {
-  after App.enable(account) returned outcome {
-    any RunLog.add(_, event) returned _ {
-      match outcome {
-        :enabled => event is :enabled(name) and name == account.user
-        else => event is :refused(name, :enable, _) | :unconfirmed(name, :enable, _)
-          and name == account.user
-      }
-    }
-  }
-}
-
-spec fn was_held_back(user: Str) -> Bool {
-  any RunLog.add(_, event) returned _ { event is :held(name, _) and name == user }
-}
-
-spec fn has_dealt_with(jobs: [Job], seen: Observation) -> Bool {
-  every job in jobs {
-    match job {
-      :account(account) | :returner(account, _) => has_dealt_with_accounts([account], seen)
-      :person(person) => App.create(person.user) called or was_held_back(person.user)
-    }
-  }
-}
-
-spec fn has_dealt_with_accounts(accounts: [Account], seen: Observation) -> Bool {
-  every account in accounts {
-    account.is_enabled == seen.people.has(name_key(account.user))
-      or App.disable(account) called
-      or App.enable(account) called
-      or was_held_back(account.user)
-  }
-}
-
-spec fn has_dealt_with_people(accounts: [Account], seen: Observation) -> Bool {
-  every key, person in seen.people {
-    accounts.any(account => name_key(account.user) == key)
-      or App.create(person.user) called
-      or was_held_back(person.user)
   }
 }

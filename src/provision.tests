@@ -1,12 +1,17 @@
+import error
 import file_details
 import io
 import sim
 import system { FakeDisk, FakeStdout }
+import tasks
 import unix { FakeProcess, Process }
 import ./directory { Members, Page }
 import ./dry_run
 import ./fakes { FakeApp, FakeDirectory, Slow }
 import ./quotas
+import ./changes
+import ./observation
+import ./service
 
 with Directory = FakeDirectory {}, App = FakeApp {}, Process = FakeProcess.new()
 with Fs, Disk, FileInfo, FileControl = FakeDisk.new(), Stdout = FakeStdout.new()
@@ -749,7 +754,7 @@ fn Moody.failure(self, user: Str) -> error.Error? {
     :hangs => _ = tasks.sleep(1h)
   }
 
-  no_answer()
+  service.no_answer()
 }
 
 // Makes a run of eng and ops, in which each answer takes a second and each change at least two.
@@ -969,7 +974,7 @@ test "a dry run logs what the next real run does, and one that finds nobody save
 
 // ## Generated directories
 
-fn observe_now(groups: Groups) -> (Observation, List<Text>) {
+fn observe_now(groups: Groups) -> (observation.Observation, List<Text>) {
   var log = RunLog.start(Clock.now())
   logged = Stdout.out.size
   seen = survey.observe(groups, 5m, edit log)

@@ -19,8 +19,8 @@ pub type Event =
   | disabled(Text)
   | enabled(Text)
   | held(Text, Hold)
-  | refused(Text, Action, error.Error)
-  | unconfirmed(Text, Action, error.Error)
+  | failed(Text, Action, error.Error)       // the change is known to have had no effect
+  | unconfirmed(Text, Action, error.Error)  // it may have been made
   | finished
   | dry_run_finished
   | stopped(LogLine)
@@ -46,7 +46,7 @@ Event is Shown {
       :disabled(user) => "disabled {user}"
       :enabled(user) => "enabled {user}"
       :held(user, hold) => "held back {user}: {hold.reason}"
-      :refused(user, action, reason) => "failed to {action.name} {user}: {reason}"
+      :failed(user, action, reason) => "failed to {action.name} {user}: {reason}"
       :unconfirmed(user, action, reason) => {
         "tried to {action.name} {user}, but the app didn't confirm it: {reason}"
       }
@@ -81,6 +81,6 @@ pub fn RunLog.add(edit self, event: Event) {
   }
 
   io.write_stdout(event.line()) catch _ { fail Lost {} }
-  if event is :held(_, :expired) | :refused(_, _, _) | :unconfirmed(_, _, _) { @unfinished += 1 }
+  if event is :held(_, :expired) | :failed(_, _, _) | :unconfirmed(_, _, _) { @unfinished += 1 }
   if event is :held(_, :over_limit) { @over_limit += 1 }
 }
