@@ -9,7 +9,7 @@ import io
 import ./app { App, HttpApp }
 import ./directory { Directory, HttpDirectory }
 import ./dry_run
-import ./provision
+import ./real_run
 import ./quotas { Limit }
 import ./run_log { RunLog }
 import ./saving
@@ -41,17 +41,17 @@ Options is cli.Cli {
 
 type Lifetime = Duration where it > 0s, "must be more than 0s"
 
-// So the claims of `provision.run` cover every change that the program makes, since a dry run
+// So the claims of `real_run.run` cover every change that the program makes, since a dry run
 // makes none.
-claim never uses App except [provision.run, dry_run.run]
+claim never uses App except [real_run.run, dry_run.run]
 
 // Each line of the log is checked as it's written. The command line library only prints help.
 claim never uses Console except [RunLog.add, cli.read, cli.report]
 claim never uses Stdout except [RunLog.add, cli.read, cli.report]
 
 // It makes one run, with the groups and the policy that the command line gives.
-claim before provision.run(groups, policy, _, _) {
-  provision.run never called and any cli.read<Options>(_, _, _, _, _) returned options {
+claim before real_run.run(groups, policy, _, _) {
+  real_run.run never called and any cli.read<Options>(_, _, _, _, _) returned options {
     not options.dry_run and is_chosen(groups, policy, options)
   }
 }
@@ -110,7 +110,7 @@ fn logged_run(groups: Groups, policy: Policy, state_folder: Path, is_dry_run: Bo
     if is_dry_run {
       dry_run.run(groups, policy, state_folder, edit log)
     } else {
-      provision.run(groups, policy, state_folder, edit log)
+      real_run.run(groups, policy, state_folder, edit log)
     }
   } catch e {
     if e is run_log.Lost(lost) { fail lost }

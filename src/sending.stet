@@ -18,8 +18,7 @@ pub fn make_changes(take plan: Plan, edit ledger: Ledger, edit stuck: Stuck, edi
     has_dealt_with((old plan).jobs[(old plan).done..], (old plan).seen)
   }
 
-  claim if succeeds { has_logged_creations() and has_logged_disablings() }
-  claim if succeeds { has_logged_enablings() }
+  claim if succeeds { has_logged_outcomes() }
   claim every id, entry in ledger { (old ledger).get(id) == entry or was_disabled(id, entry) }
 
   while plan.next_order(edit log) is some(order) {
@@ -108,7 +107,12 @@ pub spec fn was_disabled(id: Text, entry: Entry) -> Bool {
   any App.disable(account) returned :disabled { account.id == id and account.user == entry.user }
 }
 
-pub spec fn has_logged_creations() -> Bool {
+// Each change that was sent has been followed by a line with its outcome.
+pub spec fn has_logged_outcomes() -> Bool {
+  has_logged_creations() and has_logged_disablings() and has_logged_enablings()
+}
+
+spec fn has_logged_creations() -> Bool {
   after App.create(user) returned outcome {
     any RunLog.add(_, event) returned _ {
       match outcome {
@@ -120,7 +124,7 @@ pub spec fn has_logged_creations() -> Bool {
   }
 }
 
-pub spec fn has_logged_disablings() -> Bool {
+spec fn has_logged_disablings() -> Bool {
   after App.disable(account) returned outcome {
     any RunLog.add(_, event) returned _ {
       match outcome {
@@ -132,7 +136,7 @@ pub spec fn has_logged_disablings() -> Bool {
   }
 }
 
-pub spec fn has_logged_enablings() -> Bool {
+spec fn has_logged_enablings() -> Bool {
   after App.enable(account) returned outcome {
     any RunLog.add(_, event) returned _ {
       match outcome {

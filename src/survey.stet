@@ -1,7 +1,7 @@
 // Reads the directory for one run: it expands the chosen groups, and logs the cycles and the
 // missing subgroups that it meets.
 import ./answers { Answer, Cache }
-import ./expansion
+import ./expansion { Expansion }
 import ./names { name_key }
 import ./observation { Observation }
 import ./run_log { RunLog }
@@ -16,6 +16,13 @@ pub fn observe(groups: Groups, lifetime: Duration, edit log: RunLog) -> Observat
   claim if succeeds { has_logged_cycles() }
   claim if succeeds { has_fetched_all(groups) and matches_answers(result) }
   claim before expansion.fetch(group, _) { is_chosen_or_named(group, groups) }
+
+  // It has expanded every group. Each expansion is made of this run's answers, so a rule about all
+  // of those holds of the expansions too.
+  claim if succeeds {
+    (every group in groups { expansion.expand(group) returned _ })
+      and not any expansion.expand returned expanded { not is_made_of_answers(expanded) }
+  }
 
   claim if succeeds {
     every expansion.expand returned expanded {
@@ -127,6 +134,15 @@ pub spec fn has_ended_at(date: Moment) -> Bool {
   (after expansion.fetch returned _ { read_date returned _ })
     and last read_date returned now
     and date == now
+}
+
+// Each of its people is in an answer that lasts at least as long, and it only expires once one has.
+spec fn is_made_of_answers(expanded: Expansion) -> Bool {
+  (every user in expanded.users {
+    any expansion.fetch returned answer {
+      answer.has_user(user) and expanded.expires <= answer.expires
+    }
+  }) and any expansion.fetch returned answer { answer.expires <= expanded.expires }
 }
 
 // The observation has the people of the directory's answers and no others, and doesn't outlast

@@ -9,6 +9,7 @@ import ./directory { Members, Page }
 import ./dry_run
 import ./fakes { FakeApp, FakeDirectory, Slow }
 import ./quotas
+import ./app { Account }
 import ./changes
 import ./observation
 import ./service
