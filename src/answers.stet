@@ -2,7 +2,8 @@
 // groups share is fetched once.
 //
 // It keeps a group's direct members and not its whole expansion. So each answer has an age of its
-// own, and no half-expanded group from inside a cycle is ever kept.
+// own, and no half-expanded group from inside a cycle is ever kept. Nothing else keeps an answer
+// from one expansion to the next.
 import lru
 import ./directory { Members }
 import ./names { name_key }
@@ -25,14 +26,24 @@ pub spec fn Answer.has_subgroup(self, group: Text) -> Bool {
 }
 
 pub type Cache { pub readonly lifetime: Duration, answers: lru.Lru<Text, Answer> }
-  claim lru.is_well_formed(@answers)
+  claim lru.is_well_formed(@answers) and lru.is_within_limits(@answers)
+  claim @answers.max_entries == Int.max_value()
   claim every group: Text, now: MonotonicTime {
     if lru.live_value_of(@answers, group, now) is some(answer) { now < answer.expires }
   }
 
-// Whether this answer is stored for the group, expired or not.
+// The answer that is stored for the group, expired or not.
+pub spec fn Cache.latest(self, group: Text) -> Answer? { lru.value_of(@answers, group) }
+
 pub spec fn Cache.holds(self, group: Text, answer: Answer) -> Bool {
-  identical(lru.value_of(@answers, group), some(answer))
+  identical(@latest(group), some(answer))
+}
+
+// Whether it's the same as `before`, apart from this group's answer.
+pub spec fn Cache.only_differs_in(self, group: Text, before: Cache) -> Bool {
+  @lifetime == before.lifetime and every other: Text {
+    other == group or identical(@latest(other), before.latest(other))
+  }
 }
 
 // The cache lasts for one run, and has no size limit: a walk holds the same answers anyway.
@@ -45,9 +56,7 @@ pub fn Cache.get(edit self, group: Str, now: MonotonicTime) -> Answer? {
 
   // A kept answer is never given out after its lifetime.
   claim if result is some(answer) { now < answer.expires and (old self).holds(group, answer) }
-  claim every other: Text, answer: Answer {
-    if @holds(other, answer) { (old self).holds(other, answer) }
-  }
+  claim identical(@latest(group), result) and @only_differs_in(group, old self)
 
   @answers.get(group, now)
 }
@@ -59,18 +68,18 @@ pub fn Cache.keep(
   take members: Members?,
   asked_at: MonotonicTime,
 ) -> Answer {
+  proved require @latest(group) is none
   claim terminates
   claim result.expires == asked_at + @lifetime
-  claim every other: Text, answer: Answer {
-    if @holds(other, answer) {
-      if other == group { identical(answer, result) } else { (old self).holds(other, answer) }
-    }
-  }
+  claim @holds(group, result) and @only_differs_in(group, old self)
 
   answer = Answer { members: members.map(found => Frozen.of(found)), expires: asked_at + @lifetime }
   _ = @answers.put(group, answer, weight: 0, expires: answer.expires)
   answer
 }
+
+// Each group that has been fetched, with its latest answer, expired or not.
+pub fn Cache.entries(self) -> [lru.Entry<Text, Answer>] { @answers.entries }
 
 test "an answer is kept until its lifetime ends, however often it's used" {
   asked_at = Clock.monotonic()

@@ -9,15 +9,16 @@ import ./timing { read_clock }
 import ./walk { Walk }
 
 pub data Expansion {
+  // The groups that it went through, and whether it left out any that were covered.
+  groups: List<Text>,
+  has_left_out: Bool,
+  // The people and the cycles of the groups that it went through.
   users: Set<Text>,
   cycles: List<List<Text>>,
   // Subgroups that the directory lists but doesn't have. They count as empty.
   missing_groups: List<Text>,
   // When the oldest answer that went into it expires, or any that it may have left out.
   expires: MonotonicTime,
-  // The answers for the groups that it went through, and whether it met a covered group too.
-  answers: Map<Text, Answer>,
-  has_left_out: Bool,
 }
 
 pub type Failure = no_such_group(Text) | unreadable(Text, error.Error) | too_slow(Text)
@@ -32,58 +33,15 @@ pub Failure is Shown {
   }
 }
 
-// Fails unless the directory answers for every subgroup. It gives up after one lifetime, when the
-// result would have expired anyway, so it finishes even if the directory's answers never end.
-//
-// It leaves out the people, subgroups and cycles of the groups that are `covered`.
+// Goes through the group and its subgroups, apart from those that are `covered`, and fails unless
+// the directory answers for each. It gives up after one lifetime, when the result would have
+// expired anyway, so it finishes even if the directory's answers never end.
 pub fn expand(root: Str, covered: Coverage, edit cache: Cache) -> Expansion {
-  // It has the people of the group and of every subgroup, and expires with the oldest answer.
-  claim if succeeds {
-    look_up(root) returned _ and every look_up returned answer {
-      result.expires <= answer.expires
-        and if answer.members is some(members) {
-          every user in members.users { result.users.has(user) }
-        }
-    }
-  }
+  proved require covered.is_true_of(cache)
 
-  claim if succeeds {
-    every look_up returned answer {
-      if answer.members is some(members) {
-        every subgroup in members.groups { look_up(subgroup) returned _ }
-      }
-    }
-  }
-
-  // The group itself exists.
-  claim if succeeds {
-    any look_up(group) returned answer { group == root and answer.members is not none }
-  }
-
-  // It has nobody else.
-  claim if succeeds {
-    every user in result.users {
-      any look_up returned answer { answer.has_user(user) }
-    }
-  }
-
-  // However the answers lead from a group back to itself, one cycle names every group on the way.
-  claim if succeeds {
-    every path: List<Text> {
-      if is_round_trip(path) and follows_answers(path) { names_all(result.cycles, path) }
-    }
-  }
-
-  claim if succeeds {
-    every path: List<Text> {
-      if is_round_trip(path) and coverage.follows(result.answers, path) {
-        names_all(result.cycles, path)
-      }
-    }
-  }
-
-  // It only looks up, and only fetches, groups that an answer has named.
-  claim before look_up(group, _, _) {
+  // It only looks up, and only fetches, groups that an answer has named. It looks none up twice, so
+  // it needs no more lookups than the directory has groups.
+  claim before look_up(group, _) {
     group == root or any look_up returned answer { answer.has_subgroup(group) }
   }
 
@@ -95,116 +53,91 @@ pub fn expand(root: Str, covered: Coverage, edit cache: Cache) -> Expansion {
       }
   }
 
-  // It looks none up twice, so it needs no more lookups than the directory has groups.
-  claim before look_up(group, _, _) { look_up(group) never called }
+  claim before look_up(group, _) { look_up(group) never called }
 
-  // Each answer came from the directory, was in the cache for that same group, or stands in for a
-  // covered one.
-  claim if succeeds { uses_true_answers(covered, old cache, cache) }
+  // The cache ends up with the answers that it used, so the claims below can go by that.
+  claim if succeeds { has_kept_its_answers(result.groups, old cache, cache) }
 
-  // The answers that it returns are the directory's own, and its people are theirs.
+  // The group itself exists.
   claim if succeeds {
-    every group, answer in result.answers {
-      was_fetched(group, answer) or (old cache).holds(group, answer)
+    cache.latest(root) is some(answer) and answer.members is not none
+  }
+
+  // It has gone through the group and every subgroup, or left it out as covered.
+  claim if succeeds {
+    result.accounts_for(root, covered) and every group in result.groups {
+      not covered.groups.has(group)
+        and cache.latest(group) is some(answer)
+        and result.has_taken_in(answer, covered)
+        and (answer.members is none) == result.missing_groups.has(group)
     }
   }
 
+  // It has nobody else, and no other group is missing.
   claim if succeeds {
     every user in result.users {
-      any _, answer in result.answers { answer.has_user(user) and result.expires <= answer.expires }
+      any group in result.groups {
+        cache.latest(group) is some(answer) and answer.has_user(user)
+      }
     }
   }
 
-  // They have all that it fetched, and all that isn't covered.
   claim if succeeds {
-    every fetch(group) returned answer { identical(result.answers.get(group), some(answer)) }
+    every group in result.missing_groups { result.groups.has(group) }
   }
 
+  // It only expires when one of its answers does, or the coverage.
   claim if succeeds {
-    every _, answer in result.answers {
-      result.expires <= answer.expires
-        and if answer.members is some(members) {
-          every user in members.users { result.users.has(user) }
-        }
+    not covered.groups.is_empty() and covered.expires <= result.expires
+      or any group in result.groups {
+        cache.latest(group) is some(answer) and answer.expires <= result.expires
+      }
+  }
+
+  // However the answers lead from one of its groups back to itself, one cycle names every group on
+  // the way. So no cycle is split between it and the groups that it leaves out.
+  claim if succeeds {
+    every path: List<Text> {
+      if is_round_trip(path)
+          and follows(cache, path)
+          and path.any(group => result.groups.has(group)) {
+        names_all(result.cycles, path)
+      }
     }
   }
-
-  claim if succeeds { covered.is_continued_by(result.answers) }
 
   tasks.limit_waits(cache.lifetime, () => {
-    expand_without_limit(root, covered, edit cache) catch e {
+    walk_from(root, covered, edit cache) catch e {
       fail if tasks.is_canceled() { Failure.too_slow(root) } else { e }
     }
   })
 }
 
-fn expand_without_limit(root: Str, covered: Coverage, edit cache: Cache) -> Expansion {
-  var walk = Walk.new(root), missing_groups = List<Text>(), expires = MonotonicTime.distant_future()
-  var answers = Map<Text, Answer>(), has_left_out = false
+// A root that doesn't exist is a failure, since a misspelled name would otherwise cost everyone
+// their account.
+fn walk_from(root: Str, covered: Coverage, edit cache: Cache) -> Expansion {
+  if covered.missing_groups.has(root) { fail Failure.no_such_group(root) }
+  if covered.groups.has(root) { return all_left_out(covered) }
+
+  var walk = Walk.new(root, covered.groups)
+  var missing_groups = List<Text>(), expires = MonotonicTime.distant_future()
   spec var turns = 0
   while walk.next_group() is some(group) {
     // Every turn makes a lookup, so the loop can't spin between them.
     invariant look_up never failed and look_up.calls.size == turns and turns == walk.members.size
-    invariant every look_up(looked_up) returned _ {
-      any at in 0..walk.members.size { walk.groups[at] == looked_up }
-    }
-
-    invariant walk.root == root
-    invariant every at in 0..walk.members.size { look_up(walk.groups[at]) returned _ }
-    invariant every look_up returned answer {
-      expires <= answer.expires and if answer.members is some(members) { walk.members.has(members) }
-    }
-
-    invariant every members in walk.members {
-      any look_up returned answer { members == (answer.members else Members {}) }
-    }
-
-    invariant every look_up(looked_up) returned answer {
-      looked_up != root or answer.members is not none
-    }
-
-    invariant every look_up(parent) returned answer {
-      if answer.members is some(members) {
-        any at in 0..walk.members.size { walk.groups[at] == parent and walk.members[at] == members }
-      }
-    }
-
-    invariant uses_true_answers(covered, old cache, cache)
-    invariant every known, answer in answers {
-      was_fetched(known, answer) or (old cache).holds(known, answer)
-    }
-
-    invariant every known, answer in answers {
-      not covered.answers.has(known)
-        and expires <= answer.expires
-        and if answer.members is some(members) { walk.members.has(members) }
-    }
-
-    invariant every known, answer in answers {
-      any at in 0..walk.members.size {
-        walk.groups[at] == known and walk.members[at] == (answer.members else Members {})
-      }
-    }
-
+    invariant walk.root == root and identical(walk.covered, covered.groups)
+    invariant has_kept_its_answers(walk.groups[..walk.members.size], old cache, cache)
     invariant every at in 0..walk.members.size {
-      covered.answers.has(walk.groups[at]) or answers.has(walk.groups[at])
+      cache.latest(walk.groups[at]) is some(answer)
+        and walk.members[at] == (answer.members else Members {})
+        and expires <= answer.expires
+        and (answer.members is none) == missing_groups.has(walk.groups[at])
     }
 
-    invariant every members in walk.members {
-      every user in members.users {
-        any _, answer in answers { answer.has_user(user) }
-      }
-    }
-
-    invariant every fetch(fetched) returned answer { identical(answers.get(fetched), some(answer)) }
-
-    prove not answers.has(group)
     spec turns += 1
-    answer = look_up(group, covered, edit cache)
-    if covered.answers.has(group) { has_left_out = true } else { answers[group] = answer }
+    answer = look_up(group, edit cache)
     expires = min(expires, answer.expires)
     if answer.members is none {
-      // A misspelled name would otherwise cost everyone their account.
       if group == root { fail Failure.no_such_group(root) }
       missing_groups.push(group)
     }
@@ -212,53 +145,51 @@ fn expand_without_limit(root: Str, covered: Coverage, edit cache: Cache) -> Expa
     walk.record(answer.members else Frozen.of(Members {}))
   }
 
-  // The walk has read every group that it met.
-  prove every group in walk.groups { look_up(group) returned _ }
-  prove every members in walk.members {
-    every subgroup in members.groups { walk.groups.has(subgroup) }
-  }
-
   Expansion {
+    groups: walk.groups,
+    has_left_out: walk.has_left_out,
     users: walk.users(),
     cycles: walk.cycles(),
     missing_groups,
-    expires,
-    answers,
-    has_left_out,
+    expires: if walk.has_left_out { min(expires, covered.expires) } else { expires },
   }
 }
 
-fn look_up(group: Str, covered: Coverage, edit cache: Cache) -> Answer {
+// The expansion of a group that is itself covered.
+fn all_left_out(covered: Coverage) -> Expansion {
+  Expansion {
+    groups: [],
+    has_left_out: true,
+    users: Set(),
+    cycles: [],
+    missing_groups: [],
+    expires: covered.expires,
+  }
+}
+
+fn look_up(group: Str, edit cache: Cache) -> Answer {
   // A kept answer is only used if it's still fresh, by a new reading of the clock.
-  claim if succeeds and fetch never called and not covered.answers.has(group) {
-    last read_clock returned now and now < result.expires
+  claim if succeeds and fetch never called {
+    (old cache).holds(group, result) and last read_clock returned now and now < result.expires
   }
 
-  // It only has a stand-in for a covered group.
-  claim if succeeds and covered.answers.has(group) {
-    covered.is_stand_in(group, result) and fetch never called
-  }
-
-  // Any other answer, and all that the cache holds afterward, was either just fetched or already
-  // there.
+  // Any other answer was just fetched, for this group.
+  claim if succeeds and fetch called { was_fetched(group, result) }
   claim if succeeds {
-    (covered.answers.has(group) or was_fetched(group, result) or (old cache).holds(group, result))
-      and every fetch(asked) returned answer { asked == group and identical(answer, result) }
+    every fetch(asked) returned answer { asked == group and identical(answer, result) }
   }
 
   claim if succeeds {
-    cache.lifetime == (old cache).lifetime and every other: Text, answer: Answer {
-      if cache.holds(other, answer) {
-        was_fetched(other, answer) or (old cache).holds(other, answer)
-      }
-    }
+    cache.holds(group, result) and cache.only_differs_in(group, old cache)
   }
 
-  covered.stand_in(group) else cache.get(group, read_clock()) else fetch(group, edit cache)
+  cache.get(group, read_clock()) else fetch(group, edit cache)
 }
 
 // Asks the directory, and keeps its answer.
 fn fetch(group: Str, edit cache: Cache) -> Answer {
+  proved require cache.latest(group) is none
+
   // The answer is just what the directory said about this group, and a failure is never one.
   claim directory.read_members.calls.size <= 1
   claim if succeeds {
@@ -281,10 +212,24 @@ fn fetch(group: Str, edit cache: Cache) -> Answer {
 
 // ## Terms for the claims
 
-// Whether each group on the path holds the next, according to an answer that was looked up.
-spec fn follows_answers(path: [Text]) -> Bool {
+// It went through the group, or left it out as covered and expires no later than that does.
+pub spec fn Expansion.accounts_for(self, group: Text, covered: Coverage) -> Bool {
+  @groups.has(group) or covered.groups.has(group) and @has_left_out and @expires <= covered.expires
+}
+
+// It has the answer's people, accounts for its subgroups, and expires no later than it does.
+pub spec fn Expansion.has_taken_in(self, answer: Answer, covered: Coverage) -> Bool {
+  @expires <= answer.expires
+    and if answer.members is some(members) {
+      (every user in members.users { @users.has(user) })
+        and every subgroup in members.groups { @accounts_for(subgroup, covered) }
+    }
+}
+
+// Whether each group on the path holds the next, according to the cache.
+spec fn follows(cache: Cache, path: [Text]) -> Bool {
   every i in 1..path.size {
-    any look_up(group) returned answer { group == path[i - 1] and answer.has_subgroup(path[i]) }
+    cache.latest(path[i - 1]) is some(answer) and answer.has_subgroup(path[i])
   }
 }
 
@@ -292,18 +237,18 @@ pub spec fn was_fetched(group: Text, answer: Answer) -> Bool {
   any fetch(asked) returned given { asked == group and identical(given, answer) }
 }
 
-// Relates the lookups and fetches so far to what the cache held before them, and holds after them.
-spec fn uses_true_answers(covered: Coverage, before: Cache, after: Cache) -> Bool {
+// Just these groups have been looked up, and the cache now holds what each lookup gave. Each of
+// those answers was fetched or already there, and nothing else has been fetched or changed.
+pub spec fn has_kept_its_answers(groups: [Text], before: Cache, after: Cache) -> Bool {
   after.lifetime == before.lifetime
-    and (not any look_up(group) returned answer {
-      not was_fetched(group, answer)
-        and not before.holds(group, answer)
-        and not covered.is_stand_in(group, answer)
+    and (every group in groups {
+      look_up(group) returned _
+        and after.latest(group) is some(answer)
+        and (was_fetched(group, answer) or before.holds(group, answer))
     })
-    and (not any fetch returned answer {
-      not any look_up returned used { identical(used, answer) }
-    })
-    and every group: Text, answer: Answer {
-      if after.holds(group, answer) { was_fetched(group, answer) or before.holds(group, answer) }
+    and (every look_up(group) returned answer { groups.has(group) and after.holds(group, answer) })
+    and (every fetch(group) returned answer { groups.has(group) and after.holds(group, answer) })
+    and every other: Text {
+      groups.has(other) or identical(after.latest(other), before.latest(other))
     }
 }

@@ -1,10 +1,18 @@
 // Says which of the chosen groups to expand next, and what that can leave out, so that a subgroup
 // isn't walked again for each group that holds it. It uses no ports.
 //
-// A person lasts as long as the best expansion that has them, but one that is left out stays with
-// the first. So if anything was left out, there's a second round, which begins with the expansion
-// that lasts longest. Its answers come from the cache.
-import ./answers { Answer }
+// The first round takes the groups in the order given. It finds everyone, but may give some of them
+// too little time. A person's account may be created or enabled until the last expansion that
+// includes them expires, and an expansion that leaves their subgroup out doesn't extend that.
+//
+// Say that eng and sales both hold helpdesk, and that eng's own answer is the oldest. Then the
+// people in helpdesk should last as long as sales's expansion, but they've only been counted in
+// eng's.
+//
+// So if anything was left out, a second round goes through the groups again, beginning with the one
+// that lasts longest. Each shared subgroup is then counted in the best expansion that holds it.
+// That round's answers come from the cache.
+import ./answers { Cache }
 import ./coverage { Coverage }
 import ./expansion { Expansion }
 
@@ -14,21 +22,12 @@ pub type Schedule {
   // How many groups have had their turn, in both rounds.
   pub readonly done: Size,
   pub readonly covered: Coverage,
-  // Each group's latest answer.
-  answers: Map<Text, Answer>,
   has_left_out: Bool,
 }
   claim every group in @second_round { @chosen.has(group) }
 
 pub fn Schedule.new(take chosen: List<Text>) -> Schedule {
-  Schedule {
-    chosen,
-    second_round: [],
-    done: 0,
-    covered: Coverage.new(),
-    answers: Map(),
-    has_left_out: false,
-  }
+  Schedule { chosen, second_round: [], done: 0, covered: Coverage.new(), has_left_out: false }
 }
 
 // Returns the group to expand, with `covered` left out, or none after the last.
@@ -39,60 +38,55 @@ pub fn Schedule.next_group(edit self, now: MonotonicTime) -> Text? {
   claim @chosen == old @chosen and @done == old @done
 
   // Nothing is left out after its lifetime.
-  claim @covered.answers.is_empty() or identical(@covered, old @covered) and now < @covered.expires
+  claim identical(@covered, Coverage.new())
+    or identical(@covered, old @covered) and now < @covered.expires
 
   if now >= @covered.expires { @covered = Coverage.new() }
   @chosen.get(@done) else @second_round.get(@done - @chosen.size)
 }
 
-// Records the expansion of the group that `next_group` returned.
-pub fn Schedule.record(edit self, expanded: Expansion, now: MonotonicTime) {
-  proved require @covered.is_continued_by(expanded.answers)
-  claim @chosen == old @chosen and old @done <= @done <= old @done + 1
-  claim every group, answer in @covered.answers {
-    identical(expanded.answers.get(group), some(answer))
-      or identical((old @covered.answers).get(group), some(answer))
-  }
+// Whether what an expansion left out has expired while it was being made.
+pub fn Schedule.must_repeat_turn(self, expanded: Expansion, now: MonotonicTime) -> Bool {
+  expanded.has_left_out and now >= @covered.expires
+}
 
-  for group, answer in expanded.answers { @answers[group] = answer }
+// Gives the same group one more turn, with nothing left out.
+pub fn Schedule.repeat_turn(edit self) { @covered = Coverage.new() }
 
-  // What it left out has expired in the meantime, so it gets one more turn with nothing left out.
-  if expanded.has_left_out and now >= @covered.expires {
-    @covered = Coverage.new()
-    return
-  }
+// Goes on to the next group, which can leave out what this one's expansion went through.
+pub fn Schedule.end_turn(edit self, expanded: Expansion) {
+  claim @chosen == old @chosen and @done == old @done + 1
 
-  @covered.add(expanded.answers)
+  @covered.add(expanded)
   @has_left_out = @has_left_out or expanded.has_left_out
   @done += 1
-  if @done == @chosen.size and @has_left_out {
-    @second_round = longest_lasting_first(@chosen, @answers, now)
-    @covered = Coverage.new()
-  }
+}
+
+pub fn Schedule.needs_second_round(self) -> Bool { @done == @chosen.size and @has_left_out }
+
+pub fn Schedule.begin_second_round(edit self, cache: Cache, now: MonotonicTime) {
+  @second_round = longest_lasting_first(@chosen, cache, now)
+  @covered = Coverage.new()
 }
 
 // Leaves out the groups whose expansions have expired.
-fn longest_lasting_first(
-  groups: [Text],
-  answers: Map<Text, Answer>,
-  now: MonotonicTime,
-) -> List<Text> {
+fn longest_lasting_first(groups: [Text], cache: Cache, now: MonotonicTime) -> List<Text> {
   claim every group in result { groups.has(group) }
 
-  expires = expiry_times(answers)
+  expires = expiry_times(cache)
   groups.filter(group => now < expires[group]).sorted_by(group => now - expires[group])
 }
 
 // Returns when each group's whole expansion expires, which is with the oldest answer below it.
-fn expiry_times(answers: Map<Text, Answer>) -> Map<Text, MonotonicTime> {
+fn expiry_times(cache: Cache) -> Map<Text, MonotonicTime> {
   var holders = Map<Text, List<Text>>()
-  for group, answer in answers {
-    members = answer.members else continue
-    for subgroup in members.groups { holders.get_or_insert(subgroup, []).push(group) }
+  for entry in cache.entries() {
+    members = entry.value.members else continue
+    for subgroup in members.groups { holders.get_or_insert(subgroup, []).push(entry.key) }
   }
 
   var expires = Map<Text, MonotonicTime>()
-  for oldest in answers.entry_list().sorted_by(entry => entry.value.expires) {
+  for oldest in cache.entries().sorted_by(entry => entry.value.expires) {
     var above: List<Text> = [oldest.key]
     while above.pop() is some(group) {
       if expires.has(group) { continue }

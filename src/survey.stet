@@ -32,9 +32,12 @@ pub fn observe(groups: Groups, lifetime: Duration, edit log: RunLog) -> Observat
   }
 
   // An expansion only leaves out groups whose answers came in this run, and are still fresh.
-  claim before expansion.expand(_, covered, _) {
-    every group, answer in covered.answers {
-      expansion.was_fetched(group, answer) and last read_clock returned now and now < answer.expires
+  claim before expansion.expand(_, covered, cache) {
+    every group in covered.groups {
+      cache.latest(group) is some(answer)
+        and expansion.was_fetched(group, answer)
+        and last read_clock returned now
+        and now < answer.expires
     }
   }
 
@@ -59,7 +62,7 @@ pub fn observe(groups: Groups, lifetime: Duration, edit log: RunLog) -> Observat
       expansion.expand(done) returned _
     }
 
-    invariant every kept, answer in schedule.covered.answers { expansion.was_fetched(kept, answer) }
+    invariant schedule.covered.is_true_of(cache)
     invariant every expansion.expand returned expanded {
       seen.expires <= expanded.expires
         and every user in expanded.users { seen.people.has(name_key(user)) }
@@ -82,20 +85,14 @@ pub fn observe(groups: Groups, lifetime: Duration, edit log: RunLog) -> Observat
     invariant has_ended_at(seen.ended)
 
     expanded = expansion.expand(group, schedule.covered, edit cache)
-    prove every kept, answer in expanded.answers { expansion.was_fetched(kept, answer) }
-    prove every _, answer in expanded.answers {
-      if answer.members is some(members) {
-        every subgroup in members.groups { expansion.fetch(subgroup) returned _ }
-      }
+    now = read_clock()
+    if schedule.must_repeat_turn(expanded, now) {
+      schedule.repeat_turn()
+    } else {
+      schedule.end_turn(expanded)
+      if schedule.needs_second_round() { schedule.begin_second_round(cache, now) }
     }
 
-    prove every user in expanded.users {
-      any expansion.fetch returned answer {
-        answer.has_user(user) and expanded.expires <= answer.expires
-      }
-    }
-
-    schedule.record(expanded, read_clock())
     seen.add(expanded.users, expanded.expires, ended: read_date())
     for done, cycle in expanded.cycles {
       invariant every known in cycles { has_logged_cycle(known) }

@@ -5,6 +5,9 @@ import ./directory { Members }
 
 pub type Walk {
   pub readonly root: Text,
+  // The subgroups that it doesn't enter, and whether it has come to any.
+  pub readonly covered: read Set<Text>,
+  pub readonly has_left_out: Bool,
   // Each group that has been met, in the order in which they are read.
   pub readonly groups: List<Text>,
   // The members of the groups that have been read, which are the first ones in `groups`.
@@ -17,17 +20,27 @@ pub type Walk {
   claim every i in 0..@groups.size {
     every j in 0..i { @groups[i] != @groups[j] }
   }
-  // No subgroup is left out.
+  // It leaves out the subgroups that are covered, and no others.
   claim every answer in @members {
-    every subgroup in answer.groups { @met.has(subgroup) }
+    every subgroup in answer.groups {
+      @met.has(subgroup) or @covered.has(subgroup) and @has_left_out
+    }
   }
+  claim every i in 1..@groups.size { not @covered.has(@groups[i]) }
   // No group is read unless an earlier one holds it.
   claim every i in 1..@groups.size {
     any parent in 0..min(i, @members.size) { @members[parent].groups.has(@groups[i]) }
   }
 
-pub fn Walk.new(root: Str) -> Walk {
-  Walk { root, groups: [root], members: [], met: Set.of([Text(root)]) }
+pub fn Walk.new(root: Str, covered: Set<Text>) -> Walk {
+  Walk {
+    root,
+    covered,
+    has_left_out: false,
+    groups: [root],
+    members: [],
+    met: Set.of([Text(root)]),
+  }
 }
 
 // Returns the group to read next, or none if every group that was met has been read.
@@ -47,7 +60,13 @@ pub fn Walk.record(edit self, take members: Frozen<Members>) {
     and every at in 0..(old @groups).size { @groups[at] == (old @groups)[at] }
 
   for subgroup in members.groups {
-    if @met.add(subgroup) { @groups.push(subgroup) }
+    if @met.has(subgroup) { continue }
+    if @covered.has(subgroup) {
+      @has_left_out = true
+    } else {
+      _ = @met.add(subgroup)
+      @groups.push(subgroup)
+    }
   }
 
   @members.push(members)

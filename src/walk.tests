@@ -1,7 +1,9 @@
+const no_groups: Set<Text> = Set()
+
 // Walks from `root`, through a directory in which a group that isn't listed is empty.
-fn walked(root: Str, directory: [(Text, Members)]) -> Walk {
+fn walked(root: Str, directory: [(Text, Members)], covered: Set<Text> = no_groups) -> Walk {
   members = Map.of_pairs(directory)
-  var walk = Walk.new(root)
+  var walk = Walk.new(root, covered)
   while walk.next_group() is some(group) {
     walk.record(Frozen.of(members.get(group) else Members {}))
   }
@@ -19,6 +21,19 @@ test "a group has the people of its subgroups, and not of the groups that hold i
   ])
   expect walk.groups == ["eng", "web", "ops", "oncall"]
   expect walk.users().keys() == ["ann", "bob", "cy"]
+}
+
+test "a covered subgroup isn't read, and the walk says whether it came to one" {
+  directory: List<(Text, Members)> = [
+    ("eng", Members { users: ["ann"], groups: ["web", "ops"] }),
+    ("web", Members { users: ["bob"] }),
+    ("ops", Members { users: ["cy"] }),
+  ]
+  (covered, groups) =
+    each<(Text, List<Text>)>(("web", ["eng", "ops"]), ("hr", ["eng", "web", "ops"]))
+  covered_groups = Set.of([covered])
+  walk = walked("eng", directory, covered_groups)
+  expect walk.groups == groups and walk.has_left_out == (covered == "web")
 }
 
 test "groups that hold each other are each read once" {
