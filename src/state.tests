@@ -50,7 +50,7 @@ test "a damaged file is reported, and left as it is" {
   )
   io.make_folders("state")
   io.save("state/absences.json", contents)
-  expect open("state").take_absences() fails :damaged(_)
+  expect open("state").take_absences() fails :damaged(:absences, _)
   expect io.read_text("state/absences.json") == contents
 }
 
