@@ -31,7 +31,7 @@ pub HttpApp is App {
     // An account can be on two pages if the list changes while it's read.
     var by_id = Map<Text, Account>()
     service.read_pages(cursor => {
-      page = service.parse_page<Page>(service.get_page(@api, "/accounts", cursor))
+      page = @get_page(cursor)
       for account in page.accounts { by_id[account.id] = account }
       page.next
     }) catch e {
@@ -61,6 +61,12 @@ pub HttpApp is App {
     @set_enabled(account, true) catch e { return :failed(e) }
     :enabled
   }
+}
+
+fn HttpApp.get_page(self, cursor: Text?) -> Page {
+  response = @api.request(service.page_url("/accounts", cursor), service.page_request())
+  service.require_200(response)
+  response.parse_json<Page>()
 }
 
 fn HttpApp.set_enabled(self, account: Account, enabled: Bool) {

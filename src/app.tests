@@ -31,8 +31,12 @@ test "two accounts of one user are both listed" {
 }
 
 test "a list that is missing or incomplete isn't taken as empty" {
-  answer =
-    each(reply(404), reply(200, "\{\}"), reply(200, `{"accounts": [{"id": "1", "user": "a"}]}`))
+  answer = each(
+    reply(404),
+    reply(206, `{"accounts": []}`),
+    reply(200, "\{\}"),
+    reply(200, `{"accounts": [{"id": "1", "user": "a"}]}`),
+  )
   expect exchange([answer], () => with App = scripted_app() { App.accounts() }).result is :failed(_)
 }
 

@@ -49,36 +49,50 @@ pub fn HttpDirectory.from_env(lifetime: Duration) -> HttpDirectory {
   HttpDirectory { api: service.with_retries(api), lifetime }
 }
 
-// The lists have no defaults, so that some other JSON can't pass for an empty group.
-data Body is Json { users: List<Text>, groups: List<Text>, next: Text? }
-data Listed is Json { users: List<Text> }
-
 pub HttpDirectory is Directory {
   fn page(self, group: Str, cursor: Text?) -> Directory.page {
-    // With `truncate_body`, a 404 whose body breaks off still shows its Age.
-    call = web.Request {
-      ..service.page_request(),
-      headers: [("cache-control", "no-cache")],
-      truncate_body: true,
-    }
-
     // The name goes in the query, since a path can't hold every name.
-    sent = @api.send(service.page_url("/members?group={group}", cursor), call)
+    request = uncached_request()
+    sent = @api.send(service.page_url("/members?group={group}", cursor), request)
     if sent is :response(answer) {
-      if answer.headers.all("age").first_where(age => is_too_old(age, @lifetime)) is some(age) {
-        reason = error.other("its answer's Age is {age} s, which is the lifetime or more")
-        return :failed(reason, listed_users(answer))
-      }
-
-      if answer.status is 404 | 410 and cursor is none { return :missing }
+      require_fresh(answer, @lifetime) catch e { return :failed(e, listed_users(answer)) }
+      if cursor is none and says_missing(answer) { return :missing }
     }
 
-    response = sent.require_success(call) catch e { return :failed(e, []) }
-    Body { users, groups, next } = service.parse_page<Body>(response) catch e {
-      return :failed(e, listed_users(response))
-    }
+    response = sent.require_success(request) catch e { return :failed(e, []) }
+    page = parse_page(response) catch e { return :failed(e, listed_users(response)) }
+    :found(page)
+  }
+}
 
-    :found(Page { members: Members { users: without_blanks(users), groups }, next })
+// With `truncate_body`, a 404 whose body breaks off still shows its Age. But a page that is too
+// large is then cut short and doesn't fail, so `parse_page` has to look for that.
+fn uncached_request() -> web.Request {
+  web.Request {
+    ..service.page_request(),
+    headers: [("cache-control", "no-cache")],
+    truncate_body: true,
+  }
+}
+
+fn says_missing(response: web.Response) -> Bool { response.status is 404 | 410 }
+
+// The lists have no defaults, so that some other JSON can't pass for an empty group.
+data Body is Json { users: List<Text>, groups: List<Text>, next: Text? }
+
+fn parse_page(response: web.Response) -> Page {
+  service.require_200(response)
+  if response.truncated {
+    fail error.other("the response was too large, at over 1 GiB")
+  }
+
+  Body { users, groups, next } = response.parse_json<Body>()
+  Page { members: Members { users: without_blanks(users), groups }, next }
+}
+
+fn require_fresh(response: web.Response, lifetime: Duration) {
+  if response.headers.all("age").first_where(age => is_too_old(age, lifetime)) is some(age) {
+    fail error.other("its answer's Age is {age} s, which is the lifetime or more")
   }
 }
 
@@ -88,6 +102,8 @@ fn is_too_old(age: Str, lifetime: Duration) -> Bool {
   seconds = age.to_int() else return true  // It's too large for an Int.
   Duration.from_seconds(seconds) >= lifetime
 }
+
+data Listed is Json { users: List<Text> }
 
 // The users that can be made out in a page that can't be used.
 fn listed_users(response: web.Response) -> List<Text> {

@@ -1,6 +1,5 @@
 // What the clients of the directory and of the app have in common.
 import error
-import json { Json }
 import web
 
 // A large group may come in one piece, so this is far above the library's default.
@@ -26,21 +25,11 @@ pub fn page_url(path: Url, cursor: Text?) -> Url {
 
 pub fn page_request() -> web.Request { web.Request { max_body: max_page_bytes, decompress: true } }
 
-pub fn get_page(api: web.Client, path: Url, cursor: Text?) -> web.Response {
-  api.request(page_url(path, cursor), page_request())
-}
-
-pub fn parse_page<Page: Json + Owned>(response: web.Response) -> Page {
-  // A 206, for one, admits that the list isn't whole.
+// Only a 200 is a whole page. A 206, for one, admits that it isn't.
+pub fn require_200(response: web.Response) {
   if response.status != 200 {
     fail error.other("it answered {response.status} and not 200")
   }
-
-  if response.truncated {
-    fail error.other("the response was too large, at over 1 GiB")
-  }
-
-  response.parse_json<Page>()
 }
 
 pub fn no_answer() -> error.Error { error.other("there was no answer") }

@@ -1,5 +1,6 @@
 import client
 import fake_net
+import json { Json }
 import ./scripted { exchange, reply }
 
 with fake_net, Http = client.new_pool(quiet: true)
@@ -21,7 +22,8 @@ table Next | field: Str       | query: Str? {
 fn read_numbers() -> List<Int>? {
   var numbers = List<Int>()
   read_pages(cursor => {
-    page = parse_page<NumberedPage>(get_page(scripted.api(), "/list", cursor))
+    response = scripted.api().request(page_url("/list", cursor), page_request())
+    page = response.parse_json<NumberedPage>()
     numbers.push(page.number)
     page.next
   }) catch _ {
