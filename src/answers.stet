@@ -27,7 +27,8 @@ pub spec fn Answer.has_subgroup(self, group: Text) -> Bool {
 
 pub type Cache { pub readonly lifetime: Duration, answers: lru.Lru<Text, Answer> }
   claim lru.is_well_formed(@answers) and lru.is_within_limits(@answers)
-  claim @answers.max_entries == Int.max_value()
+  // So no answer is ever evicted.
+  claim @answers.max_entries == Int.max_value() and @answers.max_weight == 0
   claim every group: Text, now: MonotonicTime {
     if lru.live_value_of(@answers, group, now) is some(answer) { now < answer.expires }
   }

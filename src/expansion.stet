@@ -37,8 +37,6 @@ pub Failure is Shown {
 // the directory answers for each. It gives up after one lifetime, when the result would have
 // expired anyway, so it finishes even if the directory's answers never end.
 pub fn expand(root: Str, covered: Coverage, edit cache: Cache) -> Expansion {
-  proved require covered.is_true_of(cache)
-
   // It only looks up, and only fetches, groups that an answer has named. It looks none up twice, so
   // it needs no more lookups than the directory has groups.
   claim before look_up(group, _) {
@@ -55,35 +53,31 @@ pub fn expand(root: Str, covered: Coverage, edit cache: Cache) -> Expansion {
 
   claim before look_up(group, _) { look_up(group) never called }
 
+  // Each new answer gets the lifetime that the cache came with.
+  claim before fetch(_, kept) { kept.lifetime == (old cache).lifetime }
+
   // The cache ends up with the answers that it used, so the claims below can go by that.
   claim if succeeds { has_kept_its_answers(result.groups, old cache, cache) }
 
   // The group itself exists.
-  claim if succeeds {
+  claim if succeeds and covered.is_true_of(old cache) {
     cache.latest(root) is some(answer) and answer.members is not none
   }
 
   // It has gone through the group and every subgroup, or left it out as covered.
   claim if succeeds {
-    result.accounts_for(root, covered) and every group in result.groups {
-      not covered.groups.has(group)
-        and cache.latest(group) is some(answer)
-        and result.has_taken_in(answer, covered)
-        and (answer.members is none) == result.missing_groups.has(group)
-    }
+    result.accounts_for(root, covered) and result.continues(covered, cache)
   }
 
-  // It has nobody else, and no other group is missing.
+  claim if succeeds and covered.is_true_of(old cache) { covered.is_true_of(cache) }
+
+  // It has nobody else.
   claim if succeeds {
     every user in result.users {
       any group in result.groups {
         cache.latest(group) is some(answer) and answer.has_user(user)
       }
     }
-  }
-
-  claim if succeeds {
-    every group in result.missing_groups { result.groups.has(group) }
   }
 
   // It only expires when one of its answers does, or the coverage.
@@ -96,7 +90,7 @@ pub fn expand(root: Str, covered: Coverage, edit cache: Cache) -> Expansion {
 
   // However the answers lead from one of its groups back to itself, one cycle names every group on
   // the way. So no cycle is split between it and the groups that it leaves out.
-  claim if succeeds {
+  claim if succeeds and covered.is_true_of(old cache) {
     every path: List<Text> {
       if is_round_trip(path)
           and follows(cache, path)
@@ -134,6 +128,16 @@ fn walk_from(root: Str, covered: Coverage, edit cache: Cache) -> Expansion {
         and (answer.members is none) == missing_groups.has(walk.groups[at])
     }
 
+    invariant every missing in missing_groups {
+      any at in 0..walk.members.size { walk.groups[at] == missing }
+    }
+
+    invariant turns == 0 and expires == MonotonicTime.distant_future()
+      or any at in 0..walk.members.size {
+        cache.latest(walk.groups[at]) is some(answer) and answer.expires <= expires
+      }
+
+    prove not missing_groups.has(group)
     spec turns += 1
     answer = look_up(group, edit cache)
     expires = min(expires, answer.expires)
@@ -145,7 +149,8 @@ fn walk_from(root: Str, covered: Coverage, edit cache: Cache) -> Expansion {
     walk.record(answer.members else Frozen.of(Members {}))
   }
 
-  Expansion {
+  spec walked = walk
+  expanded = Expansion {
     groups: walk.groups,
     has_left_out: walk.has_left_out,
     users: walk.users(),
@@ -153,6 +158,22 @@ fn walk_from(root: Str, covered: Coverage, edit cache: Cache) -> Expansion {
     missing_groups,
     expires: if walk.has_left_out { min(expires, covered.expires) } else { expires },
   }
+
+  prove if covered.is_true_of(old cache) { covered.is_true_of(cache) }
+  prove expanded.continues(covered, cache)
+  prove every path: List<Text> {
+    if covered.is_true_of(cache)
+        and is_round_trip(path)
+        and follows(cache, path)
+        and path.any(group => expanded.groups.has(group)) {
+      names_all(expanded.cycles, path)
+    }
+  } by {
+    no_cycle_is_split(path, expanded, covered, cache)
+    prove every i in 1..path.size { walked.has_link(path[i - 1], path[i]) }
+  }
+
+  expanded
 }
 
 // The expansion of a group that is itself covered.
@@ -217,6 +238,16 @@ pub spec fn Expansion.accounts_for(self, group: Text, covered: Coverage) -> Bool
   @groups.has(group) or covered.groups.has(group) and @has_left_out and @expires <= covered.expires
 }
 
+// It has taken in the cache's answer for each of its groups, and none of those is covered.
+pub spec fn Expansion.continues(self, covered: Coverage, cache: Cache) -> Bool {
+  (every group in @missing_groups { @groups.has(group) }) and every group in @groups {
+    not covered.groups.has(group)
+      and cache.latest(group) is some(answer)
+      and @has_taken_in(answer, covered)
+      and (answer.members is none) == @missing_groups.has(group)
+  }
+}
+
 // It has the answer's people, accounts for its subgroups, and expires no later than it does.
 pub spec fn Expansion.has_taken_in(self, answer: Answer, covered: Coverage) -> Bool {
   @expires <= answer.expires
@@ -251,4 +282,18 @@ pub spec fn has_kept_its_answers(groups: [Text], before: Cache, after: Cache) ->
     and every other: Text {
       groups.has(other) or identical(after.latest(other), before.latest(other))
     }
+}
+
+// No link leads from a covered group to one that an expansion went through, so a round trip that
+// passes through one of those stays among them.
+proof fn no_cycle_is_split(path: [Text], expanded: Expansion, covered: Coverage, cache: Cache) {
+  require covered.is_true_of(cache) and expanded.continues(covered, cache)
+  require is_round_trip(path)
+    and follows(cache, path)
+    and path.any(group => expanded.groups.has(group))
+  claim every group in path { expanded.groups.has(group) }
+
+  cycles.round_trip_is_level(path.map(group => {
+    if covered.groups.has(group) { 0 } else if expanded.groups.has(group) { 1 } else { 2 }
+  }))
 }

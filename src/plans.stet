@@ -7,6 +7,7 @@ import ./changes { Change, Stuck }
 import ./ledgers { Ledger }
 import ./observation { Observation }
 import ./opening { Opening }
+import ./promises
 import ./quotas { Quota }
 import ./run_log { Action, RunLog }
 import ./timing { read_clock }
@@ -50,6 +51,7 @@ pub type Plan {
   pub readonly earlier: Frozen<Absences>,
   pub readonly policy: Policy,
 }
+  claim @done <= @jobs.size
 
 // Logs it if too many disablings are due. `to_enable` has the accounts that may be enabled.
 pub fn Plan.begin(
@@ -59,6 +61,28 @@ pub fn Plan.begin(
   policy: Policy,
   edit log: RunLog,
 ) -> Plan {
+  claim if succeeds {
+    agenda.covers(result.jobs, start.accounts, result.seen)
+      and every job in result.jobs { agenda.is_from(job, start.accounts, result.seen, to_enable) }
+  }
+
+  claim if succeeds {
+    result.done == 0
+      and result.quota.used == 0
+      and identical(result.seen, old seen)
+      and identical(result.earlier, start.earlier)
+      and result.policy == policy
+  }
+
+  // Its quota is the policy's limit, and what it has counted as due.
+  claim if succeeds {
+    (every disablings: Int {
+      if disablings <= result.quota.limit {
+        promises.is_allowed(disablings, policy, start.accounts)
+      }
+    }) and any count_due returned due { due == result.quota.due }
+  }
+
   jobs = agenda.in_order(agenda.find_jobs(start.accounts, seen, to_enable), start.stuck)
   enabled = start.accounts.count(account => account.is_enabled)
   quota = Quota.new(
@@ -72,7 +96,35 @@ pub fn Plan.begin(
 
 // Returns the next change to make, or none after the last. It logs the holds that come before it.
 pub fn Plan.next_order(edit self, edit log: RunLog) -> Order? {
+  claim if succeeds and result is some(order) {
+    every now: MonotonicTime {
+      if now < order.expires { @calls_for(order.request, now) }
+    }
+  }
+
+  claim if succeeds and result is some(order) and order.request is :disable(_) {
+    (old @quota).has_room()
+  }
+
+  claim if succeeds {
+    @quota.used
+      == old @quota.used
+        + if result is some(order) and order.request is :disable(_) { 1 } else { 0 }
+  }
+
+  // It passes over no job in silence.
+  claim if succeeds {
+    old @done <= @done
+      and (result is not none or @done == @jobs.size)
+      and every at in old @done..@done {
+        is_settled(@jobs[at], @seen) or result is some(order) and order.request.is_for(@jobs[at])
+      }
+  }
+
   while @done < @jobs.size {
+    invariant identical(self, Plan { ..old self, done: @done }) and old @done <= @done
+    invariant every at in old @done..@done { is_settled(@jobs[at], @seen) }
+
     decision = @decide(@jobs[@done], read_clock())
     @done += 1
     match decision {
@@ -120,4 +172,38 @@ fn count_due(
       and verdicts.judge(account, seen, earlier, policy, now) is :disable
       and stuck.last_try(changes.disabling(account)) is none
   })
+}
+
+// ## Terms for the claims
+
+// One of its jobs calls for the request, by answers that are still fresh at this time.
+pub spec fn Plan.calls_for(self, request: Request, now: MonotonicTime) -> Bool {
+  any job in @jobs {
+    request.is_for(job) and match job {
+      :account(account) => verdicts.judge(account, @seen, @earlier, @policy, now) is :disable
+      :returner(_, person) | :person(person) => now < person.expires
+    }
+  }
+}
+
+pub spec fn Request.is_for(self, job: Job) -> Bool {
+  match job {
+    :account(account) => self is :disable(ordered) and ordered == account
+    :returner(account, _) => self is :enable(ordered) and ordered == account
+    :person(person) => self is :create(user) and user == person.user
+  }
+}
+
+// The job needs no change, or the log says that it was held back.
+pub spec fn is_settled(job: Job, seen: Observation) -> Bool {
+  match job {
+    :account(account) =>
+      account.is_enabled == seen.includes(account.user) or was_held_back(account.user)
+    :returner(account, _) => was_held_back(account.user)
+    :person(person) => was_held_back(person.user)
+  }
+}
+
+pub spec fn was_held_back(user: Str) -> Bool {
+  any RunLog.add(_, event) returned _ { event is :held(name, _) and name == user }
 }

@@ -20,14 +20,17 @@ pub spec fn was_listed(account: Account) -> Bool {
   any opening.list_accounts returned accounts { accounts.has(account) }
 }
 
-// The log's last line announces this change. The clock has been read since, so an answer that
-// expired while the log made the run wait doesn't count as fresh.
+// The log's last line announces this change.
 pub spec fn was_just_announced(user: Text, action: Action) -> Bool {
-  (after RunLog.add returned _ { read_clock returned _ })
-    and last RunLog.add(_, event) returned _
+  last RunLog.add(_, event) returned _
     and event is :about_to(announced_user, announced_action)
     and announced_user == user
     and announced_action == action
+}
+
+// So an answer that expired while the log made the run wait doesn't count as fresh.
+pub spec fn has_read_clock_since_logging() -> Bool {
+  after RunLog.add returned _ { read_clock returned _ }
 }
 
 // ## Disabling
@@ -71,7 +74,7 @@ pub spec fn has_room_to_disable(policy: Policy) -> Bool {
 }
 
 // Whether the limit allows this many disablings.
-spec fn is_allowed(disablings: Int, policy: Policy, accounts: [Account]) -> Bool {
+pub spec fn is_allowed(disablings: Int, policy: Policy, accounts: [Account]) -> Bool {
   opaque
   enabled = accounts.count(account => account.is_enabled)
   match policy.max_disable {

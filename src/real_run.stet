@@ -24,7 +24,8 @@ pub fn run(groups: Groups, policy: Policy, state_folder: Path, edit log: RunLog)
   // time.
   claim before Directory.page(_, _) { state.State.take_absences returned _ }
   claim never uses Directory except [expansion.fetch]
-  claim before expansion.fetch(_, cache) { cache.lifetime == policy.lifetime }
+  claim never uses expansion.fetch except [survey.observe]
+  claim before survey.observe(_, lifetime, _) { lifetime == policy.lifetime }
   claim before expansion.fetch(group, _) { survey.is_chosen_or_named(group, groups) }
   claim before expansion.expand(group, _, _) { groups.has(group) }
 
@@ -35,6 +36,7 @@ pub fn run(groups: Groups, policy: Policy, state_folder: Path, edit log: RunLog)
   claim before App.disable(account) { promises.is_not_kept(account.user, policy) }
   claim before App.disable(_) { promises.has_room_to_disable(policy) }
   claim before App.disable(account) { promises.was_just_announced(account.user, :disable) }
+  claim before App.disable(_) { promises.has_read_clock_since_logging() }
 
   // Enabling an account.
   claim before App.enable(account) { promises.was_listed(account) and not account.is_enabled }
@@ -42,10 +44,12 @@ pub fn run(groups: Groups, policy: Policy, state_folder: Path, edit log: RunLog)
   claim before App.enable(account) { promises.was_recently_disabled(account, policy) }
   claim before App.enable(account) { promises.is_off_the_saved_ledger(account) }
   claim before App.enable(account) { promises.was_just_announced(account.user, :enable) }
+  claim before App.enable(_) { promises.has_read_clock_since_logging() }
 
   // Creating an account.
   claim before App.create(user) { promises.is_in_fresh_expansion(user) }
   claim before App.create(user) { promises.was_just_announced(user, :create) }
+  claim before App.create(_) { promises.has_read_clock_since_logging() }
 
   // What it leaves for the next run.
   claim before state.State.save_absences(_, absences) {

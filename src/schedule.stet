@@ -38,8 +38,7 @@ pub fn Schedule.next_group(edit self, now: MonotonicTime) -> Text? {
   claim @chosen == old @chosen and @done == old @done
 
   // Nothing is left out after its lifetime.
-  claim identical(@covered, Coverage.new())
-    or identical(@covered, old @covered) and now < @covered.expires
+  claim @covered.is_empty() or identical(@covered, old @covered) and now < @covered.expires
 
   if now >= @covered.expires { @covered = Coverage.new() }
   @chosen.get(@done) else @second_round.get(@done - @chosen.size)
@@ -56,6 +55,12 @@ pub fn Schedule.repeat_turn(edit self) { @covered = Coverage.new() }
 // Goes on to the next group, which can leave out what this one's expansion went through.
 pub fn Schedule.end_turn(edit self, expanded: Expansion) {
   claim @chosen == old @chosen and @done == old @done + 1
+  claim @covered.expires == min(old @covered.expires, expanded.expires)
+  claim every cache: Cache {
+    if (old @covered).is_true_of(cache) and expanded.continues(old @covered, cache) {
+      @covered.is_true_of(cache)
+    }
+  }
 
   @covered.add(expanded)
   @has_left_out = @has_left_out or expanded.has_left_out
@@ -65,6 +70,8 @@ pub fn Schedule.end_turn(edit self, expanded: Expansion) {
 pub fn Schedule.needs_second_round(self) -> Bool { @done == @chosen.size and @has_left_out }
 
 pub fn Schedule.begin_second_round(edit self, cache: Cache, now: MonotonicTime) {
+  claim @covered.is_empty()
+
   @second_round = longest_lasting_first(@chosen, cache, now)
   @covered = Coverage.new()
 }

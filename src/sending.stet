@@ -7,25 +7,59 @@ import ./changes { Stuck }
 import ./ledgers { Entry, Ledger }
 import ./names { name_key }
 import ./observation { Observation }
-import ./plans { Order, Plan, Request }
+import ./plans { Order, Plan, Request, was_held_back }
+import ./promises
 import ./run_log { Action, Event, RunLog }
 import ./service { no_answer }
 import ./timing { read_clock, read_date }
 
 // Sends each of the plan's orders.
 pub fn make_changes(take plan: Plan, edit ledger: Ledger, edit stuck: Stuck, edit log: RunLog) {
+  proved require plan.done == 0 and plan.quota.used == 0
+
+  // It only sends what the plan calls for at that time, and within its quota.
+  claim before App.disable(account) { is_due(:disable(account), old plan) }
+  claim before App.disable(account) {
+    last read_clock returned now
+      and now < (old plan).seen.expires
+      and not (old plan).seen.people.has(name_key(account.user))
+  }
+
+  claim before App.enable(account) { is_due(:enable(account), old plan) }
+  claim before App.create(user) { is_due(:create(user), old plan) }
+  claim before App.disable(account) { promises.was_just_announced(account.user, :disable) }
+  claim before App.enable(account) { promises.was_just_announced(account.user, :enable) }
+  claim before App.create(user) { promises.was_just_announced(user, :create) }
+  claim before App.disable(_) { promises.has_read_clock_since_logging() }
+  claim before App.enable(_) { promises.has_read_clock_since_logging() }
+  claim before App.create(_) { promises.has_read_clock_since_logging() }
+  claim before App.disable(_) {
+    App.disable.calls.size < (old plan).quota.limit
+      and (old plan).quota.due <= (old plan).quota.limit
+  }
+
+  // It deals with everyone that the plan has a job for, and logs the outcome of each change.
   claim if succeeds {
-    has_dealt_with((old plan).jobs[(old plan).done..], (old plan).seen)
+    every accounts: List<Account> {
+      if agenda.covers((old plan).jobs, accounts, (old plan).seen) {
+        has_dealt_with_accounts(accounts, (old plan).seen)
+          and has_dealt_with_people(accounts, (old plan).seen)
+      }
+    }
   }
 
   claim if succeeds { has_logged_outcomes() }
   claim every id, entry in ledger { (old ledger).get(id) == entry or was_disabled(id, entry) }
 
   while plan.next_order(edit log) is some(order) {
+    invariant has_dealt_with(plan.jobs[..plan.done], plan.seen)
+    invariant App.disable.calls.size <= plan.quota.used
     invariant every id, entry in ledger { (old ledger).get(id) == entry or was_disabled(id, entry) }
 
     send(order, edit ledger, edit stuck, edit log)
   }
+
+  prove has_dealt_with(plan.jobs, plan.seen)
 }
 
 fn send(order: Order, edit ledger: Ledger, edit stuck: Stuck, edit log: RunLog) {
@@ -102,6 +136,10 @@ fn outcome_event(user: Str, action: Action, outcome: Outcome) -> Event {
 
 // ## Terms for the claims
 
+spec fn is_due(request: Request, plan: Plan) -> Bool {
+  last read_clock returned now and plan.calls_for(request, now)
+}
+
 // The app has confirmed the disabling of this account, with this user.
 pub spec fn was_disabled(id: Text, entry: Entry) -> Bool {
   any App.disable(account) returned :disabled { account.id == id and account.user == entry.user }
@@ -146,10 +184,6 @@ spec fn has_logged_enablings() -> Bool {
       }
     }
   }
-}
-
-spec fn was_held_back(user: Str) -> Bool {
-  any RunLog.add(_, event) returned _ { event is :held(name, _) and name == user }
 }
 
 spec fn has_dealt_with(jobs: [Job], seen: Observation) -> Bool {

@@ -1,6 +1,7 @@
 // Reads the directory for one run: it expands the chosen groups, and logs the cycles and the
 // missing subgroups that it meets.
 import ./answers { Answer, Cache }
+import ./directory { Directory }
 import ./expansion { Expansion }
 import ./names { name_key }
 import ./observation { Observation }
@@ -16,6 +17,8 @@ pub fn observe(groups: Groups, lifetime: Duration, edit log: RunLog) -> Observat
   claim if succeeds { has_logged_cycles() }
   claim if succeeds { has_fetched_all(groups) and matches_answers(result) }
   claim before expansion.fetch(group, _) { is_chosen_or_named(group, groups) }
+  claim before expansion.fetch(_, cache) { cache.lifetime == lifetime }
+  claim before expansion.expand(group, _, _) { groups.has(group) }
 
   // It has expanded every group. Each expansion is made of this run's answers, so a rule about all
   // of those holds of the expansions too.
@@ -41,11 +44,15 @@ pub fn observe(groups: Groups, lifetime: Duration, edit log: RunLog) -> Observat
     }
   }
 
+  // Each of its people is in an expansion, and lasts as long as that does.
+  claim if succeeds { has_people_of_expansions(result) }
+
   // Its start is read from the clock before the directory is asked anything.
   claim before Observation.new(started) {
     expansion.fetch never called and last read_date returned now and started == now
   }
 
+  claim before Directory.page(_, _) { Observation.new returned _ }
   claim if succeeds {
     any Observation.new(started) returned _ { result.started == started }
   }
@@ -68,11 +75,10 @@ pub fn observe(groups: Groups, lifetime: Duration, edit log: RunLog) -> Observat
         and every user in expanded.users { seen.people.has(name_key(user)) }
     }
 
-    invariant every _, person in seen.people {
-      any expansion.expand returned expanded {
-        expanded.users.has(person.user) and expanded.expires == person.expires
-      }
-    }
+    invariant has_people_of_expansions(seen)
+    invariant not any expansion.expand returned expanded { not is_made_of_answers(expanded) }
+    invariant schedule.covered.is_empty()
+      or any expansion.fetch returned answer { answer.expires <= schedule.covered.expires }
 
     invariant cache.lifetime == lifetime
     invariant has_fetched_all(groups[..min(schedule.done, groups.size)])
@@ -84,8 +90,48 @@ pub fn observe(groups: Groups, lifetime: Duration, edit log: RunLog) -> Observat
     invariant has_logged_cycles() and every cycle in cycles { has_logged_cycle(cycle) }
     invariant has_ended_at(seen.ended)
 
+    prove schedule.covered.is_true_of(cache)
     expanded = expansion.expand(group, schedule.covered, edit cache)
+    prove schedule.covered.is_true_of(cache) and expanded.continues(schedule.covered, cache)
+    prove every kept: Text, answer: Answer {
+      if cache.holds(kept, answer) { expansion.was_fetched(kept, answer) }
+    }
+
+    prove every known: Text {
+      if expanded.accounts_for(known, schedule.covered) {
+        cache.latest(known) is some(answer) and expansion.was_fetched(known, answer)
+      }
+    }
+
+    prove every known in expanded.groups {
+      if cache.latest(known) is some(answer) and answer.members is some(members) {
+        every subgroup in members.groups { expanded.accounts_for(subgroup, schedule.covered) }
+      }
+    }
+
+    prove every known: Text {
+      if expanded.accounts_for(known, schedule.covered) { expansion.fetch(known) returned _ }
+    }
+
+    prove every expansion.fetch returned answer {
+      is_counted(answer, seen) or expanded.has_taken_in(answer, schedule.covered)
+    }
+
+    prove is_made_of_answers(expanded)
     now = read_clock()
+    spec seen_before = seen
+    seen.add(expanded.users, expanded.expires, ended: read_date())
+    prove every answer: Answer {
+      if is_counted(answer, seen_before) { is_counted(answer, seen) }
+    }
+
+    prove every answer: Answer {
+      if expanded.has_taken_in(answer, schedule.covered) { is_counted(answer, seen) }
+    }
+
+    prove every expansion.fetch returned answer { is_counted(answer, seen) }
+    prove matches_answers(seen)
+
     if schedule.must_repeat_turn(expanded, now) {
       schedule.repeat_turn()
     } else {
@@ -93,7 +139,6 @@ pub fn observe(groups: Groups, lifetime: Duration, edit log: RunLog) -> Observat
       if schedule.needs_second_round() { schedule.begin_second_round(cache, now) }
     }
 
-    seen.add(expanded.users, expanded.expires, ended: read_date())
     for done, cycle in expanded.cycles {
       invariant every known in cycles { has_logged_cycle(known) }
       invariant every known in expanded.cycles[..done] { has_logged_cycle(known) }
@@ -142,19 +187,29 @@ spec fn is_made_of_answers(expanded: Expansion) -> Bool {
   }) and any expansion.fetch returned answer { answer.expires <= expanded.expires }
 }
 
+spec fn has_people_of_expansions(seen: Observation) -> Bool {
+  every _, person in seen.people {
+    any expansion.expand returned expanded {
+      expanded.users.has(person.user) and expanded.expires == person.expires
+    }
+  }
+}
+
 // The observation has the people of the directory's answers and no others, and doesn't outlast
 // them.
 spec fn matches_answers(seen: Observation) -> Bool {
-  (every expansion.fetch returned answer {
-    seen.expires <= answer.expires
-      and if answer.members is some(members) {
-        every user in members.users { seen.people.has(name_key(user)) }
-      }
-  })
+  (every expansion.fetch returned answer { is_counted(answer, seen) })
     and every _, person in seen.people {
       any expansion.fetch returned answer {
         answer.has_user(person.user) and person.expires <= answer.expires
       }
+    }
+}
+
+spec fn is_counted(answer: Answer, seen: Observation) -> Bool {
+  seen.expires <= answer.expires
+    and if answer.members is some(members) {
+      every user in members.users { seen.people.has(name_key(user)) }
     }
 }
 

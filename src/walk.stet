@@ -27,6 +27,7 @@ pub type Walk {
     }
   }
   claim every i in 1..@groups.size { not @covered.has(@groups[i]) }
+  claim if @has_left_out { not @covered.is_empty() }
   // No group is read unless an earlier one holds it.
   claim every i in 1..@groups.size {
     any parent in 0..min(i, @members.size) { @members[parent].groups.has(@groups[i]) }
@@ -59,7 +60,13 @@ pub fn Walk.record(edit self, take members: Frozen<Members>) {
   claim @groups.size >= (old @groups).size
     and every at in 0..(old @groups).size { @groups[at] == (old @groups)[at] }
 
-  for subgroup in members.groups {
+  for at, subgroup in members.groups {
+    invariant if old @has_left_out { @has_left_out }
+    invariant every group in old @met { @met.has(group) }
+    invariant every done in members.groups[..at] {
+      @met.has(done) or @covered.has(done) and @has_left_out
+    }
+
     if @met.has(subgroup) { continue }
     if @covered.has(subgroup) {
       @has_left_out = true
