@@ -27,26 +27,36 @@ fn set_accounts(users: [Str]) {
 
 fn enabled_users() -> List<Text> { App.rows.filter(row => row.is_enabled).map(row => row.user) }
 
-// Waits, makes one run, and returns its log without the first line.
+// Starts a log for `work`, and returns its result with the lines that it added.
+fn capture_log<R: Owned, E>(work: fn(edit RunLog) -> R fails E) -> (R, List<Text>) {
+  var log = RunLog.start(Clock.now())
+  logged = Stdout.out.size
+  outcome = work(edit log)
+  (outcome, Stdout.out[logged..].utf8_lossy().lines().map(line => Text(line)))
+}
+
+// Waits, makes a real run, and returns its log.
 fn run_after(
   wait: Duration,
   groups: Groups = ["eng"],
   lifetime: Duration = 5m,
   max_disable: quotas.Limit? = none,
+  kept_users: List<Text> = [],
 ) -> List<Text> {
   _ = tasks.sleep(wait)
-  var log = RunLog.start(Clock.now())
-  logged = Stdout.out.size
-  run(groups, Policy { lifetime, max_disable }, "state", edit log)
-  Stdout.out[logged..].utf8_lossy().lines().map(line => Text(line))
+  policy = Policy { lifetime, max_disable, kept_users }
+  capture_log((edit log) => run(groups, policy, "state", edit log)).1
 }
 
-// Makes a dry run at once, and returns its log without the first line.
-fn preview_now(groups: Groups = ["eng"], max_disable: quotas.Limit? = none) -> List<Text> {
-  var log = RunLog.start(Clock.now(), is_dry_run: true)
-  logged = Stdout.out.size
-  dry_run.run(groups, Policy { lifetime: 5m, max_disable }, "state", edit log)
-  Stdout.out[logged..].utf8_lossy().lines().map(line => Text(line))
+// Makes a dry run at once, and returns its log.
+fn dry_run_now(groups: Groups = ["eng"], max_disable: quotas.Limit? = none) -> List<Text> {
+  policy = Policy { lifetime: 5m, max_disable }
+  capture_log((edit log) => dry_run.run(groups, policy, "state", edit log)).1
+}
+
+// The changes that a run announced, such as "disable bob".
+fn announced(log: [Text]) -> List<Text> {
+  log.filter_map(line => line.strip_prefix("about to ").map(change => Text(change)))
 }
 
 fn lose_log_after(lines: Size) {
@@ -278,12 +288,13 @@ DozingLog is Stdout {
 }
 
 // Makes the next hour's run with such a log, and a limit of one disabling.
-fn run_dozing() -> RunLog {
+fn run_dozing() -> (RunLog, List<Text>) {
   _ = tasks.sleep(1h)
-  var log = RunLog.start(Clock.now())
   policy = Policy { lifetime: 5m, max_disable: :count(1) }
-  with Stdout = DozingLog {} { run(["eng"], policy, "state", edit log) }
-  log
+  capture_log((edit log) => {
+    with Stdout = DozingLog {} { run(["eng"], policy, "state", edit log) }
+    copy log
+  })
 }
 
 test "a change whose answers expire while it's being logged isn't sent, and isn't stuck" {
@@ -296,10 +307,10 @@ test "a change whose answers expire while it's being logged isn't sent, and isn'
     (["bob", "cy"], "create", "cy"),
   )
   set_group("eng", eng)
-  expect run_dozing().unfinished == 1
-  expect Stdout.out.ends_with(
-    "about to {action} {user}\nheld back {user}: the directory's answers expired first\n"
-  )
+  (log, lines) = run_dozing()
+  expect log.unfinished == 1
+  expect lines.last_items(2)
+    == ["about to {action} {user}", "held back {user}: the directory's answers expired first"]
   expect saved_stuck().is_empty()
   expect App.disable.calls.size == 1 and App.enable never called and App.create never called
 }
@@ -311,7 +322,7 @@ test "a disabling that expires while it's being logged doesn't put the next over
   for _ in 0..2 { App.disable.answer_next(:timed_out) }
   _ = run_after(1h)  // Both are now stuck, so they don't count as due.
 
-  log = run_dozing()
+  (log, _) = run_dozing()
   expect log.unfinished == 2 and log.over_limit == 0
 }
 
@@ -339,9 +350,8 @@ test "a change stays stuck through --keep, and through answers that have expired
   get_stuck()
   match each("kept", "expired") {
     "kept" => {
-      var log = RunLog.start(Clock.now())
       App.create.answer_next(:timed_out)
-      run(["eng"], Policy { lifetime: 5m, kept_users: ["bob"] }, "state", edit log)
+      _ = run_after(0s, kept_users: ["bob"])
     }
     else => {
       set_group("eng", [])
@@ -356,8 +366,7 @@ test "a change stays stuck if its user is spelled another way" {
   get_stuck()
   App.rows[0].user = "BOB"
   set_group("eng", ["Cy", "di"])
-  expect run_after(1h).filter(line => line.starts_with("about to "))
-    == ["about to create di", "about to disable BOB", "about to create Cy"]
+  expect announced(run_after(1h)) == ["create di", "disable BOB", "create Cy"]
 }
 
 test "a change stops being stuck when it's made, or no longer called for" {
@@ -464,8 +473,7 @@ test "enablings come after disablings and before creations, in the app's order" 
   App.rows.push(Account { id: "id-cy", user: "cy", is_enabled: true })
   _ = run_after(1h)
   set_group("eng", ["di", "BOB", "ann"])
-  expect run_after(1h).filter_map(line => line.strip_prefix("about to ").map(rest => Text(rest)))
-    == ["disable cy", "enable ann", "enable bob", "create di"]
+  expect announced(run_after(1h)) == ["disable cy", "enable ann", "enable bob", "create di"]
   expect saved_ledger() == ["id-cy"]
 }
 
@@ -576,7 +584,7 @@ fn play(visit: Visit, is_dry_run: Bool = false) -> Bool {
   }
 
   _ = tasks.sleep(if visit.is_hasty { 2m } else { 1h })
-  _ = (if is_dry_run { preview_now() } else { run_after(0s) }) catch _ { return false }
+  _ = (if is_dry_run { dry_run_now() } else { run_after(0s) }) catch _ { return false }
   true
 }
 
@@ -903,8 +911,7 @@ test "the order of changes agrees with a plain model" (history: List<Hour>) {
 
     expected = model.run(eng, copy App.rows, app, hour.limit)
     log = with App = app { run_after(1h, max_disable: :count(hour.limit)) }
-    expect log.filter_map(line => line.strip_prefix("about to ").map(rest => Text(rest)))
-      == expected
+    expect announced(log) == expected
   }
 }
 
@@ -942,7 +949,7 @@ test "dry runs only affect a count by finding its user" (history: List<(Visit, B
 }
 
 // What a dry run should log in place of this line of a real run, whose changes work or are refused.
-fn as_previewed(line: Str) -> Text? {
+fn as_in_dry_run(line: Str) -> Text? {
   if line.strip_prefix("about to ") is some(change) { return "would {change}" }
   if line.cut(' ').0 is "disabled" | "enabled" | "created" | "failed" { none } else { Text(line) }
 }
@@ -958,10 +965,10 @@ test "a dry run logs what the next real run does, and one that finds nobody save
     _ = tasks.sleep(if step.is_hasty { 2m } else { 1h })
     set_group("eng", Someone.all.filter(who => step.is_in_eng[Int(who)]).map(who => Text(who.name)))
     files = copy Fs.files
-    _ = preview_now(["empty"])
+    _ = dry_run_now(["empty"])
     expect Fs.files == files
 
-    previewed = preview_now(max_disable: :count(step.limit))
+    dry_log = dry_run_now(max_disable: :count(step.limit))
     app = Moody {
       reactions: Map.of(Someone.all, who => {
         (Text(who.name), if step.is_refused[Int(who)] { Reaction.refuses } else { Reaction.works })
@@ -969,17 +976,14 @@ test "a dry run logs what the next real run does, and one that finds nobody save
     }
 
     log = with App = app { run_after(0s, max_disable: :count(step.limit)) }
-    expect previewed == log.filter_map(line => as_previewed(line))
+    expect dry_log == log.filter_map(line => as_in_dry_run(line))
   }
 }
 
 // ## Generated directories
 
 fn observe_now(groups: Groups) -> (observation.Observation, List<Text>) {
-  var log = RunLog.start(Clock.now())
-  logged = Stdout.out.size
-  seen = survey.observe(groups, 5m, edit log)
-  (seen, Stdout.out[logged..].utf8_lossy().lines().map(line => Text(line)))
+  capture_log((edit log) => survey.observe(groups, 5m, edit log))
 }
 
 type Office = north | south | west
@@ -1119,11 +1123,7 @@ test "two names are one person just if they have the same letters" (listed: Name
 // The first word of each line that a run logs, after the app has spelled its one user anew.
 fn respelled_run(name: Name, kept_users: List<Text> = []) -> List<Text> {
   App.rows[0].user = spell(name)
-  _ = tasks.sleep(1h)
-  var log = RunLog.start(Clock.now())
-  logged = Stdout.out.size
-  run(["eng"], Policy { lifetime: 5m, kept_users }, "state", edit log)
-  Stdout.out[logged..].utf8_lossy().lines().map(line => Text(line.cut(' ').0))
+  run_after(1h, kept_users: kept_users).map(line => Text(line.cut(' ').0))
 }
 
 test "every rule knows a person, however their name is spelled each time" (name: Name) {
@@ -1131,7 +1131,7 @@ test "every rule knows a person, however their name is spelled each time" (name:
   set_group("sales", [spell(name)])
   set_accounts(["someone"])
   expect respelled_run(name) == ["held"]
-  _ = preview_now(["sales"])
+  _ = dry_run_now(["sales"])
   expect respelled_run(name) == ["held"]
   expect respelled_run(name, kept_users: [spell(name)]) == ["held"]
 
@@ -1181,7 +1181,7 @@ test "whatever a run meets, the state's files keep their owner, group and mode" 
   }
 
   groups: Groups = each<List<Text>>(["eng"], ["eng", "typo"])
-  _ = (if each(false, true) { preview_now(groups) } else { run_after(1h, groups) }) catch _ { [] }
+  _ = (if each(false, true) { dry_run_now(groups) } else { run_after(1h, groups) }) catch _ { [] }
 
   Fs.failing_changes = []
   Fs.free_bytes = 1 << 20
