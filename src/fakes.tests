@@ -1,7 +1,9 @@
 // Providers that tests use in place of the real servers.
+import error
 import tasks
 import ./app { Account, App }
 import ./directory { Directory, Members, Page }
+import ./service
 
 pub shared data FakeDirectory { groups: Map<Text, Members> = Map() }
 
@@ -61,4 +63,36 @@ pub Slow is App {
     _ = tasks.sleep(@delay)
     App.enable(account)
   }
+}
+
+// What the app does with a change. One that dawdles fails after two minutes.
+pub type Reaction = works | refuses | dawdles | hangs
+
+pub data Moody { reactions: Map<Text, Reaction> }
+
+pub Moody is App {
+  forward accounts
+
+  fn create(self, user: Str) -> App.create {
+    if @failure(user) is some(reason) { :failed(reason) } else { App.create(user) }
+  }
+
+  fn disable(self, account: Account) -> App.disable {
+    if @failure(account.user) is some(reason) { :failed(reason) } else { App.disable(account) }
+  }
+
+  fn enable(self, account: Account) -> App.enable {
+    if @failure(account.user) is some(reason) { :failed(reason) } else { App.enable(account) }
+  }
+}
+
+fn Moody.failure(self, user: Str) -> error.Error? {
+  match @reactions[user] {
+    :works => return none
+    :refuses => return error.new(403)
+    :dawdles => _ = tasks.sleep(2m)
+    :hangs => _ = tasks.sleep(1h)
+  }
+
+  service.no_answer()
 }
