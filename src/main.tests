@@ -110,17 +110,69 @@ fn with_servers(scene: fn()) {
   scenarios.run(main, autostart: false, settings: variables, scene)
 }
 
-fn next_hour(arguments: Str = "eng") -> CommandResult {
-  wait(1h)
-  run_command("--state state {arguments}")
+// `log` leaves out the first line, which has the time.
+data Run { is_dry_run: Bool, exit_code: Int, log: List<Text>, stderr: Text }
+
+// It checks the log's first line, and that no change is sent by a run that shouldn't send any.
+fn make_run(arguments: Str, is_dry_run: Bool) -> Run {
+  (option, first_words) = if is_dry_run { ("--dry-run", "dry run") } else { ("", "run") }
+  since = checkpoint()
+  ended = run_command("--state state {option} {arguments}")
+  lines = ended.stdout.lines().map(line => Text(line))
+  expect lines[0].starts_with("{first_words} started at 2027-")
+  if is_dry_run or ended.exit_code == 3 {
+    expect since.outgoing_calls("POST").is_empty() and since.outgoing_calls("PATCH").is_empty()
+  }
+
+  Run { is_dry_run, exit_code: ended.exit_code, log: copy lines[1..], stderr: ended.stderr }
 }
 
-// Returns the log without its first line, which has the time.
-fn events(run: CommandResult) -> List<Text> {
-  lines = run.stdout.lines()
-  expect lines[0].starts_with("run started at 2027-")
-  lines[1..].map(line => Text(line))
+fn run_now(arguments: Str = "eng") -> Run { make_run(arguments, is_dry_run: false) }
+
+fn dry_run_now(arguments: Str = "eng") -> Run { make_run(arguments, is_dry_run: true) }
+
+fn next_hour(arguments: Str = "eng") -> Run {
+  wait(1h)
+  run_now(arguments)
 }
+
+// The next hour's run, in which one change that hangs uses up the lifetime.
+fn short_run() -> Run { next_hour("--lifetime 3s eng") }
+
+// Checks a run's exit code and its whole log. To keep `lines` short, they leave out the line that
+// says that the run finished, the "about to" line before each outcome, and why a change failed.
+fn expect_log(run: Run, exit_code: Int, lines: List<Text>) {
+  var expected = List<Text>()
+  for line in lines {
+    if announcement_of(line) is some(announcement) { expected.push(announcement) }
+    expected.push(line)
+  }
+
+  if exit_code != 3 {
+    expected.push(if run.is_dry_run { "dry run finished" } else { "run finished" })
+  }
+
+  expect run.log.map(line => without_reason(line)) == expected
+  expect run.exit_code == exit_code
+}
+
+fn announcement_of(outcome: Str) -> Text? {
+  (word, rest) = outcome.cut(' ')
+  match word {
+    "disabled" => "about to disable {try rest}"
+    "enabled" => "about to enable {try rest}"
+    "created" => "about to create {try rest}"
+    "failed" | "tried" => "about {try rest}"
+    else => none
+  }
+}
+
+fn without_reason(line: Str) -> Text {
+  if line.starts_with("failed to ") { return line.cut(':').0 }
+  if line.starts_with("tried to ") { line.cut(',').0 } else { line }
+}
+
+fn stopped(reason: Str) -> Text { "run stopped with no account changed: {reason}" }
 
 // ## Tests
 
@@ -128,14 +180,14 @@ test "two hours bring the accounts into line" {
   with_servers(() => {
     first = next_hour()
     expect first.exit_code == 0 and first.stderr == ""
-    expect events(first) == [
+    expect first.log == [
       "cycle: eng ops",
       "held back cy: absent for the first time",
       "about to create bob",
       "created bob",
       "run finished",
     ]
-    expect events(next_hour())
+    expect next_hour().log
       == ["cycle: eng ops", "about to disable cy", "disabled cy", "run finished"]
     expect enabled_users() == ["ann", "bob"]
   })
@@ -148,7 +200,7 @@ test "partial answers that aren't in a row cost nobody their account" {
       Peers.groups["eng"] = whole
       expect next_hour().exit_code == 0
       Peers.groups["eng"] = Members {}
-      expect events(next_hour()).has("held back ann: absent for the first time")
+      expect next_hour().log.has("held back ann: absent for the first time")
     }
 
     expect enabled_users() == ["ann", "bob"]
@@ -166,11 +218,11 @@ test "every group on the command line counts" {
 test "--keep spares an account, and --lifetime sets how far apart two runs must be" {
   with_servers(() => {
     _ = next_hour()
-    expect events(next_hour("--keep root --keep CY eng"))
+    expect next_hour("--keep root --keep CY eng").log
       .has("held back cy: absent, but named by --keep")
     _ = next_hour("--lifetime 150m eng")
     expect enabled_users().has("cy")
-    expect events(next_hour("--lifetime 150m eng")).has("disabled cy")
+    expect next_hour("--lifetime 150m eng").log.has("disabled cy")
   })
 }
 
@@ -179,7 +231,7 @@ test "two runs have to be ten minutes apart by default" {
     (pause, is_disabled) = each((9m + 58s, false), (10m, true))
     _ = next_hour()
     wait(pause)
-    expect run_command("--state state eng").exit_code == 0
+    expect run_now().exit_code == 0
     expect enabled_users().has("cy") == not is_disabled
   })
 }
@@ -192,7 +244,7 @@ test "a run just after a slow one holds the account back" {
 
     set_peer_behavior("directory", Behavior {})
     wait(400ms)
-    expect events(run_command("--state state --lifetime 3s eng")) == [
+    expect run_now("--lifetime 3s eng").log == [
       "held back cy: absent again, but less than a lifetime after the first time",
       "run finished",
     ]
@@ -210,8 +262,7 @@ test "nothing changes while a server is down or the state is damaged" {
 
     for _ in 0..3 {
       run = next_hour()
-      expect run.exit_code == 3
-        and events(run)[0].starts_with("run stopped with no account changed")
+      expect run.exit_code == 3 and run.log[0].starts_with("run stopped with no account changed")
     }
 
     expect enabled_users() == ["ann", "cy"]
@@ -223,7 +274,7 @@ test "a change that the app refuses is logged, and the exit code is 1" {
     _ = next_hour()
     set_peer_behavior("app", Behavior { path: "/accounts/id-cy", response: :status(403) })
     run = next_hour()
-    expect run.exit_code == 1 and events(run)[2].starts_with("failed to disable cy: ")
+    expect run.exit_code == 1 and run.log[2].starts_with("failed to disable cy: ")
   })
 }
 
@@ -243,7 +294,7 @@ test "a change that the app doesn't confirm is never logged as made" {
     )
     Peers.refusal = FakeResponse { status }
     run = next_hour()
-    expect events(run).map(line => Text(line.cut(':').0)) == [
+    expect run.log.map(line => Text(line.cut(':').0)) == [
       "cycle",
       "about to disable cy",
       outcomes[0],
@@ -260,7 +311,7 @@ test "an account that turns out to exist isn't logged as created, and isn't a fa
     Peers.refusal = FakeResponse { status: 409 }
     run = next_hour()
     expect run.exit_code == 0
-      and events(run)[2..] == [
+      and run.log[2..] == [
         "about to create bob",
         "exists bob: the app says that it has this account already",
         "run finished",
@@ -304,7 +355,7 @@ test "an empty cursor ends either server's list" {
     since = checkpoint()
     run = next_hour()
     expect run.exit_code == 0
-    expect events(run) == ["about to create bob", "created bob", "run finished"]
+    expect run.log == ["about to create bob", "created bob", "run finished"]
     expect since.outgoing_calls("GET /members").size == 1
     expect since.outgoing_calls("GET /accounts").size == 1
   })
@@ -381,7 +432,7 @@ test "a creation isn't sent again after the lifetime" {
 test "a misspelled group costs nobody their account" {
   with_servers(() => {
     for _ in 0..3 {
-      expect events(next_hour("egn"))
+      expect next_hour("egn").log
         == ["run stopped with no account changed: the directory has no group egn"]
     }
 
@@ -394,7 +445,7 @@ test "a chosen group has to exist, even if it was met as a subgroup first" {
     Peers.groups["eng"] = Members { users: ["ann"], groups: ["nope"] }
     run = next_hour("eng nope")
     expect run.exit_code == 3
-      and events(run) == [
+      and run.log == [
         "missing subgroup nope: taken as empty",
         "run stopped with no account changed: the directory has no group nope",
       ]
@@ -403,15 +454,15 @@ test "a chosen group has to exist, even if it was met as a subgroup first" {
 
 test "a missing subgroup's people are held back, then disabled, and enabled when it's back" {
   with_servers(() => {
-    set_up(eng: ["ann"], accounts: ["ann", "bob"], hanging: [])
+    set_up(eng: ["ann"], accounts: ["ann", "bob"])
     Peers.groups["eng"].groups = ["ops"]
     _ = Peers.groups.swap_remove("ops")
     missing = "missing subgroup ops: taken as empty"
-    expect_run(next_hour(), 0, [missing, held_first("bob")])
-    expect_run(next_hour(), 0, [missing, "disabled bob"])
+    expect_log(next_hour(), 0, [missing, held_first("bob")])
+    expect_log(next_hour(), 0, [missing, "disabled bob"])
 
     Peers.groups["ops"] = Members { users: ["bob"] }
-    expect_run(next_hour(), 0, ["enabled bob"])
+    expect_log(next_hour(), 0, ["enabled bob"])
   })
 }
 
@@ -470,20 +521,10 @@ test "a refused command line names what is wrong, and prints no log" {
 
 // ## Stuck changes
 
-fn set_up(eng: List<Text>, accounts: List<Text>, hanging: List<Text>) {
+fn set_up(eng: List<Text>, accounts: List<Text>, hanging: List<Text> = []) {
   Peers.groups["eng"] = Members { users: eng }
   Peers.accounts = accounts.map(user => account_of(user))
   Peers.hanging_users = hanging
-}
-
-// Makes the next hour's run, in which one change that hangs uses up the lifetime.
-fn expect_short_run(exit_code: Int, lines: List<Text>) {
-  run = next_hour("--lifetime 3s eng")
-  expect events(run).filter(line => not line.starts_with("about to ")).map(line => {
-    Text(if line.starts_with("tried to ") { line.cut(',').0 } else { line })
-  }) == lines + ["run finished"]
-
-  expect run.exit_code == exit_code
 }
 
 fn held_first(user: Str) -> Text { "held back {user}: absent for the first time" }
@@ -493,15 +534,15 @@ fn held_expired(user: Str) -> Text { "held back {user}: the directory's answers 
 // After these two runs, the disabling of bob is stuck, and cy and di are waiting.
 fn get_stuck_on_bob() {
   set_up(eng: ["ann"], accounts: ["ann", "bob", "cy"], hanging: ["bob"])
-  expect_short_run(0, [held_first("bob"), held_first("cy")])
+  expect_log(short_run(), 0, [held_first("bob"), held_first("cy")])
   Peers.groups["eng"].users.push("di")
-  expect_short_run(1, ["tried to disable bob", held_expired("cy"), held_expired("di")])
+  expect_log(short_run(), 1, ["tried to disable bob", held_expired("cy"), held_expired("di")])
 }
 
 test "a stuck disabling is tried after the other changes" {
   with_servers(() => {
     get_stuck_on_bob()
-    expect_short_run(1, ["disabled cy", "created di", "tried to disable bob"])
+    expect_log(short_run(), 1, ["disabled cy", "created di", "tried to disable bob"])
     expect enabled_users() == ["ann", "bob", "di"]
   })
 }
@@ -509,28 +550,28 @@ test "a stuck disabling is tried after the other changes" {
 test "stuck changes take turns" {
   with_servers(() => {
     set_up(eng: ["ann"], accounts: ["ann", "bob", "bea", "cy"], hanging: ["bob", "bea"])
-    expect_short_run(0, [held_first("bob"), held_first("bea"), held_first("cy")])
+    expect_log(short_run(), 0, [held_first("bob"), held_first("bea"), held_first("cy")])
     Peers.groups["eng"].users.push("di")
     (bob, bea, cy, di) =
       (held_expired("bob"), held_expired("bea"), held_expired("cy"), held_expired("di"))
-    expect_short_run(1, ["tried to disable bob", bea, cy, di])
-    expect_short_run(1, ["tried to disable bea", cy, di, bob])
-    expect_short_run(1, ["disabled cy", "created di", "tried to disable bob", bea])
+    expect_log(short_run(), 1, ["tried to disable bob", bea, cy, di])
+    expect_log(short_run(), 1, ["tried to disable bea", cy, di, bob])
+    expect_log(short_run(), 1, ["disabled cy", "created di", "tried to disable bob", bea])
 
     Peers.hanging_users = ["bob"]
-    expect_short_run(1, ["disabled bea", "tried to disable bob"])
+    expect_log(short_run(), 1, ["disabled bea", "tried to disable bob"])
   })
 }
 
 test "a stuck creation is tried after the other changes, and only while its user is in a group" {
   with_servers(() => {
     set_up(eng: ["ann", "bob", "cy"], accounts: ["ann"], hanging: ["bob"])
-    expect_short_run(1, ["tried to create bob", held_expired("cy")])
+    expect_log(short_run(), 1, ["tried to create bob", held_expired("cy")])
     if each(false, true) {
       Peers.groups["eng"].users = ["ann", "cy"]
-      expect_short_run(0, ["created cy"])
+      expect_log(short_run(), 0, ["created cy"])
     } else {
-      expect_short_run(1, ["created cy", "tried to create bob"])
+      expect_log(short_run(), 1, ["created cy", "tried to create bob"])
     }
   })
 }
@@ -539,10 +580,10 @@ test "a stuck disabling is dropped when its user is back, and needs two new abse
   with_servers(() => {
     get_stuck_on_bob()
     Peers.groups["eng"].users.push("bob")
-    expect_short_run(0, ["disabled cy", "created di"])
+    expect_log(short_run(), 0, ["disabled cy", "created di"])
 
     Peers.groups["eng"].users = ["ann", "di"]
-    expect_short_run(0, [held_first("bob")])
+    expect_log(short_run(), 0, [held_first("bob")])
   })
 }
 
@@ -552,7 +593,7 @@ test "seven stuck changes don't keep the others waiting with the default lifetim
     set_up(eng: ["ann"], accounts: hanging + ["cy", "ann"], hanging)
     expect next_hour().exit_code == 0
     Peers.groups["eng"].users.push("di")
-    expect events(next_hour()).has(held_expired("cy"))
+    expect next_hour().log.has(held_expired("cy"))
     expect next_hour().exit_code == 1 and enabled_users() == hanging + ["ann", "di"]
   })
 }
@@ -578,7 +619,7 @@ test "a log whose reader has gone stops the run with 1, and what is stuck is sti
     wait(1s)
     run.close_output()
     expect run.wait_for_exit(10s) == 1 and run.stderr().contains("the log can't be written")
-    expect_short_run(1, ["created cy", "tried to create bob"])
+    expect_log(short_run(), 1, ["created cy", "tried to create bob"])
   })
 }
 
@@ -594,39 +635,30 @@ fn too_many(due: Int, limit: Int) -> Text {
   "too many disablings: {due} are due, and the limit is {limit}"
 }
 
-// Checks the exit code, and the log without its announcements or the reasons for failures.
-fn expect_run(run: CommandResult, exit_code: Int, lines: List<Text>) {
-  expect events(run).filter(line => not line.starts_with("about to ")).map(line => {
-    Text(if line.starts_with("failed to ") { line.cut(':').0 } else { line })
-  }) == lines + ["run finished"]
-
-  expect run.exit_code == exit_code
-}
-
 test "a sync that lasts over two runs costs nobody their account" {
   with_servers(() => {
     everyone = numbered("user", 2000)
     missing = everyone[100..]
-    set_up(eng: copy everyone[..100], accounts: everyone, hanging: [])
-    expect_run(next_hour(), 0, missing.map(user => held_first(user)))
+    set_up(eng: copy everyone[..100], accounts: everyone)
+    expect_log(next_hour(), 0, missing.map(user => held_first(user)))
     second = next_hour()
-    expect_run(second, 4, [too_many(1900, 200)] + missing.map(user => held_over(user)))
+    expect_log(second, 4, [too_many(1900, 200)] + missing.map(user => held_over(user)))
     expect second.stderr == "provisioner: the limit held back 1900 of the disablings\n"
 
     Peers.groups["eng"].users = everyone
-    expect_run(next_hour(), 0, [])
+    expect_log(next_hour(), 0, [])
     expect enabled_users() == everyone
   })
 }
 
 test "a run with a higher limit can follow at once" {
   with_servers(() => {
-    set_up(eng: ["ann"], accounts: ["ann", "bob", "cy"], hanging: [])
+    set_up(eng: ["ann"], accounts: ["ann", "bob", "cy"])
     _ = next_hour()
     held = [held_over("bob"), held_over("cy")]
-    expect_run(next_hour("--max-disable 0 eng"), 4, [too_many(2, 0)] + held)
-    expect_run(run_command("--state state --max-disable 1 eng"), 4, [too_many(2, 1)] + held)
-    expect_run(run_command("--state state --max-disable 2 eng"), 0, ["disabled bob", "disabled cy"])
+    expect_log(next_hour("--max-disable 0 eng"), 4, [too_many(2, 0)] + held)
+    expect_log(run_now("--max-disable 1 eng"), 4, [too_many(2, 1)] + held)
+    expect_log(run_now("--max-disable 2 eng"), 0, ["disabled bob", "disabled cy"])
   })
 }
 
@@ -634,7 +666,7 @@ test "a percentage is of the enabled accounts, and only the accounts that are du
   with_servers(() => {
     due = numbered("due", each(4, 5))
     staying = numbered("user", 17 - due.size)
-    set_up(eng: staying + ["new"], accounts: due + ["new", "root"] + staying, hanging: [])
+    set_up(eng: staying + ["new"], accounts: due + ["new", "root"] + staying)
     for user in numbered("gone", 5) {
       Peers.accounts.push(Account { ..account_of(user), is_enabled: false })
     }
@@ -644,9 +676,9 @@ test "a percentage is of the enabled accounts, and only the accounts that are du
     run = next_hour("--max-disable 25% --keep root eng")
     others = [held_first("new"), "held back root: absent, but named by --keep", "created di"]
     if due.size == 4 {
-      expect_run(run, 0, due.map(user => Text("disabled {user}")) + others)
+      expect_log(run, 0, due.map(user => Text("disabled {user}")) + others)
     } else {
-      expect_run(run, 4, [too_many(5, 4)] + due.map(user => held_over(user)) + others)
+      expect_log(run, 4, [too_many(5, 4)] + due.map(user => held_over(user)) + others)
     }
   })
 }
@@ -654,7 +686,7 @@ test "a percentage is of the enabled accounts, and only the accounts that are du
 test "a small app may disable ten accounts by default" {
   with_servers(() => {
     (due, exit_code, left) = each((10, 0, 0), (11, 4, 11))
-    set_up(eng: [], accounts: numbered("user", due), hanging: [])
+    set_up(eng: [], accounts: numbered("user", due))
     _ = next_hour()
     expect next_hour().exit_code == exit_code and enabled_users().size == left
   })
@@ -662,15 +694,11 @@ test "a small app may disable ten accounts by default" {
 
 // After this, the disablings of bob and bea are stuck in that order, and cy is absent once.
 fn get_stuck_on_two() {
-  set_up(
-    eng: ["ann", "cy", "di", "ed"],
-    accounts: ["ann", "bob", "bea", "cy", "di", "ed"],
-    hanging: [],
-  )
+  set_up(eng: ["ann", "cy", "di", "ed"], accounts: ["ann", "bob", "bea", "cy", "di", "ed"])
   Peers.refused_users = ["bob", "bea"]
   _ = next_hour()
   Peers.groups["eng"].users = ["ann", "di", "ed"]
-  expect_run(next_hour("--max-disable 2 eng"), 1, [
+  expect_log(next_hour("--max-disable 2 eng"), 1, [
     "failed to disable bob",
     "failed to disable bea",
     held_first("cy"),
@@ -680,12 +708,12 @@ fn get_stuck_on_two() {
 test "stuck disablings aren't counted, and take turns at what is left of the limit" {
   with_servers(() => {
     get_stuck_on_two()
-    expect_run(next_hour("--max-disable 2 eng"), 4, [
+    expect_log(next_hour("--max-disable 2 eng"), 4, [
       "disabled cy",
       "failed to disable bob",
       held_over("bea"),
     ])
-    expect_run(next_hour("--max-disable 2 eng"), 1, [
+    expect_log(next_hour("--max-disable 2 eng"), 1, [
       "failed to disable bea",
       "failed to disable bob",
     ])
@@ -698,7 +726,7 @@ test "when too many are due, no stuck disabling is sent either" {
     Peers.groups["eng"].users = ["ann"]
     _ = next_hour("--keep cy eng")
     held = ["cy", "di", "ed", "bob", "bea"].map(user => held_over(user))
-    expect_run(next_hour("--max-disable 2 eng"), 4, [too_many(3, 2)] + held)
+    expect_log(next_hour("--max-disable 2 eng"), 4, [too_many(3, 2)] + held)
   })
 }
 
@@ -725,9 +753,9 @@ fn set_by_hand(user: Str, is_enabled: Bool) {
 
 // After these two runs the program has disabled these users' accounts, and only ann is in eng.
 fn have_disabled(users: List<Text>) {
-  set_up(eng: ["ann"], accounts: ["ann"] + users, hanging: [])
+  set_up(eng: ["ann"], accounts: ["ann"] + users)
   _ = next_hour()
-  expect_run(next_hour(), 0, users.map(user => Text("disabled {user}")))
+  expect_log(next_hour(), 0, users.map(user => Text("disabled {user}")))
 }
 
 test "a mass disabling needs a limit that covers it, and is undone when everyone is back" {
@@ -735,15 +763,15 @@ test "a mass disabling needs a limit that covers it, and is undone when everyone
   with_servers(() => {
     everyone = numbered("user", 2000)
     missing = everyone[100..]
-    set_up(eng: copy everyone[..100], accounts: everyone, hanging: [])
+    set_up(eng: copy everyone[..100], accounts: everyone)
     expect next_hour().exit_code == 0 and next_hour().exit_code == 4
-    expect run_command("--state state --max-disable 1899 eng").exit_code == 4
+    expect run_now("--max-disable 1899 eng").exit_code == 4
     expect enabled_users() == everyone
-    run = run_command("--state state --max-disable 1900 eng")
-    expect_run(run, 0, missing.map(user => Text("disabled {user}")))
+    run = run_now("--max-disable 1900 eng")
+    expect_log(run, 0, missing.map(user => Text("disabled {user}")))
 
     Peers.groups["eng"].users = everyone
-    expect_run(next_hour(), 0, missing.map(user => Text("enabled {user}")))
+    expect_log(next_hour(), 0, missing.map(user => Text("enabled {user}")))
     expect enabled_users() == everyone
   })
 }
@@ -753,13 +781,13 @@ test "only an account whose disabling the app confirmed is enabled, and only onc
     set_up(eng: ["ann"], accounts: ["ann", "bob", "cy", "ed"], hanging: ["ed"])
     set_by_hand("cy", is_enabled: false)
     _ = next_hour()
-    expect_short_run(1, ["disabled bob", "tried to disable ed"])
+    expect_log(short_run(), 1, ["disabled bob", "tried to disable ed"])
     set_by_hand("ed", is_enabled: false)  // The disabling took effect after all.
 
     Peers.groups["eng"].users = ["ann", "bob", "cy", "ed"]
-    expect_run(next_hour(), 0, [held_disabled("cy"), held_disabled("ed"), "enabled bob"])
+    expect_log(next_hour(), 0, [held_disabled("cy"), held_disabled("ed"), "enabled bob"])
     set_by_hand("bob", is_enabled: false)
-    expect_run(next_hour(), 0, ["bob", "cy", "ed"].map(user => held_disabled(user)))
+    expect_log(next_hour(), 0, ["bob", "cy", "ed"].map(user => held_disabled(user)))
   })
 }
 
@@ -775,7 +803,7 @@ test "a run that can't read the directory only forgets an account that it finds 
     set_peer_behavior("directory", Behavior {})
     set_by_hand("bob", is_enabled: false)
     Peers.groups["eng"].users.push("bob")
-    expect_run(next_hour(), 0, [line])
+    expect_log(next_hour(), 0, [line])
   })
 }
 
@@ -784,13 +812,13 @@ test "an account that was disabled 8 days ago needs a longer --enable-within, an
     have_disabled(["bob"])
     wait(8 * 24h)
     Peers.groups["eng"].users.push("bob")
-    expect_run(next_hour(), 0, [held_disabled("bob")])
+    expect_log(next_hour(), 0, [held_disabled("bob")])
     if each(false, true) {
       Peers.accounts[1].user = "di"
       Peers.groups["eng"].users.push("di")
-      expect_run(next_hour("--enable-within 10d eng"), 0, [held_disabled("di"), "created bob"])
+      expect_log(next_hour("--enable-within 10d eng"), 0, [held_disabled("di"), "created bob"])
     } else {
-      expect_run(next_hour("--enable-within 10d eng"), 0, ["enabled bob"])
+      expect_log(next_hour("--enable-within 10d eng"), 0, ["enabled bob"])
     }
   })
 }
@@ -799,8 +827,8 @@ test "--enable-within 0s turns enabling off, and forgets nothing" {
   with_servers(() => {
     have_disabled(["bob"])
     Peers.groups["eng"].users.push("bob")
-    expect_run(run_command("--state state --enable-within 0s eng"), 0, [held_disabled("bob")])
-    expect_run(next_hour("--max-disable 0 eng"), 0, ["enabled bob"])
+    expect_log(run_now("--enable-within 0s eng"), 0, [held_disabled("bob")])
+    expect_log(next_hour("--max-disable 0 eng"), 0, ["enabled bob"])
   })
 }
 
@@ -810,18 +838,18 @@ test "an enabling that the app refuses gets stuck" {
     Peers.groups["eng"].users.push("bob")
     Peers.refused_users = ["bob"]
     run = next_hour()
-    expect_run(run, 1, ["failed to enable bob"])
-    expect events(run)[1].contains("403")
+    expect_log(run, 1, ["failed to enable bob"])
+    expect run.log[1].contains("403")
 
     Peers.groups["eng"].users.push("di")
     Peers.refused_users = []
-    expect_run(next_hour(), 0, ["created di", "enabled bob"])
+    expect_log(next_hour(), 0, ["created di", "enabled bob"])
   })
 }
 
 test "a state folder from before enabling keeps its counts and stuck changes, and enables nobody" {
   with_servers(() => {
-    set_up(eng: ["ed"], accounts: ["bob", "cy", "ed"], hanging: [])
+    set_up(eng: ["ed"], accounts: ["bob", "cy", "ed"])
     set_by_hand("ed", is_enabled: false)
     write_file(
       "state/absences.json",
@@ -829,7 +857,7 @@ test "a state folder from before enabling keeps its counts and stuck changes, an
         + `"id-cy":{"user":"cy","since":"2027-01-01T08:00:00.000Z"}}}`,
     )
     write_file("state/stuck.json", `{"changes":[{"disable":["id-bob","bob"]}]}`)
-    expect_run(next_hour(), 0, ["disabled cy", held_disabled("ed"), "disabled bob"])
+    expect_log(next_hour(), 0, ["disabled cy", held_disabled("ed"), "disabled bob"])
   })
 }
 
@@ -849,7 +877,7 @@ test "a killed run forgets an account that it has enabled, and keeps those that 
 
     set_by_hand("bob", is_enabled: false)
     Peers.groups["eng"].users = ["ann", "old", "bob", "di"]
-    expect_run(next_hour("--enable-within 10d eng"), 0, [
+    expect_log(next_hour("--enable-within 10d eng"), 0, [
       held_disabled("bob"),
       "enabled old",
       "enabled di",
@@ -880,39 +908,23 @@ test "a run that can't save what it disabled says so, and exits with 1" {
 
 // ## Dry runs
 
-// Makes a dry run, and checks its exit code, its whole log and that it sent no change.
-fn expect_dry_run(arguments: Str, exit_code: Int, lines: List<Text>) {
-  since = checkpoint()
-  run = run_command("--state state --dry-run {arguments}")
-  log = run.stdout.lines().map(line => Text(line))
-  expect log[0].starts_with("dry run started at 2027-")
-  expect log[1..] == if exit_code == 3 { lines } else { lines + ["dry run finished"] }
-  expect run.exit_code == exit_code
-  expect since.outgoing_calls("POST").is_empty() and since.outgoing_calls("PATCH").is_empty()
-}
-
 test "a dry run logs what the real run after it does" {
   with_servers(() => {
-    set_up(eng: ["ann", "bob", "cy"], accounts: ["ann", "bob", "cy", "ed"], hanging: [])
+    set_up(eng: ["ann", "bob", "cy"], accounts: ["ann", "bob", "cy", "ed"])
     for _ in 0..2 { _ = next_hour() }
     wait(22h)
     Peers.groups["eng"].users = ["ann", "cy"]
-    expect_run(next_hour(), 0, [held_first("bob")])
+    expect_log(next_hour(), 0, [held_first("bob")])
 
     wait(1h)
     Peers.groups["eng"].users = ["ann", "di", "ed"]
-    expect_dry_run("eng", 0, [
+    expect_log(dry_run_now(), 0, [
       "would disable bob",
       held_first("cy"),
       "would enable ed",
       "would create di",
     ])
-    expect_run(run_command("--state state eng"), 0, [
-      "disabled bob",
-      held_first("cy"),
-      "enabled ed",
-      "created di",
-    ])
+    expect_log(run_now(), 0, ["disabled bob", held_first("cy"), "enabled ed", "created di"])
   })
 }
 
@@ -920,26 +932,20 @@ test "a dry run logs stuck changes of each kind in the order in which a real run
   with_servers(() => {
     have_disabled(["ed"])
     Peers.accounts.push(account_of("bob"))
-    expect_run(next_hour(), 0, [held_first("bob")])
+    expect_log(next_hour(), 0, [held_first("bob")])
 
     Peers.groups["eng"].users = ["ann", "ed", "di"]
     Peers.refusal = FakeResponse { status: 403 }
-    run = next_hour()
-    expect run.exit_code == 1
-    expect events(run).map(line => Text(line.cut(':').0)) == [
-      "about to disable bob",
+    expect_log(next_hour(), 1, [
       "failed to disable bob",
-      "about to enable ed",
       "failed to enable ed",
-      "about to create di",
       "failed to create di",
-      "run finished",
-    ]
+    ])
 
     Peers.refusal = none
     wait(1h)
-    expect_dry_run("eng", 0, ["would disable bob", "would enable ed", "would create di"])
-    expect_run(next_hour(), 0, ["disabled bob", "enabled ed", "created di"])
+    expect_log(dry_run_now(), 0, ["would disable bob", "would enable ed", "would create di"])
+    expect_log(next_hour(), 0, ["disabled bob", "enabled ed", "created di"])
   })
 }
 
@@ -950,47 +956,47 @@ test "a dry run names a damaged file, asks the servers nothing and leaves the fi
       ("stuck.json", "forget which changes are stuck", "disabled bob"),
       ("disabled.json", "forget which accounts may be enabled", "disabled bob"),
     )
-    set_up(eng: ["ann"], accounts: ["ann", "bob"], hanging: [])
-    expect_run(next_hour(), 0, [held_first("bob")])
+    set_up(eng: ["ann"], accounts: ["ann", "bob"])
+    expect_log(next_hour(), 0, [held_first("bob")])
     write_file("state/{name}", "\{")
 
     wait(1h)
     since = checkpoint()
-    run = run_command("--state state --dry-run eng")
+    run = dry_run_now()
     expect run.exit_code == 3
-    expect run.stdout.contains("changed: {name} is damaged, so remove it to {loss}: ")
+    expect run.log[0].starts_with(stopped("{name} is damaged, so remove it to {loss}: "))
     expect since.outgoing_calls("GET").is_empty() and read_file("state/{name}") == "\{"
 
     main_host().edit_disk(disk => _ = disk.files.swap_remove("state/{name}"))
-    expect_run(next_hour(), 0, [line])
+    expect_log(next_hour(), 0, [line])
   })
 }
 
 test "a dry run starts nobody's count" {
   with_servers(() => {
-    set_up(eng: ["ann"], accounts: ["ann", "bob"], hanging: [])
+    set_up(eng: ["ann"], accounts: ["ann", "bob"])
     for _ in 0..2 {
       wait(1h)
-      expect_dry_run("eng", 0, [held_first("bob")])
+      expect_log(dry_run_now(), 0, [held_first("bob")])
     }
 
-    expect_run(next_hour(), 0, [held_first("bob")])
-    expect_run(next_hour(), 0, ["disabled bob"])
+    expect_log(next_hour(), 0, [held_first("bob")])
+    expect_log(next_hour(), 0, ["disabled bob"])
   })
 }
 
 test "an absence keeps its date through dry runs" {
   with_servers(() => {
-    set_up(eng: ["ann"], accounts: ["ann", "bob"], hanging: [])
+    set_up(eng: ["ann"], accounts: ["ann", "bob"])
     _ = next_hour()
     wait(5m)
-    expect_dry_run("eng", 0, [
+    expect_log(dry_run_now(), 0, [
       "held back bob: absent again, but less than a lifetime after the first time",
     ])
     wait(50m)
-    expect_dry_run("eng", 0, ["would disable bob"])
+    expect_log(dry_run_now(), 0, ["would disable bob"])
     wait(5m)
-    expect_run(run_command("--state state eng"), 0, ["disabled bob"])
+    expect_log(run_now(), 0, ["disabled bob"])
   })
 }
 
@@ -999,13 +1005,17 @@ test "a dry run can try a higher limit" {
   with_servers(() => {
     everyone = numbered("user", 2000)
     missing = everyone[100..]
-    set_up(eng: copy everyone[..100], accounts: everyone, hanging: [])
+    set_up(eng: copy everyone[..100], accounts: everyone)
     _ = next_hour()
     wait(1h)
-    expect_dry_run("eng", 4, [too_many(1900, 200)] + missing.map(user => held_over(user)))
-    expect_dry_run("--max-disable 1900 eng", 0, missing.map(user => Text("would disable {user}")))
-    run = run_command("--state state --max-disable 1900 eng")
-    expect_run(run, 0, missing.map(user => Text("disabled {user}")))
+    expect_log(dry_run_now(), 4, [too_many(1900, 200)] + missing.map(user => held_over(user)))
+    expect_log(
+      dry_run_now("--max-disable 1900 eng"),
+      0,
+      missing.map(user => Text("would disable {user}")),
+    )
+    run = run_now("--max-disable 1900 eng")
+    expect_log(run, 0, missing.map(user => Text("disabled {user}")))
   })
 }
 
@@ -1014,14 +1024,14 @@ test "a dry run counts each disabling toward the limit, and stuck ones don't tak
     get_stuck_on_two()
     wait(1h)
     for _ in 0..2 {
-      expect_dry_run("--max-disable 2 eng", 4, [
+      expect_log(dry_run_now("--max-disable 2 eng"), 4, [
         "would disable cy",
         "would disable bob",
         held_over("bea"),
       ])
     }
 
-    expect_run(run_command("--state state --max-disable 2 eng"), 4, [
+    expect_log(run_now("--max-disable 2 eng"), 4, [
       "disabled cy",
       "failed to disable bob",
       held_over("bea"),
@@ -1031,24 +1041,22 @@ test "a dry run counts each disabling toward the limit, and stuck ones don't tak
 
 test "a dry run for other groups starts no count, and leaves a change stuck" {
   with_servers(() => {
-    set_up(eng: ["ann", "bob", "di"], accounts: ["ann", "bob"], hanging: [])
+    set_up(eng: ["ann", "bob", "di"], accounts: ["ann", "bob"])
     Peers.refused_users = ["di"]
-    expect_run(next_hour(), 1, ["failed to create di"])
+    expect_log(next_hour(), 1, ["failed to create di"])
     Peers.groups["sales"] = Members { users: ["flo"] }
-    expect_dry_run("sales", 0, [held_first("ann"), held_first("bob"), "would create flo"])
+    expect_log(dry_run_now("sales"), 0, [held_first("ann"), held_first("bob"), "would create flo"])
 
     Peers.groups["eng"].users = ["bob", "di", "gus"]
-    expect_run(next_hour(), 1, [held_first("ann"), "created gus", "failed to create di"])
+    expect_log(next_hour(), 1, [held_first("ann"), "created gus", "failed to create di"])
   })
 }
 
 test "a dry run that can't read a group exits with 3, and every count goes on" {
   with_servers(() => {
     _ = next_hour()
-    expect_dry_run("nope", 3, [
-      "run stopped with no account changed: the directory has no group nope",
-    ])
-    expect events(next_hour()).has("disabled cy")
+    expect_log(dry_run_now("nope"), 3, [stopped("the directory has no group nope")])
+    expect next_hour().log.has("disabled cy")
   })
 }
 
@@ -1059,7 +1067,7 @@ test "a dry run goes by the other options, and logs cycles and missing subgroups
     _ = next_hour()
     wait(1h)
     Peers.groups["eng"] = Members { users: ["ann", "ed"], groups: ["eng", "gone"] }
-    expect_dry_run("--lifetime 2h --keep root --enable-within 1h eng", 0, [
+    expect_log(dry_run_now("--lifetime 2h --keep root --enable-within 1h eng"), 0, [
       "cycle: eng",
       "missing subgroup gone: taken as empty",
       held_disabled("ed"),
@@ -1076,7 +1084,7 @@ test "a dry run holds back what rests on expired answers, and exits with 1" {
     Peers.groups["sales"] = Members { users: ["flo"] }
     set_peer_behavior("directory", Behavior { delay: 2s })
     held = ["ann", "ed", "di"].map(user => held_expired(user))
-    expect_dry_run("--lifetime 3s eng sales", 1, held + ["would create flo"])
+    expect_log(dry_run_now("--lifetime 3s eng sales"), 1, held + ["would create flo"])
   })
 }
 
@@ -1085,9 +1093,7 @@ test "a dry run exits with 3 while another run is going" {
     set_peer_behavior("directory", Behavior { delay: 5s })
     other = start_command(each("--state state eng", "--state state --dry-run eng"))
     wait(1s)
-    expect_dry_run("eng", 3, [
-      "run stopped with no account changed: another run is using the state folder",
-    ])
+    expect_log(dry_run_now(), 3, [stopped("another run is using the state folder")])
     expect other.wait_for_exit(1m) == 0
   })
 }
@@ -1097,17 +1103,17 @@ test "an account that a dry run lists as enabled is no longer the program's to e
     have_disabled(["bob", "cy"])
     Peers.groups["eng"].users = ["ann", "bob", "cy"]
     set_by_hand("bob", is_enabled: true)
-    expect_dry_run("eng", 0, ["would enable cy"])
+    expect_log(dry_run_now(), 0, ["would enable cy"])
 
     set_by_hand("bob", is_enabled: false)
-    expect_run(next_hour(), 0, [held_disabled("bob"), "enabled cy"])
+    expect_log(next_hour(), 0, [held_disabled("bob"), "enabled cy"])
   })
 }
 
 // After this, bob and cy have been absent once, and bob is back.
 fn miss_two_and_get_bob_back() {
-  set_up(eng: ["ann"], accounts: ["ann", "bob", "cy"], hanging: [])
-  expect_run(next_hour(), 0, [held_first("bob"), held_first("cy")])
+  set_up(eng: ["ann"], accounts: ["ann", "bob", "cy"])
+  expect_log(next_hour(), 0, [held_first("bob"), held_first("cy")])
   wait(30m)
   Peers.groups["eng"].users.push(" BOB")
 }
@@ -1116,15 +1122,13 @@ test "a dry run that finds someone ends their absence and no other, even if it t
   with_servers(() => {
     miss_two_and_get_bob_back()
     if each(false, true) {
-      expect_dry_run("eng nope", 3, [
-        "run stopped with no account changed: the directory has no group nope",
-      ])
+      expect_log(dry_run_now("eng nope"), 3, [stopped("the directory has no group nope")])
     } else {
-      expect_dry_run("eng", 0, ["would disable cy"])
+      expect_log(dry_run_now(), 0, ["would disable cy"])
     }
 
     Peers.groups["eng"].users = ["ann"]
-    expect_run(run_command("--state state eng"), 0, [held_first("bob"), "disabled cy"])
+    expect_log(run_now(), 0, [held_first("bob"), "disabled cy"])
   })
 }
 
@@ -1143,7 +1147,7 @@ test "a killed dry run only starts the counts again if it has found an absent pe
     expect run.wait_for_exit(1s) is not none
 
     Peers.groups["eng"].users = ["ann"]
-    expect_run(next_hour(), 0, lines)
+    expect_log(next_hour(), 0, lines)
   })
 }
 
@@ -1157,10 +1161,10 @@ test "a dry run ends the absence of someone on a first page, if the second can't
       page_of([], next: 1),
     )
     Peers.pages["eng"] = [page_of(["ann", "bob"], next: 1), second_page]
-    expect run_command("--state state --dry-run eng").exit_code == 3
+    expect dry_run_now().exit_code == 3
 
     Peers.pages["eng"] = [page_of(["ann"])]
-    expect_run(next_hour(), 0, [held_first("bob"), "disabled cy"])
+    expect_log(next_hour(), 0, [held_first("bob"), "disabled cy"])
   })
 }
 
@@ -1174,7 +1178,7 @@ test "a dry run that is killed while it waits for a page has ended the absences 
     expect run.wait_for_exit(1s) is not none
 
     Peers.pages["eng"] = [page_of(["ann"])]
-    expect_run(next_hour(), 0, [held_first("bob"), held_first("cy")])
+    expect_log(next_hour(), 0, [held_first("bob"), held_first("cy")])
   })
 }
 
@@ -1227,7 +1231,7 @@ test "nobody is disabled whom any page of any run listed between their absences"
     expect run.wait_for_exit(1m) is not none
 
     Peers.pages = Map()
-    log = events(next_hour())
+    log = next_hour().log
     expect log.has(held_first("bob"))
     if sighting.is_dry_run and sighting.sequel is not :kill { expect log.has("disabled cy") }
   })
@@ -1251,11 +1255,11 @@ test "a dry run that ends an absence keeps the file's owner, group and mode" {
     miss_two_and_get_bob_back()
     make_private("state/absences.json")
     (groups, exit_code) = each(("eng", 0), ("eng nope", 3))
-    expect run_command("--state state --dry-run {groups}").exit_code == exit_code
+    expect dry_run_now("{groups}").exit_code == exit_code
     expect is_private("state/absences.json")
 
     Peers.groups["eng"].users = ["ann"]
-    expect_run(next_hour(), 0, [held_first("bob"), "disabled cy"])
+    expect_log(next_hour(), 0, [held_first("bob"), "disabled cy"])
   })
 }
 
@@ -1263,11 +1267,11 @@ test "a dry run ends an absence even on a full disk" {
   with_servers(() => {
     miss_two_and_get_bob_back()
     main_host().edit_disk(disk => disk.free_bytes = 0)
-    expect_dry_run("eng", 0, ["would disable cy"])
+    expect_log(dry_run_now(), 0, ["would disable cy"])
 
     main_host().edit_disk(disk => disk.free_bytes = 1 << 20)
     Peers.groups["eng"].users = ["ann"]
-    expect_run(next_hour(), 0, [held_first("bob"), "disabled cy"])
+    expect_log(next_hour(), 0, [held_first("bob"), "disabled cy"])
   })
 }
 
@@ -1290,46 +1294,39 @@ fn aged(take response: FakeResponse, age: Str) -> FakeResponse {
   response
 }
 
-// Makes a real run and a dry one, and checks that each stops and gives this reason.
-fn expect_unreadable(arguments: Str, group: Str, reason: Str) {
-  since = checkpoint()
-  for mode in ["", "--dry-run "] {
-    run = run_command("--state state {mode}{arguments}")
-    last_line = run.stdout.lines().last() else panic("there's no log")
-    expect run.exit_code == 3
-    expect last_line.starts_with(
-      "run stopped with no account changed: can't read the group {group}: "
-    )
-    expect last_line.contains(reason)
-  }
-
-  expect since.outgoing_calls("POST").is_empty() and since.outgoing_calls("PATCH").is_empty()
+// Makes a real run and a dry one, which both have to stop at an answer with this Age.
+fn expect_too_old(arguments: Str, group: Str, age: Str, is_second_page: Bool = false) {
+  page = if is_second_page { "page 2: " } else { "" }
+  reason =
+    "can't read the group {group}: {page}its answer's Age is {age} s, which is the lifetime or more"
+  expect_log(run_now(arguments), 3, [stopped(reason)])
+  expect_log(dry_run_now(arguments), 3, [stopped(reason)])
 }
 
 test "an answer that is a lifetime old can't be read, on whichever page" {
   with_servers(() => {
-    set_up(eng: [], accounts: ["ann", "bob"], hanging: [])
+    set_up(eng: [], accounts: ["ann", "bob"])
     (age, at) = (each("7200", "600"), each(0, 1))
     var pages: List<FakeResponse> = [page_of(["ann"], next: 1), page_of(["di"])]
     pages[at] = aged(pages[at], age)
     Peers.pages["eng"] = pages
-    expect_unreadable("eng", "eng", "Age is {age} s")
+    expect_too_old("eng", "eng", age, is_second_page: at == 1)
   })
 }
 
 test "an Age that is under the lifetime, or isn't a whole number, is ignored" {
   with_servers(() => {
-    set_up(eng: [], accounts: ["ann", "bob"], hanging: [])
+    set_up(eng: [], accounts: ["ann", "bob"])
     age = each("599", "0", "soon", "", "7200.5", "-7200", "+7200", "7200s")
     Peers.pages["eng"] = [aged(page_of(["ann", "di"]), age)]
-    expect_run(next_hour(), 0, [held_first("bob"), "created di"])
+    expect_log(next_hour(), 0, [held_first("bob"), "created di"])
   })
 }
 
 test "a subgroup's old 404 isn't taken as empty" {
   with_servers(() => {
     Peers.pages["ops"] = [aged(FakeResponse { status: 404 }, "7200")]
-    expect_unreadable("eng", "ops", "Age is 7200 s")
+    expect_too_old("eng", "ops", "7200")
   })
 }
 
@@ -1371,11 +1368,11 @@ test "no answer that is a lifetime old leads to a change or an absence" (cached:
     group = if cached.is_subgroup { "ops" } else { "eng" }
     Peers.groups["eng"] = Members { users: ["di", "ed"], groups: ["ops"] }
     Peers.pages[group] = pages
-    expect_unreadable("--lifetime {cached.lifetime_ms}ms eng", group, "Age is {age} s")
+    expect_too_old("--lifetime {cached.lifetime_ms}ms eng", group, age, cached.is_later_page)
 
     // A second younger, it counts, and nobody has been absent before.
     Peers.pages[group] = [aged(page_of(["di", "ed"]), "{least - 1}")]
-    expect_run(next_hour("--lifetime {cached.lifetime_ms}ms eng"), 0, [
+    expect_log(next_hour("--lifetime {cached.lifetime_ms}ms eng"), 0, [
       held_first("ann"),
       held_first("bob"),
       "enabled ed",
@@ -1388,10 +1385,10 @@ test "an old answer still ends the absence of someone that a dry run finds in it
   with_servers(() => {
     miss_two_and_get_bob_back()
     Peers.pages["eng"] = [aged(page_of(["ann", "bob"]), "600")]
-    expect run_command("--state state --dry-run eng").exit_code == 3
+    expect dry_run_now().exit_code == 3
 
     Peers.pages["eng"] = [page_of(["ann"])]
-    expect_run(next_hour(), 0, [held_first("bob"), "disabled cy"])
+    expect_log(next_hour(), 0, [held_first("bob"), "disabled cy"])
   })
 }
 
@@ -1409,42 +1406,40 @@ test "every request to the directory asks for no cached answer" {
 
 test "Turkish names match in any case, and other accents tell names apart" {
   with_servers(() => {
-    set_up(
-      eng: ["YILMAZ", "Işık", "İpek", "ÇELİK", "jose"],
-      accounts: ["Yılmaz", "ışık", "ipek", "Çelik", "josé"],
-      hanging: [],
-    )
-    expect_run(next_hour(), 0, [held_first(`"josé"`), "created jose"])
-    expect_run(next_hour(), 0, [`disabled "josé"`])
+    set_up(eng: ["YILMAZ", "Işık", "İpek", "ÇELİK", "jose"], accounts: [
+      "Yılmaz", "ışık", "ipek", "Çelik", "josé",
+    ])
+    expect_log(next_hour(), 0, [held_first(`"josé"`), "created jose"])
+    expect_log(next_hour(), 0, [`disabled "josé"`])
     expect enabled_users() == ["Yılmaz", "ışık", "ipek", "Çelik", "jose"]
   })
 }
 
 test "--keep spares a Turkish name in another case, and two spellings get one account" {
   with_servers(() => {
-    set_up(eng: ["ann", "ışık", "IŞIK"], accounts: ["ann", "Yılmaz"], hanging: [])
+    set_up(eng: ["ann", "ışık", "IŞIK"], accounts: ["ann", "Yılmaz"])
     kept = `held back "Yılmaz": absent, but named by --keep`
-    expect_run(next_hour("--keep YILMAZ eng"), 0, [kept, `created "ışık"`])
-    expect_run(next_hour("--keep YILMAZ eng"), 0, [kept])
+    expect_log(next_hour("--keep YILMAZ eng"), 0, [kept, `created "ışık"`])
+    expect_log(next_hour("--keep YILMAZ eng"), 0, [kept])
   })
 }
 
 test "two accounts of one person each count toward the limit, and both are enabled again" {
   with_servers(() => {
-    set_up(eng: ["ann"], accounts: ["ann", "bob", "Bob"], hanging: [])
-    expect_run(next_hour(), 0, [held_first("bob"), held_first("Bob")])
+    set_up(eng: ["ann"], accounts: ["ann", "bob", "Bob"])
+    expect_log(next_hour(), 0, [held_first("bob"), held_first("Bob")])
     held = [held_over("bob"), held_over("Bob")]
-    expect_run(next_hour("--max-disable 1 eng"), 4, [too_many(2, 1)] + held)
-    expect_run(next_hour("--max-disable 2 eng"), 0, ["disabled bob", "disabled Bob"])
+    expect_log(next_hour("--max-disable 1 eng"), 4, [too_many(2, 1)] + held)
+    expect_log(next_hour("--max-disable 2 eng"), 0, ["disabled bob", "disabled Bob"])
 
     Peers.groups["eng"].users.push("BOB")
-    expect_run(next_hour(), 0, ["enabled bob", "enabled Bob"])
+    expect_log(next_hour(), 0, ["enabled bob", "enabled Bob"])
   })
 }
 
 test "a state folder from when ı and İ were letters of their own keeps all that it has" {
   with_servers(() => {
-    set_up(eng: ["İpek", "ışık", "ed", "di"], accounts: ["Yılmaz", "cy", "İpek"], hanging: [])
+    set_up(eng: ["İpek", "ışık", "ed", "di"], accounts: ["Yılmaz", "cy", "İpek"])
     set_by_hand("İpek", is_enabled: false)
     since = "2027-01-01T08:00:00.000Z"
     write_file(
@@ -1465,7 +1460,7 @@ test "a state folder from when ı and İ were letters of their own keeps all tha
       `{"changes":[{"create":"ışık"},{"enable":["id-İpek","i\u0307pek"]},{"create":"ed"},`
         + `{"disable":["id-Yılmaz","yılmaz"]}]}`,
     )
-    expect_run(next_hour("--enable-within 400d eng"), 0, [
+    expect_log(next_hour("--enable-within 400d eng"), 0, [
       "disabled cy",
       "created di",
       `created "ışık"`,
@@ -1478,18 +1473,18 @@ test "a state folder from when ı and İ were letters of their own keeps all tha
 
 test "a blank name in the directory gets no account" {
   with_servers(() => {
-    set_up(eng: ["ann", "", "   ", "di"], accounts: ["ann"], hanging: [])
-    expect_dry_run("eng", 0, ["would create di"])
-    expect_run(next_hour(), 0, ["created di"])
+    set_up(eng: ["ann", "", "   ", "di"], accounts: ["ann"])
+    expect_log(dry_run_now(), 0, ["would create di"])
+    expect_log(next_hour(), 0, ["created di"])
     expect enabled_users() == ["ann", "di"]
   })
 }
 
 test "an account with a blank name is absent like any other" {
   with_servers(() => {
-    set_up(eng: ["ann", "", "   "], accounts: ["ann", ""], hanging: [])
-    expect_run(next_hour(), 0, [held_first(`""`)])
-    expect_run(next_hour(), 0, [`disabled ""`])
+    set_up(eng: ["ann", "", "   "], accounts: ["ann", ""])
+    expect_log(next_hour(), 0, [held_first(`""`)])
+    expect_log(next_hour(), 0, [`disabled ""`])
   })
 }
 
@@ -1509,19 +1504,19 @@ test "a blank name never starts, keeps or restores an account, or ends an absenc
   is_in_subgroup: Bool,
 ) {
   with_servers(() => {
-    set_up(eng: ["ann"], accounts: ["ann"], hanging: [])
+    set_up(eng: ["ann"], accounts: ["ann"])
     Peers.groups["eng"].groups = ["ops"]
     Peers.groups["ops"] = Members {}
     group = if is_in_subgroup { "ops" } else { "eng" }
     pages: List<FakeResponse> = [page_of(["ann"], next: 1), page_of([blank(listed)])]
     Peers.pages[group] = pages
-    expect_run(next_hour(), 0, [])
+    expect_log(next_hour(), 0, [])
 
     Peers.accounts.push(Account { id: "7", user: blank(in_app), is_enabled: true })
     expect next_hour().exit_code == 0
     for (status, exit_code) in [(206, 3), (200, 0)] {
       Peers.pages[group][1].status = status
-      expect run_command("--state state --dry-run eng").exit_code == exit_code
+      expect dry_run_now().exit_code == exit_code
     }
 
     for _ in 0..2 {
@@ -1619,7 +1614,7 @@ test "whatever fails in a dry run that finds no absent person, the next run is a
     Peers.accounts.push(account_of("bob"))
     Peers.groups["eng"].users = ["ann", "di"]
     Peers.refused_users = ["di"]
-    expect_run(next_hour(), 1, [held_first("bob"), "failed to create di"])
+    expect_log(next_hour(), 1, [held_first("bob"), "failed to create di"])
 
     Peers.groups["eng"].users = ["ann", "di", "ed", "gus"]
     Peers.refused_users = []
@@ -1627,18 +1622,18 @@ test "whatever fails in a dry run that finds no absent person, the next run is a
     since = checkpoint()
     _ = simulate(() => run_command("--state state --dry-run eng"))
     expect since.outgoing_calls("POST").is_empty() and since.outgoing_calls("PATCH").is_empty()
-    expect_run(next_hour(), 0, ["disabled bob", "enabled ed", "created gus", "created di"])
+    expect_log(next_hour(), 0, ["disabled bob", "enabled ed", "created gus", "created di"])
   })
 }
 
-test "whatever fails in a dry run, it starts no count, and it saves before it previews" {
+test "whatever fails in a dry run, it starts no count, and it saves before it logs a change" {
   with_servers(() => {
     miss_two_and_get_bob_back()
     Peers.groups["eng"].users = ["bob"]
     run = simulate(() => run_command("--state state --dry-run eng"))
 
     Peers.groups["eng"].users = []
-    log = events(next_hour())
+    log = next_hour().log
     expect log.has(held_first("ann"))
     if run.stdout.contains("would disable cy") {
       expect log.has(held_first("bob")) and log.has("disabled cy")
@@ -1651,10 +1646,10 @@ test "a real run that begins during a dry run is kept out, and every count goes 
     _ = next_hour()
     wait(1h)
     set_peer_behavior("directory", Behavior { delay: 5s })
-    dry_run = start_command("--state state --dry-run eng")
+    dry = start_command("--state state --dry-run eng")
     wait(1s)
-    expect run_command("--state state eng").exit_code == 3
-    expect dry_run.wait_for_exit(1m) == 0
-    expect events(run_command("--state state eng")).has("disabled cy")
+    expect run_now().exit_code == 3
+    expect dry.wait_for_exit(1m) == 0
+    expect run_now().log.has("disabled cy")
   })
 }
