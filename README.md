@@ -1,19 +1,56 @@
 # Directory Group Provisioner
-A command that gives an account in an app to everyone in some groups of the company directory, at
-any depth of nesting. It disables an account once its owner has been absent for two runs in a row,
-since the directory sometimes leaves people out while it syncs. It limits how many accounts one run
-disables, and enables an account that it disabled if its owner comes back.
+This command keeps the accounts of an internal app in line with the company directory. An IT
+administrator chooses some groups, and runs it every hour. It gives an account to everyone in those
+groups, at any depth of nesting, even if groups contain each other.
 
-## Running it
+It also disables the accounts of people who have left. The directory sometimes leaves people out
+while it syncs, so an account is only disabled once its owner has been absent for two runs in a row.
+One run disables only so many accounts, and the program enables an account that it disabled if its
+owner comes back.
+
+## Try it
+This example needs only Stet and Python 3. [example/stand_in.py](example/stand_in.py) plays both the
+directory and the app for as long as the command that it's given runs. In its directory, ann is in
+engineering and bob is in oncall, and those two groups contain each other. Its app has accounts for
+ann, and for cy, who has left.
+
+Run these commands in the project's folder. They make two runs, with a short lifetime so that the
+second needn't wait:
+
+    stet build
+    python3 example/stand_in.py sh -c '
+      state=$(mktemp -d tmp/state.XXXXXX)
+      tmp/main --state $state --lifetime 3s engineering
+      sleep 3
+      tmp/main --state $state --lifetime 3s engineering
+    '
+
+The first run gives bob an account and holds cy back, and the second disables cy:
+
+    run started at 2027-03-01T10:00:00.017007Z
+    cycle: engineering oncall
+    held back cy: absent for the first time
+    about to create bob
+    created bob
+    run finished
+    run started at 2027-03-01T10:00:03.052113Z
+    cycle: engineering oncall
+    about to disable cy
+    disabled cy
+    run finished
+
+## Running it every hour
 Build it with `stet release`, and keep the folder out/ together. Then run this every hour, from cron
-or a timer:
+or a timer, with the addresses and tokens of [your own servers](#what-it-asks-of-the-servers):
 
     export DIRECTORY_URL=https://directory.example DIRECTORY_TOKEN=…
     export APP_URL=https://app.example/admin APP_TOKEN=…
     out/main --state state --keep admin engineering support >> provisioner.log
 
+A URL has to be https, unless it's on the same machine. The run log goes to standard output.
 Make a [dry run](#a-dry-run) before the first run, a change of groups or a higher limit.
 
+### Options
 - `--state FOLDER` is where a run leaves its absences, its stuck changes and the accounts that it
   may enable, for the next. Give each app its own.
 - `--keep USER` spares an account that isn't in the groups, such as the app's own administrator. It
@@ -36,6 +73,7 @@ lifetime plus the time that a run takes to list the accounts and read the direct
 an hour. So if that takes 5 minutes, stay below 55m. Anything below 20m will always do, since the
 accounts and the directory get one lifetime each.
 
+### Enabling, and the order of changes
 An account is only enabled if the app confirmed this program's disabling of it, and no run has since
 enabled it, or found it enabled, gone or with another user. Any other disabled account of someone
 entitled is held back, to be enabled by hand.
@@ -50,20 +88,7 @@ One kind of try doesn't count. If a stuck change runs out of time, and had less 
 run's failed changes had already taken, it keeps its place. Otherwise they could leave it the same
 scrap of the lifetime in every run.
 
-A URL has to be https, unless it's on the same machine. The run log goes to standard output:
-
-    run started at 2027-03-01T10:00:00.017007Z
-    cycle: engineering oncall
-    held back admin: absent, but named by --keep
-    held back cy: absent for the first time
-    about to disable di
-    disabled di
-    about to enable ed
-    enabled ed
-    about to create bob
-    created bob
-    run finished
-
+### Exit codes
 | Exit code | Meaning |
 |-|-|
 | 0 | The run finished. |
