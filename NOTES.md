@@ -6,9 +6,9 @@
    page of any group, breaks the row. That includes a dry run, whichever groups it was given, though
    being absent in a dry run never counts.
 2. Nobody loses their account while a current expansion of any group includes them.
-3. Nothing that the directory said is used after its lifetime, so an answer whose `Age` is a lifetime
-   or more never counts as an absence, or leads to a change. Such an answer does still end the
-   absence of someone that a dry run finds in it, since that can only put off a disabling.
+3. Nothing that the directory said is used after its lifetime, so an answer whose `Age` is a
+   lifetime or more never counts as an absence, or leads to a change. Such an answer does still end
+   the absence of someone that a dry run finds in it, since that can only put off a disabling.
 4. Expansion always finishes, with everyone in the group at any depth and nobody else.
 5. The log names every group that is in a cycle, and every account that is changed or held back.
 6. Only people in the chosen groups get an account.
@@ -23,11 +23,11 @@
 These are the ones that neither SPEC.md nor README.md gives.
 
 Counting absences:
-- A real run that is killed, or stops with exit code 3, starts every account's count again, unless
+- Any real run that is killed, or stops with exit code 3, starts every account's count again, unless
   it got as far as saving its own absences. One that can't write its first line, or can't lock, read
   or clear the state, keeps every count, since it never asks the directory.
-- An account's count also starts again if absences.json is from a version that didn't record users,
-  or that dated an absence by its run's start.
+- The absences in absences.json don't count if it's from a version that didn't record users, or that
+  dated an absence by its run's start.
 - If any of a run's expansions has expired by the time that the last is done, nobody counts as
   absent, and the run only unsticks the changes that it makes.
 - After the clock is set back, an absence with a date in the future gets this run's date. An account
@@ -35,7 +35,7 @@ Counting absences:
 
 Reading the servers:
 - A request is tried up to three times, for up to 30 s each. One page of a list may be up to 1 GiB.
-- A chosen group that doesn't exist counts as unreadable.
+- A chosen group that doesn't exist counts as unreadable. A subgroup that doesn't exist is logged.
 - An answer with several `Age` headers is too old if any of them is. If a request is tried again,
   only the last try's `Age` counts.
 - A group that shares a subgroup with an earlier one is expanded once more, with a new lifetime to
@@ -57,9 +57,9 @@ Making changes:
 - A run stops if its log can't be written, which includes a closed pipe.
 
 The state folder:
-- A killed real run forgets which of its own changes got stuck. Of the accounts that the program may
-  enable, it can only forget those that it disabled or was due to enable. A run that loses its log
-  forgets neither, and one that exits with 3 forgets no account that is still the program's.
+- Of the accounts that the program may enable, a killed run can only forget those that it disabled
+  or was due to enable. A run that exits with 3, or loses its log, forgets none that are still the
+  program's. One that loses its log also still saves which changes are stuck.
 - A damaged absences.json, stuck.json or disabled.json stops every run until it's removed.
 - Every run keeps the owner, group and mode of the state's files, unless the system refuses to set
   them, as when a user other than root saves someone else's file.

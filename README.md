@@ -143,21 +143,61 @@ stuck ones. They take turns in later runs. Find out from the log why the app fai
 raise the limit for one run if you don't want to wait.
 
 ## Limits
-- If somebody enables an account that the program disabled, and disables it again between two runs,
-  the program can't tell. It enables the account if its user is entitled. So to lock someone out,
-  take them out of the groups, or let a run see the account enabled first. That run mustn't be one
-  that can't list the accounts or save its state.
-- A run that is killed may forget the accounts that it disabled or was due to enable. Those then
-  have to be enabled by hand, as do any that an earlier version of the program disabled.
-- An account that is renamed during a run goes by the user that it had when it was listed. So one
-  that is due to be disabled still is, even if it has just been given to someone entitled.
+### Someone entitled can lose access
+- Within the limit on disablings, two partial answers in a row can't be told from a real departure.
+  So if the directory says in two runs that a subgroup doesn't exist, everyone who is only in it
+  loses their account, and the run exits with 0. The default limit allows ten, which may be all of a
+  small app's.
+- The state doesn't record which groups a run was given. So a real run for the wrong group counts as
+  everyone's first absence, and one partial answer in the next run then disables them.
+- An absence never lapses, however long it is until the next run. If the state folder is restored
+  from a backup, one partial answer can disable someone who was absent back then. So remove
+  absences.json after a restore.
+- The time between runs goes by the machine's date. If that is set forward, as when a slow clock is
+  put right, two runs can both see the same sync and disable people.
 - A cache in front of the directory goes unnoticed if it ignores `no-cache` and sends no `Age`. An
   `Age` that is under the lifetime, or isn't a whole number, is ignored. So an answer may be up to
   two lifetimes old when it's used, and one that a cache gives to two runs may count twice.
+- An account that is renamed during a run goes by the user that it had when it was listed. So one
+  that is due to be disabled still is, even if it has just been given to someone entitled.
+
+### Someone entitled can be kept waiting
+- The program can lose track of an account that it disabled, which then has to be enabled by hand.
+  Later runs hold it back, and exit with 0. That happens in these cases:
+  - The run that disabled it, or was due to enable it, was killed, even by SIGTERM.
+  - The app made the change but didn't confirm it, as when it answered 500.
+  - A single list of accounts left it out, even in a dry run.
+  - An early version of the program disabled it.
+- A killed run forgets which of its changes got stuck. So if a scheduler's time limit ends every run
+  while the same change hangs, the changes behind that one wait for ever. Allow a run at least one
+  lifetime more than it takes to read the servers.
+
+### Someone who has left can keep or regain access
+- A real run that can't list the app's accounts starts every count again, though it never asks the
+  directory. So if that fails in every other run, nobody is ever disabled.
+- A dry run ends the absence of anyone that it finds, whichever groups it was given. If bob has
+  moved from engineering to sales, each dry run for sales puts off his disabling.
+- If a dry run is interrupted, as by Ctrl-C, after it has found an absent person and before it has
+  read the rest of the directory, every count starts again. Finding a `--keep` user is enough.
+- A dry run that is reading the servers makes the hourly run exit with 3. That can outlast its
+  lifetime if it's suspended, or if it logs enough cycles to fill a pipe that nobody reads.
+- A real run for the wrong group enables anyone in that group whom the program disabled within
+  `--enable-within`, and creates accounts for those who have none.
+- The program can't always tell that an account was disabled by hand, and may then enable it if its
+  user is entitled. That happens if it's disabled during a run that is about to disable it too, or
+  if one that the program disabled is enabled and disabled again between two runs. So to lock
+  someone out, take them out of the groups. Or let a run see the account enabled first, as long as
+  that run can list the accounts and save its state.
 - User names that differ only in case are one person, and by Unicode's rules so are names such as
   `weiß` and `weiss`. The program can't know a name's language, so i, I, ı and İ are one letter, and
   `yilmaz` and `yılmaz` are one person too. If they are really two people, the one who leaves keeps
   their account, the one who joins gets none, and the log says nothing.
+
+### The log can mislead
+- A dry run's answers go on aging while it waits in a pager. After a lifetime, it logs the rest of
+  its changes as held back and exits with 1, though a real run would make them. So send a long log
+  to a file.
+- If the log's disk fills in the middle of a line, the next run's first line is joined to it.
 
 ## What it asks of the servers
 Each request has its server's token, as `Authorization: Bearer`. Those to the directory also have
@@ -175,6 +215,15 @@ A list that has more pages includes `"next": "CURSOR"`, which is sent back as `c
 the last page, `"next"` is missing, null or empty. A cursor that comes twice stops the run.
 
 ## What's proved, and what's tested
+[SPEC.md](SPEC.md) makes five promises, and three of them are proved. Every group in a cycle is
+named in the log of a run that finishes. A kept answer is never reused after its lifetime, and no
+change is begun on the strength of it. And no account is disabled while any of the run's expansions
+includes its user. The other two are proved in part. An account is proved to be disabled only if
+this run freshly finds it absent, and the state folder shows an earlier absence. That the earlier
+one came from the run just before is only tested. An expansion is proved to look up no group twice,
+so a cycle can't keep it going. That it also finishes when the directory is slow, or never runs out
+of pages or subgroups, is only tested.
+
 The proofs are each about one run, and go by what the servers told it: the accounts as they were
 listed at its start, and the directory's answers, even partial ones. If the directory says that a
 subgroup doesn't exist, that counts as an empty answer. An answer is *fresh* until it's one
@@ -183,6 +232,9 @@ subgroup doesn't exist, that counts as an empty answer. An answer is *fresh* unt
 The proofs don't cover reading the command line, the HTTP clients with their pages and retries, the
 state folder's files, the wording of the log, or which user names count as the same. They take
 Stet's word for its libraries.
+
+`stet prove` checks the proofs, which begin with the claims in src/real_run.stet and
+src/dry_run.stet. `stet test --scripts` runs the tests.
 
 ### Proved of a real run
 Changing accounts:
@@ -265,6 +317,6 @@ The log:
   power cuts.
 - Which user names are one person, and that a blank one in the directory is nobody. Generated
   spellings go through every rule that compares them.
-- The wording of the log, the exit codes and the default lifetime.
+- The wording of the log, the exit codes, the default lifetime and the example above.
 - The HTTP clients, against scripted servers. The built program is run on 100,000 people in 5,000
   groups, which takes about two seconds over loopback, even if all are chosen and form one cycle.

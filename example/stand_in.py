@@ -64,5 +64,5 @@ if len(sys.argv) < 2:
 server = http.server.ThreadingHTTPServer(("127.0.0.1", 0), StandIn)
 threading.Thread(target=server.serve_forever, daemon=True).start()
 url = f"http://127.0.0.1:{server.server_port}"
-settings = {"DIRECTORY_URL": url, "DIRECTORY_TOKEN": "unused", "APP_URL": url, "APP_TOKEN": "unused"}
+settings = {"DIRECTORY_URL": url, "DIRECTORY_TOKEN": "any", "APP_URL": url, "APP_TOKEN": "any"}
 sys.exit(subprocess.run(sys.argv[1:], env={**os.environ, **settings}).returncode)
