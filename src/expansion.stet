@@ -69,6 +69,7 @@ pub fn expand(root: Str, covered: Coverage, edit cache: Cache) -> Expansion {
     result.accounts_for(root, covered) and result.continues(covered, cache)
   }
 
+  // It leaves the covered groups' answers alone.
   claim if succeeds and covered.is_true_of(old cache) { covered.is_true_of(cache) }
 
   // It has nobody else.
@@ -238,22 +239,25 @@ pub spec fn Expansion.accounts_for(self, group: Text, covered: Coverage) -> Bool
   @groups.has(group) or covered.groups.has(group) and @has_left_out and @expires <= covered.expires
 }
 
-// It has taken in the cache's answer for each of its groups, and none of those is covered.
+// None of its groups is covered. By the cache's answer for each, it has that group's people, and
+// accounts for its subgroups.
 pub spec fn Expansion.continues(self, covered: Coverage, cache: Cache) -> Bool {
   (every group in @missing_groups { @groups.has(group) }) and every group in @groups {
     not covered.groups.has(group)
       and cache.latest(group) is some(answer)
-      and @has_taken_in(answer, covered)
+      and @has_people_of(answer)
       and (answer.members is none) == @missing_groups.has(group)
+      and if answer.members is some(members) {
+        every subgroup in members.groups { @accounts_for(subgroup, covered) }
+      }
   }
 }
 
-// It has the answer's people, accounts for its subgroups, and expires no later than it does.
-pub spec fn Expansion.has_taken_in(self, answer: Answer, covered: Coverage) -> Bool {
+// It has the answer's people, and expires no later than it does.
+pub spec fn Expansion.has_people_of(self, answer: Answer) -> Bool {
   @expires <= answer.expires
     and if answer.members is some(members) {
-      (every user in members.users { @users.has(user) })
-        and every subgroup in members.groups { @accounts_for(subgroup, covered) }
+      every user in members.users { @users.has(user) }
     }
 }
 
@@ -296,4 +300,17 @@ proof fn no_cycle_is_split(path: [Text], expanded: Expansion, covered: Coverage,
   cycles.round_trip_is_level(path.map(group => {
     if covered.groups.has(group) { 0 } else if expanded.groups.has(group) { 1 } else { 2 }
   }))
+}
+
+// The same as `continues`, in the form in which a run's proof needs it.
+pub proof fn has_answer_for_each_subgroup(expanded: Expansion, covered: Coverage, cache: Cache) {
+  require covered.is_true_of(cache) and expanded.continues(covered, cache)
+  claim every group: Text, answer: Answer {
+    if expanded.groups.has(group) and cache.holds(group, answer) {
+      expanded.has_people_of(answer)
+        and if answer.members is some(members) {
+          every subgroup in members.groups { cache.latest(subgroup) is not none }
+        }
+    }
+  }
 }

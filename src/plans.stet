@@ -61,6 +61,7 @@ pub fn Plan.begin(
   policy: Policy,
   edit log: RunLog,
 ) -> Plan {
+  // It has a job for everyone who is out of step, and no others.
   claim if succeeds {
     agenda.covers(result.jobs, start.accounts, result.seen)
       and every job in result.jobs { agenda.is_from(job, start.accounts, result.seen, to_enable) }
@@ -96,12 +97,14 @@ pub fn Plan.begin(
 
 // Returns the next change to make, or none after the last. It logs the holds that come before it.
 pub fn Plan.next_order(edit self, edit log: RunLog) -> Order? {
+  // A job calls for the order, until it expires.
   claim if succeeds and result is some(order) {
     every now: MonotonicTime {
       if now < order.expires { @calls_for(order.request, now) }
     }
   }
 
+  // A disabling needs room in the quota, and uses it.
   claim if succeeds and result is some(order) and order.request is :disable(_) {
     (old @quota).has_room()
   }

@@ -5,9 +5,8 @@
 // too little time. A person's account may be created or enabled until the last expansion that
 // includes them expires, and an expansion that leaves their subgroup out doesn't extend that.
 //
-// Say that eng and sales both hold helpdesk, and that eng's own answer is the oldest. Then the
-// people in helpdesk should last as long as sales's expansion, but they've only been counted in
-// eng's.
+// Say that eng and ops both hold helpdesk, and that the answer for eng is the oldest. The people in
+// helpdesk should last as long as the expansion of ops, but were only counted in that of eng.
 //
 // So if anything was left out, a second round goes through the groups again, beginning with the one
 // that lasts longest. Each shared subgroup is then counted in the best expansion that holds it.

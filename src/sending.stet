@@ -17,26 +17,24 @@ import ./timing { read_clock, read_date }
 pub fn make_changes(take plan: Plan, edit ledger: Ledger, edit stuck: Stuck, edit log: RunLog) {
   proved require plan.done == 0 and plan.quota.used == 0
 
-  // It only sends what the plan calls for at that time, and within its quota.
+  // The rules of `real_run.run` on each change follow from these. It only sends what the plan calls
+  // for at that time, and within the plan's quota.
   claim before App.disable(account) { is_due(:disable(account), old plan) }
-  claim before App.disable(account) {
-    last read_clock returned now
-      and now < (old plan).seen.expires
-      and not (old plan).seen.people.has(name_key(account.user))
-  }
-
   claim before App.enable(account) { is_due(:enable(account), old plan) }
   claim before App.create(user) { is_due(:create(user), old plan) }
+  claim before App.disable(account) { is_absent_now(account.user, (old plan).seen) }
+  claim before App.disable(_) {
+    App.disable.calls.size < (old plan).quota.limit
+      and (old plan).quota.due <= (old plan).quota.limit
+  }
+
+  // It logs each change just before it's sent, and then reads the clock again.
   claim before App.disable(account) { promises.was_just_announced(account.user, :disable) }
   claim before App.enable(account) { promises.was_just_announced(account.user, :enable) }
   claim before App.create(user) { promises.was_just_announced(user, :create) }
   claim before App.disable(_) { promises.has_read_clock_since_logging() }
   claim before App.enable(_) { promises.has_read_clock_since_logging() }
   claim before App.create(_) { promises.has_read_clock_since_logging() }
-  claim before App.disable(_) {
-    App.disable.calls.size < (old plan).quota.limit
-      and (old plan).quota.due <= (old plan).quota.limit
-  }
 
   // It deals with everyone that the plan has a job for, and logs the outcome of each change.
   claim if succeeds {
@@ -138,6 +136,10 @@ fn outcome_event(user: Str, action: Action, outcome: Outcome) -> Event {
 
 spec fn is_due(request: Request, plan: Plan) -> Bool {
   last read_clock returned now and plan.calls_for(request, now)
+}
+
+spec fn is_absent_now(user: Text, seen: Observation) -> Bool {
+  last read_clock returned now and now < seen.expires and not seen.people.has(name_key(user))
 }
 
 // The app has confirmed the disabling of this account, with this user.

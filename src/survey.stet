@@ -14,29 +14,16 @@ pub type Groups = List<Text> where it.size > 0
 
 // The cache is new in each run, so that no two observations share an answer.
 pub fn observe(groups: Groups, lifetime: Duration, edit log: RunLog) -> Observation {
-  claim if succeeds { has_logged_cycles() }
-  claim if succeeds { has_fetched_all(groups) and matches_answers(result) }
-  claim before expansion.fetch(group, _) { is_chosen_or_named(group, groups) }
-  claim before expansion.fetch(_, cache) { cache.lifetime == lifetime }
+  // It only asks about the chosen groups and their subgroups, and it asks about all of them.
   claim before expansion.expand(group, _, _) { groups.has(group) }
+  claim before expansion.fetch(group, _) { is_chosen_or_named(group, groups) }
+  claim if succeeds { has_expanded_all(groups) and has_fetched_all(groups) }
 
-  // It has expanded every group. Each expansion is made of this run's answers, so a rule about all
-  // of those holds of the expansions too.
-  claim if succeeds {
-    (every group in groups { expansion.expand(group) returned _ })
-      and not any expansion.expand returned expanded { not is_made_of_answers(expanded) }
-  }
-
-  claim if succeeds {
-    every expansion.expand returned expanded {
-      result.expires <= expanded.expires
-        and every user in expanded.users { result.people.has(name_key(user)) }
-    }
-  }
-
-  // An expansion only leaves out groups whose answers came in this run, and are still fresh.
+  // Each answer gets this lifetime. An expansion only leaves out groups that this run has gone
+  // through, with all that they hold, and whose answers are still fresh.
+  claim before expansion.fetch(_, cache) { cache.lifetime == lifetime }
   claim before expansion.expand(_, covered, cache) {
-    every group in covered.groups {
+    covered.is_true_of(cache) and every group in covered.groups {
       cache.latest(group) is some(answer)
         and expansion.was_fetched(group, answer)
         and last read_clock returned now
@@ -44,10 +31,13 @@ pub fn observe(groups: Groups, lifetime: Duration, edit log: RunLog) -> Observat
     }
   }
 
-  // Each of its people is in an expansion, and lasts as long as that does.
-  claim if succeeds { has_people_of_expansions(result) }
+  // Each expansion is made of this run's answers, so a rule about all of those holds of the
+  // expansions too. The result agrees with both.
+  claim if succeeds { are_all_made_of_answers() }
+  claim if succeeds { matches_answers(result) and matches_expansions(result) }
 
-  // Its start is read from the clock before the directory is asked anything.
+  // Its start is read from the clock before the directory is asked anything, and its end after the
+  // last answer.
   claim before Observation.new(started) {
     expansion.fetch never called and last read_date returned now and started == now
   }
@@ -57,79 +47,36 @@ pub fn observe(groups: Groups, lifetime: Duration, edit log: RunLog) -> Observat
     any Observation.new(started) returned _ { result.started == started }
   }
 
-  // Its end is read from the clock after the directory's last answer.
   claim if succeeds { has_ended_at(result.ended) }
 
+  claim if succeeds { has_logged_cycles() }
+
   var cache = Cache.new(lifetime), seen = Observation.new(read_date())
-  var cycles = Set<List<Text>>(), missing_groups = Set<Text>()
-  var schedule = Schedule.new(groups)
+  var schedule = Schedule.new(groups), logged = Logged {}
   while schedule.next_group(read_clock()) is some(group) {
-    invariant schedule.chosen == groups
-    invariant every done in groups[..min(schedule.done, groups.size)] {
-      expansion.expand(done) returned _
-    }
-
-    invariant schedule.covered.is_true_of(cache)
-    invariant every expansion.expand returned expanded {
-      seen.expires <= expanded.expires
-        and every user in expanded.users { seen.people.has(name_key(user)) }
-    }
-
-    invariant has_people_of_expansions(seen)
-    invariant not any expansion.expand returned expanded { not is_made_of_answers(expanded) }
-    invariant schedule.covered.is_empty()
-      or any expansion.fetch returned answer { answer.expires <= schedule.covered.expires }
-
-    invariant cache.lifetime == lifetime
+    invariant schedule.chosen == groups and cache.lifetime == lifetime
+    invariant has_expanded_all(groups[..min(schedule.done, groups.size)])
     invariant has_fetched_all(groups[..min(schedule.done, groups.size)])
-    invariant matches_answers(seen)
-    invariant every kept: Text, answer: Answer {
-      if cache.holds(kept, answer) { expansion.was_fetched(kept, answer) }
-    }
+    invariant holds_only_fetched(cache)
+    invariant schedule.covered.is_true_of(cache)
+    invariant schedule.covered.is_empty() or has_answer_expiring_by(schedule.covered.expires)
+    invariant are_all_made_of_answers()
+    invariant matches_answers(seen) and matches_expansions(seen) and has_ended_at(seen.ended)
+    invariant has_logged_cycles() and every cycle in logged.cycles { has_logged_cycle(cycle) }
 
-    invariant has_logged_cycles() and every cycle in cycles { has_logged_cycle(cycle) }
-    invariant has_ended_at(seen.ended)
-
-    prove schedule.covered.is_true_of(cache)
     expanded = expansion.expand(group, schedule.covered, edit cache)
-    prove schedule.covered.is_true_of(cache) and expanded.continues(schedule.covered, cache)
-    prove every kept: Text, answer: Answer {
-      if cache.holds(kept, answer) { expansion.was_fetched(kept, answer) }
-    }
-
+    proof expansion.has_answer_for_each_subgroup(expanded, schedule.covered, cache)
+    prove holds_only_fetched(cache)
     prove every known: Text {
-      if expanded.accounts_for(known, schedule.covered) {
-        cache.latest(known) is some(answer) and expansion.was_fetched(known, answer)
+      if cache.latest(known) is some(answer) {
+        expansion.was_fetched(known, answer) and expansion.fetch(known) returned _
       }
-    }
-
-    prove every known in expanded.groups {
-      if cache.latest(known) is some(answer) and answer.members is some(members) {
-        every subgroup in members.groups { expanded.accounts_for(subgroup, schedule.covered) }
-      }
-    }
-
-    prove every known: Text {
-      if expanded.accounts_for(known, schedule.covered) { expansion.fetch(known) returned _ }
-    }
-
-    prove every expansion.fetch returned answer {
-      is_counted(answer, seen) or expanded.has_taken_in(answer, schedule.covered)
     }
 
     prove is_made_of_answers(expanded)
+
     now = read_clock()
-    spec seen_before = seen
-    seen.add(expanded.users, expanded.expires, ended: read_date())
-    prove every answer: Answer {
-      if is_counted(answer, seen_before) { is_counted(answer, seen) }
-    }
-
-    prove every answer: Answer {
-      if expanded.has_taken_in(answer, schedule.covered) { is_counted(answer, seen) }
-    }
-
-    prove every expansion.fetch returned answer { is_counted(answer, seen) }
+    count(expanded, edit seen)
     prove matches_answers(seen)
 
     if schedule.must_repeat_turn(expanded, now) {
@@ -139,22 +86,52 @@ pub fn observe(groups: Groups, lifetime: Duration, edit log: RunLog) -> Observat
       if schedule.needs_second_round() { schedule.begin_second_round(cache, now) }
     }
 
-    for done, cycle in expanded.cycles {
-      invariant every known in cycles { has_logged_cycle(known) }
-      invariant every known in expanded.cycles[..done] { has_logged_cycle(known) }
-
-      if cycles.add(cycle) { log.add(:cycle(cycle)) }
-    }
-
-    for missing in expanded.missing_groups {
-      if missing_groups.add(missing) { log.add(:missing_group(missing)) }
-    }
+    logged.add(expanded, edit log)
+    prove every cycle in logged.cycles { has_logged_cycle(cycle) }
+    prove every cycle in expanded.cycles { has_logged_cycle(cycle) }
   }
 
   seen
 }
 
+// Adds an expansion that has just been made to the observation.
+fn count(expanded: Expansion, edit seen: Observation) {
+  claim every answer: Answer {
+    if is_counted(answer, old seen) or expanded.has_people_of(answer) { is_counted(answer, seen) }
+  }
+
+  seen.add(expanded.users, expanded.expires, ended: read_date())
+}
+
+// The cycles and the missing subgroups that are in the log, since several expansions may meet one.
+type Logged { cycles: Set<List<Text>> = Set(), missing_groups: Set<Text> = Set() }
+
+// Logs those of the expansion's that are new.
+fn Logged.add(edit self, expanded: Expansion, edit log: RunLog) {
+  claim if succeeds {
+    every cycle in expanded.cycles { @cycles.has(cycle) }
+  }
+
+  claim if succeeds {
+    every cycle in @cycles { (old @cycles).has(cycle) or has_logged_cycle(cycle) }
+  }
+
+  for cycle in expanded.cycles {
+    invariant every known in @cycles { (old @cycles).has(known) or has_logged_cycle(known) }
+
+    if @cycles.add(cycle) { log.add(:cycle(cycle)) }
+  }
+
+  for missing in expanded.missing_groups {
+    if @missing_groups.add(missing) { log.add(:missing_group(missing)) }
+  }
+}
+
 // ## Terms for the claims
+
+spec fn has_expanded_all(groups: [Text]) -> Bool {
+  every group in groups { expansion.expand(group) returned _ }
+}
 
 // The directory has answered for each of these groups, and for every subgroup that it has named.
 pub spec fn has_fetched_all(groups: [Text]) -> Bool {
@@ -178,21 +155,40 @@ pub spec fn has_ended_at(date: Moment) -> Bool {
     and date == now
 }
 
+spec fn holds_only_fetched(cache: Cache) -> Bool {
+  every group: Text, answer: Answer {
+    if cache.holds(group, answer) { expansion.was_fetched(group, answer) }
+  }
+}
+
+spec fn has_answer_expiring_by(time: MonotonicTime) -> Bool {
+  any expansion.fetch returned answer { answer.expires <= time }
+}
+
+spec fn are_all_made_of_answers() -> Bool {
+  not any expansion.expand returned expanded { not is_made_of_answers(expanded) }
+}
+
 // Each of its people is in an answer that lasts at least as long, and it only expires once one has.
 spec fn is_made_of_answers(expanded: Expansion) -> Bool {
-  (every user in expanded.users {
+  has_answer_expiring_by(expanded.expires) and every user in expanded.users {
     any expansion.fetch returned answer {
       answer.has_user(user) and expanded.expires <= answer.expires
     }
-  }) and any expansion.fetch returned answer { answer.expires <= expanded.expires }
+  }
 }
 
-spec fn has_people_of_expansions(seen: Observation) -> Bool {
-  every _, person in seen.people {
-    any expansion.expand returned expanded {
-      expanded.users.has(person.user) and expanded.expires == person.expires
+// The observation has the people of the expansions and no others, and doesn't outlast them.
+spec fn matches_expansions(seen: Observation) -> Bool {
+  (every expansion.expand returned expanded {
+    seen.expires <= expanded.expires
+      and every user in expanded.users { seen.people.has(name_key(user)) }
+  })
+    and every _, person in seen.people {
+      any expansion.expand returned expanded {
+        expanded.users.has(person.user) and expanded.expires == person.expires
+      }
     }
-  }
 }
 
 // The observation has the people of the directory's answers and no others, and doesn't outlast
