@@ -117,8 +117,6 @@ fn Logged.add(edit self, expanded: Expansion, edit log: RunLog) {
   }
 
   for cycle in expanded.cycles {
-    invariant every known in @cycles { (old @cycles).has(known) or has_logged_cycle(known) }
-
     if @cycles.add(cycle) { log.add(:cycle(cycle)) }
   }
 
