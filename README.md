@@ -216,13 +216,13 @@ the last page, `"next"` is missing, null or empty. A cursor that comes twice sto
 
 ## What's proved, and what's tested
 [SPEC.md](SPEC.md) makes five promises, and three of them are proved. Every group in a cycle is
-named in the log of a run that finishes. A kept answer is never reused after its lifetime, and no
-change is begun on the strength of it. And no account is disabled while any of the run's expansions
-includes its user. The other two are proved in part. An account is proved to be disabled only if
-this run freshly finds it absent, and the state folder shows an earlier absence. That the earlier
-one came from the run just before is only tested. An expansion is proved to look up no group twice,
-so a cycle can't keep it going. That it also finishes when the directory is slow, or never runs out
-of pages or subgroups, is only tested.
+named in the log of a run that finishes. A kept answer is never reused after its lifetime, and each
+change needs an answer that is still within its own. No account is disabled while any of the run's
+expansions includes its user. The other two are proved in part. An account is proved to be disabled
+only if this run freshly finds it absent, and the state folder shows an earlier absence. That the
+earlier one came from the run just before is only tested. An expansion is proved to look up no group
+twice, so a cycle can't keep it going. That it also finishes when the directory is slow, or never
+runs out of pages or subgroups, is only tested.
 
 The proofs are each about one run, and go by what the servers told it: the accounts as they were
 listed at its start, and the directory's answers, even partial ones. If the directory says that a
